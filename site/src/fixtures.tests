@@ -1,0 +1,43 @@
+// A small club with round figures, so that tests can work out their answers by hand.
+import ./tour { Aircraft, AircraftId, Club, Leg, LegId, Pilot, PilotId }
+
+// On 120 nm, it takes 60 minutes and needs 50 L with the reserve. That's 36 kg, which leaves 264.
+pub const tourer = Aircraft {
+  id: AircraftId(1),
+  name: "Tourer",
+  seats: 4,
+  speed: 120,
+  hourly_burn: 30,
+  tank: 150,
+  allowance: 300,
+}
+
+// On 120 nm, it takes 80 minutes and needs 40 L with the reserve. That's 29 kg, which leaves 150.
+pub const trainer = Aircraft {
+  id: AircraftId(2),
+  name: "Trainer",
+  seats: 2,
+  speed: 90,
+  hourly_burn: 20,
+  tank: 80,
+  allowance: 179,
+}
+
+// The ids differ from the positions, so that mixing them up shows.
+pub const ann = PilotId(11)
+pub const bob = PilotId(12)
+pub const cy = PilotId(13)
+pub const di = PilotId(14)
+
+pub const small_club = Club {
+  aircraft: [tourer, trainer],
+  pilots: [
+    Pilot { id: ann, name: "Ann", weight: 60, permitted: [tourer.id, trainer.id] },
+    Pilot { id: bob, name: "Bob", weight: 100, permitted: [tourer.id] },
+    Pilot { id: cy, name: "Cy", weight: 90, permitted: [tourer.id, trainer.id] },
+    Pilot { id: di, name: "Di", weight: 70, permitted: [trainer.id] },
+  ],
+  reserve: 40,
+}
+
+pub const outward = Leg { id: LegId(21), day: "Sat", from: "Home", to: "Away", distance: 120 }

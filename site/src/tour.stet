@@ -1,0 +1,66 @@
+// What the organizer enters: the club's aircraft and pilots, the legs, and the crews she has
+// pinned.
+import json { Json }
+
+// The search for a seating is exhaustive, and these limits keep it quick.
+pub const max_pilots = 12
+pub const max_aircraft = 5
+pub const max_legs = 30
+
+pub type AircraftId = distinct Int
+pub type PilotId = distinct Int
+pub type LegId = distinct Int
+
+pub type Name = Text where not it.is_blank(), "Enter a name."
+pub type Seats = Int where 1 <= it <= 6, "Enter a whole number from 1 to 6."
+pub type Knots = Int where 30 <= it <= 400, "Enter a whole number from 30 to 400."
+pub type Liters = Int where 1 <= it <= 1000, "Enter a whole number from 1 to 1,000."
+pub type Allowance = Int where 1 <= it <= 2000, "Enter a whole number from 1 to 2,000."
+pub type Weight = Int where 20 <= it <= 300, "Enter a whole number from 20 to 300."
+pub type Miles = Int where 1 <= it <= 2000, "Enter a whole number from 1 to 2,000."
+pub type Reserve = Int where 0 <= it <= 240, "Enter a whole number from 0 to 240."
+
+pub data Aircraft {
+  key id: AircraftId,
+  name: Name,
+  seats: Seats,
+  speed: Knots,
+  hourly_burn: Liters,
+  tank: Liters,
+  allowance: Allowance,  // The kilograms of people, bags and fuel that it may carry.
+}
+
+// The weight is in kilograms, bag included. `permitted` has the ids of the aircraft they may fly.
+pub data Pilot { key id: PilotId, name: Name, weight: Weight, permitted: List<AircraftId> }
+
+// Who is in one aircraft on one leg. `pilot` is the one at the controls.
+pub data Crew { key aircraft: AircraftId, pilot: PilotId, passengers: List<PilotId> = [] }
+
+pub data Leg {
+  key id: LegId,
+  day: Text = "",
+  from: Name,
+  to: Name,
+  distance: Miles,  // These are nautical miles.
+  pins: List<Crew> = [],
+}
+
+// The figures that are the same on every leg. The reserve is in minutes of flying.
+pub data Club { aircraft: List<Aircraft> = [], pilots: List<Pilot> = [], reserve: Reserve = 45 }
+  where aircraft.size <= max_aircraft
+    and are_distinct(aircraft.map(it => it.id))
+    and pilots.size <= max_pilots
+    and are_distinct(pilots.map(it => it.id))
+
+pub data Tour { title: Name, club: Club = Club {}, legs: List<Leg> = [] }
+  where legs.size <= max_legs and are_distinct(legs.map(it => it.id))
+
+pub Tour is Json
+
+fn are_distinct<T: Equal + Copy>(ids: [T]) -> Bool {
+  ids.all(id => ids.count(other => other == id) == 1)
+}
+
+pub fn Crew.everyone(self) -> List<PilotId> { [@pilot] + @passengers }
+
+pub fn Crew.has(self, person: PilotId) -> Bool { @pilot == person or @passengers.has(person) }
