@@ -1,5 +1,5 @@
 // A small club with round figures, so that tests can work out their answers by hand.
-import ./tour { Aircraft, AircraftId, Club, Leg, LegId, Pilot, PilotId }
+import ./tour { Aircraft, AircraftId, Club, Crew, Leg, LegId, Pilot, PilotId }
 
 // On 120 nm, it takes 60 minutes and needs 50 L with the reserve. That's 36 kg, which leaves 264.
 pub const tourer = Aircraft {
@@ -41,3 +41,14 @@ pub const small_club = Club {
 }
 
 pub const outward = Leg { id: LegId(21), day: "Sat", from: "Home", to: "Away", distance: 120 }
+
+pub fn in_tourer(pilot: PilotId, passengers: List<PilotId>) -> Crew {
+  Crew { aircraft: tourer.id, pilot, passengers }
+}
+
+pub fn in_trainer(pilot: PilotId, passengers: List<PilotId>) -> Crew {
+  Crew { aircraft: trainer.id, pilot, passengers }
+}
+
+// On the outward leg, the Tourer has 74 kg to spare with these, and the Trainer has 20.
+pub const usual_crews: List<Crew> = [in_tourer(bob, [cy]), in_trainer(di, [ann])]

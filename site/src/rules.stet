@@ -1,0 +1,94 @@
+// The rules that the crews of one leg have to keep.
+import ./fuel
+import ./tour { Aircraft, AircraftId, Club, Crew, Leg, Miles, PilotId }
+
+// Why one aircraft can't go with a crew.
+pub type Fault =
+  | not_permitted
+  | too_few_seats
+  | tank_too_small(liters_short: Int)
+  | overweight(kilograms: Int)
+
+pub fn may_fly(club: Club, person: PilotId, aircraft: AircraftId) -> Bool {
+  club.pilots.any(pilot => pilot.id == person and pilot.permitted.has(aircraft))
+}
+
+pub fn crew_weight(club: Club, crew: Crew) -> Int {
+  club.pilots.sum(pilot => if crew.has(pilot.id) { pilot.weight } else { 0 })
+}
+
+// The kilograms that are left for people, once the fuel for the leg and the reserve is aboard.
+pub fn room_for_crew(club: Club, aircraft: Aircraft, distance: Miles) -> Int {
+  aircraft.allowance - fuel.weight(aircraft, distance, club.reserve)
+}
+
+// The kilograms that are left with the crew aboard too. It's negative if that's too heavy.
+pub fn load_to_spare(club: Club, aircraft: Aircraft, distance: Miles, crew: Crew) -> Int {
+  room_for_crew(club, aircraft, distance) - crew_weight(club, crew)
+}
+
+pub fn fault(club: Club, aircraft: Aircraft, distance: Miles, crew: Crew) -> Fault? {
+  if not may_fly(club, crew.pilot, aircraft.id) { return :not_permitted }
+  if crew.passengers.size >= aircraft.seats { return :too_few_seats }
+
+  liters = fuel.liters(aircraft, distance, club.reserve)
+  if liters > aircraft.tank { return :tank_too_small(liters - aircraft.tank) }
+
+  spare = load_to_spare(club, aircraft, distance, crew)
+  if spare < 0 { :overweight(-spare) } else { none }
+}
+
+pub fn seats_taken(crews: [Crew], person: PilotId) -> Int {
+  crews.sum(crew => crew.everyone().count(other => other == person))
+}
+
+// Whether these crews, which are in the order of the club's aircraft, may go on the sheet.
+pub fn is_sound(club: Club, leg: Leg, crews: [Crew]) -> Bool {
+  is_safe(club, leg.distance, crews) and leg.pins.all(pin => crews.has(pin))
+}
+
+pub fn is_safe(club: Club, distance: Miles, crews: [Crew]) -> Bool {
+  seats_everyone_once(club, crews) and can_all_go(club, distance, crews)
+}
+
+fn seats_everyone_once(club: Club, crews: [Crew]) -> Bool {
+  club.pilots.all(pilot => seats_taken(crews, pilot.id) == 1)
+    and crews.sum(crew => 1 + crew.passengers.size) == club.pilots.size
+}
+
+fn can_all_go(club: Club, distance: Miles, crews: [Crew]) -> Bool {
+  claim result
+    == (crews.size == club.aircraft.size and every at, aircraft in club.aircraft {
+      crews[at].aircraft == aircraft.id and fault(club, aircraft, distance, crews[at]) is none
+    })
+
+  if crews.size != club.aircraft.size { return false }
+  for at, aircraft in club.aircraft {
+    if crews[at].aircraft != aircraft.id { return false }
+    if fault(club, aircraft, distance, crews[at]) is not none { return false }
+  }
+
+  true
+}
+
+// The harm that must never happen is that an aircraft sets off too heavy, or lands with less than
+// the reserve. This says so of the liters on the sheet, in exact figures with no rounding.
+pub spec fn keeps_reserve(club: Club, aircraft: Aircraft, distance: Miles, crew: Crew) -> Bool {
+  liters = fuel.liters(aircraft, distance, club.reserve)
+  aboard = club.pilots.sum(it => if it.id == crew.pilot or crew.passengers.has(it.id) {
+    it.weight
+  } else {
+    0
+  })
+
+  // The hours in the tank, liters / burn, are at least distance / speed + reserve / 60.
+  liters * aircraft.speed * 60
+      >= aircraft.hourly_burn * (distance * 60 + club.reserve * aircraft.speed)
+    and liters <= aircraft.tank
+    and aboard * 100 + liters * 72 <= aircraft.allowance * 100
+}
+
+pub proof fn faultless_keeps_reserve(club: Club, aircraft: Aircraft, distance: Miles, crew: Crew) {
+  require fault(club, aircraft, distance, crew) is none
+  claim keeps_reserve(club, aircraft, distance, crew)
+}
