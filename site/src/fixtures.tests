@@ -1,5 +1,6 @@
 // A small club with round figures, so that tests can work out their answers by hand.
-import ./tour { Aircraft, AircraftId, Club, Crew, Leg, LegId, Pilot, PilotId }
+import ./sheet { Sheet }
+import ./tour { Aircraft, AircraftId, Club, Crew, Leg, LegId, Pilot, PilotId, Tour }
 
 // On 120 nm, it takes 60 minutes and needs 50 L with the reserve. That's 36 kg, which leaves 264.
 pub const tourer = Aircraft {
@@ -52,3 +53,14 @@ pub fn in_trainer(pilot: PilotId, passengers: List<PilotId>) -> Crew {
 
 // On the outward leg, the Tourer has 74 kg to spare with these, and the Trainer has 20.
 pub const usual_crews: List<Crew> = [in_tourer(bob, [cy]), in_trainer(di, [ann])]
+
+// The Tourer takes 30 minutes over this, and the Trainer 40.
+pub const homeward = Leg { id: LegId(22), day: "Sun", from: "Away", to: "Home", distance: 60 }
+
+pub const weekend = Tour { title: "Weekend", club: small_club, legs: [outward, homeward] }
+
+// Ann has 40 minutes, Bob 60, Cy 30 and Di 80.
+pub fn weekend_sheet() -> Sheet {
+  homeward_crews: List<Crew> = [in_tourer(cy, [bob, di]), in_trainer(ann, [])]
+  Sheet(weekend, [usual_crews, homeward_crews])
+}

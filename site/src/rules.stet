@@ -48,7 +48,7 @@ pub fn is_sound(club: Club, leg: Leg, crews: [Crew]) -> Bool {
 }
 
 pub fn is_safe(club: Club, distance: Miles, crews: [Crew]) -> Bool {
-  seats_everyone_once(club, crews) and can_all_go(club, distance, crews)
+  can_all_go(club, distance, crews) and seats_everyone_once(club, crews)
 }
 
 fn seats_everyone_once(club: Club, crews: [Crew]) -> Bool {

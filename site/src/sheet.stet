@@ -1,0 +1,125 @@
+// The crew sheet. Only this file can write crews on it, so its claims hold whatever the page does.
+import json { Json }
+import ./fuel
+import ./rules { is_sound }
+import ./tour { Club, Crew, Leg, PilotId, Tour }
+
+// The crews of one leg, in the order of the aircraft, or none if the leg is open.
+pub type Seating = List<Crew>?
+
+pub type Sheet { pub readonly tour: Tour, pub readonly seatings: List<Seating> }
+  claim @seatings.size == @tour.legs.size
+  claim every at in 0..@seatings.size {
+    if @seatings[at] is some(crews) { is_sound(@tour.club, @tour.legs[at], crews) }
+  }
+
+pub Sheet is Json
+
+// Takes each proposal that keeps the rules, and leaves the other legs open. So the planner can be
+// as clever as it likes, and needs no proof of its own.
+pub fn Sheet.new(take tour: Tour, proposals: [Seating]) -> Sheet {
+  require proposals.size == tour.legs.size
+  claim result.tour == tour
+  claim every at, proposal in proposals {
+    result.seatings[at] == vetted(tour.club, tour.legs[at], proposal)
+  }
+
+  seatings = List.filled_by(proposals.size, at => vetted(tour.club, tour.legs[at], proposals[at]))
+  Sheet { tour, seatings }
+}
+
+fn vetted(club: Club, leg: Leg, proposal: Seating) -> Seating {
+  crews = try proposal
+  if is_sound(club, leg, crews) { crews } else { none }
+}
+
+// Changes the crews of one leg, unless that would break a rule.
+pub fn Sheet.seat(edit self, at: Size, crews: List<Crew>) -> Bool {
+  require at < @seatings.size
+  claim result == is_sound(@tour.club, @tour.legs[at], crews)
+  claim @tour == old @tour
+  claim every other, before in old @seatings {
+    if result and other == at { @seatings[other] == crews } else { @seatings[other] == before }
+  }
+
+  if not is_sound(@tour.club, @tour.legs[at], crews) { return false }
+  @seatings[at] = crews
+  true
+}
+
+// Pins a crew that's on the sheet.
+pub fn Sheet.pin(edit self, at: Size, crew: Crew) {
+  require at < @seatings.size
+  claim @seatings == old @seatings
+  claim if @seatings[at] is some(crews) and crews.has(crew) { @tour.legs[at].pins.has(crew) }
+
+  if @seatings[at] is some(crews) and crews.has(crew) and not @tour.legs[at].pins.has(crew) {
+    // allow(slow-guard): a tour has only a few legs.
+    @tour.legs[at].pins.push(crew)
+  }
+}
+
+pub fn Sheet.unpin(edit self, at: Size, crew: Crew) {
+  require at < @seatings.size
+  claim @seatings == old @seatings
+  claim @tour.legs[at].pins == old @tour.legs[at].pins.filter(pin => pin != crew)
+
+  // allow(slow-guard): a tour has only a few legs.
+  @tour.legs[at].pins = @tour.legs[at].pins.filter(pin => pin != crew)
+}
+
+// A pilot's minutes at the controls on one leg, if it has these crews.
+pub fn minutes_on_leg(club: Club, leg: Leg, seating: Seating, person: PilotId) -> Int {
+  crews = seating else return 0
+  club.aircraft.sum(aircraft => {
+    flies = crews.any(crew => crew.aircraft == aircraft.id and crew.pilot == person)
+    if flies { fuel.minutes(aircraft, leg.distance) } else { 0 }
+  })
+}
+
+// A pilot's minutes at the controls over the whole tour.
+pub fn Sheet.minutes(self, person: PilotId) -> Int {
+  List
+    .filled_by(
+      @seatings.size,
+      at => minutes_on_leg(@tour.club, @tour.legs[at], @seatings[at], person),
+    )
+    .sum()
+}
+
+// What the type's claim comes to, in the organizer's terms, for any leg that isn't open.
+pub proof fn keeps_every_rule(sheet: Sheet, at: Size, crews: List<Crew>) {
+  require at < sheet.seatings.size and sheet.seatings[at] == crews
+
+  spec club = sheet.tour.club
+  spec leg = sheet.tour.legs[at]
+
+  // Everyone has exactly one seat, and no aircraft has more people than seats.
+  claim every pilot in club.pilots {
+    crews.sum(crew => ([crew.pilot] + crew.passengers).count(id => id == pilot.id)) == 1
+  }
+
+  claim crews.size == club.aircraft.size
+  claim every i, aircraft in club.aircraft { 1 + crews[i].passengers.size <= aircraft.seats }
+
+  // Every aircraft is flown by a pilot who's permitted to fly it.
+  claim every i, aircraft in club.aircraft {
+    any pilot in club.pilots {
+      pilot.id == crews[i].pilot and pilot.permitted.has(aircraft.id)
+    }
+  }
+
+  // Every aircraft can carry its crew, and the fuel for the leg and the whole reserve.
+  claim every i, aircraft in club.aircraft {
+    rules.keeps_reserve(club, aircraft, leg.distance, crews[i])
+  }
+
+  // Every pinned crew is there, just as it was pinned.
+  claim every pin in leg.pins { crews.has(pin) }
+
+  prove every i, aircraft in club.aircraft {
+    rules.keeps_reserve(club, aircraft, leg.distance, crews[i])
+  } by {
+    rules.faultless_keeps_reserve(club, aircraft, leg.distance, crews[i])
+  }
+}
