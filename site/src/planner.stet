@@ -1,0 +1,67 @@
+// Fills in the whole sheet.
+import ./fuel
+import ./packing { Scales }
+import ./rules
+import ./seating { Lineup, cabins_for, crews_for, flown_by, lineup_of }
+import ./sharing { Stage }
+import ./sheet { Seating, Sheet }
+import ./tour { Club, Leg, Tour }
+
+// Deals every crew that isn't pinned afresh. Each seed gives its own sheet.
+pub fn deal(tour: Tour, seed: Int) -> Sheet {
+  // No pin is lost and no figure changes, least of all the reserve.
+  claim result.tour == tour
+
+  Sheet(tour, propose(tour, List.filled(tour.legs.size, none), seed))
+}
+
+// Shares out the flying again after the figures have changed. The crews stay as they were, unless
+// they no longer fit or there's a fairer way.
+pub fn revise(earlier: Sheet, tour: Tour) -> Sheet {
+  claim result.tour == tour
+
+  Sheet(tour, propose(tour, tour.legs.map(leg => seating_in(earlier, leg)), 0))
+}
+
+fn seating_in(earlier: Sheet, leg: Leg) -> Seating {
+  earlier.seatings[try earlier.tour.legs.find_where(other => other.id == leg.id)]
+}
+
+fn propose(tour: Tour, earlier: [Seating], seed: Int) -> List<Seating> {
+  Tour { club, legs, .. } = tour
+  scales = seating.scales_for(club)
+  var seatings = List.filled_by(legs.size, at => any_seating(club, legs[at], earlier[at], scales))
+
+  flown = List.filled_by(legs.size, at => at).filter(at => seatings[at] is not none)
+  stages = flown.map(at => stage_for(club, legs[at]))
+  start = seatings.filter_map(found => found.map(crews => lineup_of(club, crews)))
+  lineups = sharing.even_out(stages, scales, club.pilots.size, start, seed)
+
+  for stage, lineup in lineups {
+    if lineup == start[stage] { continue }
+    seatings[flown[stage]] = crews_for(club, flown_by(stages[stage].cabins, lineup), scales)
+  }
+
+  seatings
+}
+
+// Prefers the earlier crews, then their pilots with other passengers, and then anything that works.
+fn any_seating(club: Club, leg: Leg, earlier: Seating, scales: Scales) -> Seating {
+  cabins = cabins_for(club, leg)
+  if earlier is some(crews) {
+    if rules.is_sound(club, leg, crews) { return crews }
+
+    lineup = lineup_of(club, crews)
+    if lineup.size == cabins.size
+        and crews_for(club, flown_by(cabins, lineup), scales) is some(reseated) {
+      return reseated
+    }
+  }
+
+  crews_for(club, cabins, scales)
+}
+
+fn stage_for(club: Club, leg: Leg) -> Stage {
+  minutes = club.aircraft.map(aircraft => fuel.minutes(aircraft, leg.distance))
+  Stage { cabins: cabins_for(club, leg), minutes }
+}

@@ -1,0 +1,82 @@
+import random
+import ./fixtures { usual_crews, weekend_sheet }
+import ./model
+import ./sample { island_week }
+
+fn totals(sheet: Sheet) -> List<Int> {
+  sheet.tour.club.pilots.map(pilot => sheet.minutes(pilot.id))
+}
+
+fn squares(sheet: Sheet) -> Int { totals(sheet).sum(minutes => minutes * minutes) }
+
+// Tries every combination of the legs' lineups.
+fn least_squares(tour: Tour) -> Int? {
+  Tour { club, legs, .. } = tour
+  var outcomes: List<List<Int>> = [List.filled(club.pilots.size, 0)]
+  for leg in legs {
+    gains = Set.of(model.every_seating(club, leg).map(crews => {
+      club.pilots.map(pilot => sheet.minutes_on_leg(club, leg, crews, pilot.id))
+    }))
+
+    if gains.size == 0 { continue }
+
+    var next = List<List<Int>>()
+    for gain in gains {
+      next += outcomes.map(so_far => List.filled_by(gain.size, at => so_far[at] + gain[at]))
+    }
+
+    outcomes = next
+  }
+
+  outcomes.map(outcome => outcome.sum(minutes => minutes * minutes)).min()
+}
+
+test "the sample's pilots come within a quarter of an hour of each other" {
+  dealt = deal(island_week, each(0..8))
+  minutes = totals(dealt).sorted()
+  expect minutes[7] - minutes[0] <= 15
+  expect dealt.seatings.count(it => it is none) == 1 and dealt.seatings[6] is none
+}
+
+test "a small tour gets the fairest sheet there is, and only impossible legs are open" {
+  set_time_limit(120s)
+  var rng = random.new(each(0..40))
+  club = model.random_club(edit rng, rng.between(2, 3), rng.between(4, 5))
+  legs = List.filled_by(3, at => model.random_leg(edit rng, club, at))
+  dealt = deal(Tour { title: "Random", club, legs }, 1)
+
+  expect squares(dealt) == least_squares(dealt.tour)
+  for at, leg in legs {
+    expect (dealt.seatings[at] is none) == model.every_seating(club, leg).is_empty()
+  }
+}
+
+test "pinned crews survive a reshuffle that moves the others" {
+  var first = deal(island_week, 0)
+  crews = first.seatings[2] else panic("Tuesday can be flown")
+  first.pin(2, crews[0])
+
+  second = deal(first.tour, each(1..4))
+  expect second.seatings[2] is some(after) and after[0] == crews[0]
+  expect second.seatings != first.seatings
+}
+
+test "a revision leaves a sheet alone if it can't be bettered" {
+  fairest = deal(weekend_sheet().tour, each(1..4))
+  expect revise(fairest, fairest.tour) == fairest
+}
+
+test "a pinned crew that no longer fits keeps its pin, and opens its leg until it fits again" {
+  var pinned = weekend_sheet()
+  pinned.pin(0, usual_crews[1])
+  var heavier = copy pinned.tour
+  heavier.club.pilots[3].weight = 91
+
+  revised = revise(pinned, heavier)
+  expect revised.seatings[0] is none and revised.tour.legs[0].pins == [usual_crews[1]]
+  expect revise(revised, pinned.tour).seatings[0] is some(crews) and crews[1] == usual_crews[1]
+}
+
+test "an empty tour has an empty sheet" {
+  expect deal(Tour { title: "Empty" }, 0).seatings.is_empty()
+}
