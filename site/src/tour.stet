@@ -64,3 +64,5 @@ fn are_distinct<T: Equal + Copy>(ids: [T]) -> Bool {
 pub fn Crew.everyone(self) -> List<PilotId> { [@pilot] + @passengers }
 
 pub fn Crew.has(self, person: PilotId) -> Bool { @pilot == person or @passengers.has(person) }
+
+pub fn Club.seats(self) -> Int { @aircraft.sum(aircraft => Int(aircraft.seats)) }

@@ -1,0 +1,46 @@
+// How the page words its figures and its reasons.
+import ./fuel
+import ./obstacles { Obstacle }
+import ./rules { Fault }
+import ./tour { Aircraft, Club, Crew, Leg, PilotId }
+
+pub fn route(leg: Leg) -> Text { "{leg.from} to {leg.to}" }
+
+// Only a pin in a file that was edited by hand can name someone who isn't in the club.
+pub fn name(club: Club, person: PilotId) -> Text {
+  club.pilots.first_where(pilot => pilot.id == person)?.name else "Someone who has left"
+}
+
+// Joins names as in "Ann, Bob and Cy".
+pub fn listed(names: [Text]) -> Text {
+  last = names.last() else return ""
+  if names.size == 1 { last } else { "{names[..names.size - 1].join(", ")} and {last}" }
+}
+
+pub fn fault(club: Club, aircraft: Aircraft, crew: Crew, found: Fault) -> Text {
+  match found {
+    :not_permitted => "{name(club, crew.pilot)} isn't permitted to fly {aircraft.name}."
+    :too_few_seats => "{aircraft.name} has only {aircraft.seats.with_noun("seat", "seats")}."
+    :tank_too_small(liters) => "{aircraft.name} needs {liters} L more than its tanks hold."
+    :overweight(kilograms) =>
+      "{aircraft.name} would be {kilograms} kg too heavy with its fuel and reserve."
+  }
+}
+
+pub fn obstacle(club: Club, leg: Leg, found: Obstacle) -> Text {
+  pilots = club.pilots.size.with_noun("pilot", "pilots")
+  match found {
+    :too_few_pilots => "The tour has {club.aircraft.size} aircraft and only {pilots}."
+    :too_few_seats => "The tour has {pilots} and only {club.seats().with_noun("seat", "seats")}."
+    :nobody_permitted(aircraft) => "Nobody is permitted to fly {aircraft.name}."
+    :too_few_permitted => "There aren't enough permitted pilots to fly every aircraft at once."
+    :out_of_range(aircraft) => {
+      liters = fuel.liters(aircraft, leg.distance, club.reserve)
+      "{aircraft.name} needs {liters} L with the reserve, and its tanks hold {aircraft.tank} L."
+    }
+    :too_heavy(kilograms) => "With fuel and reserve aboard, even the best seating leaves an aircraft {kilograms} kg too heavy."
+    :faulty_pin(aircraft, crew, cause) =>
+      "A pinned crew can't go: {fault(club, aircraft, crew, cause)}"
+    :pins_in_the_way => "What's pinned leaves no way to seat and fly everyone else."
+  }
+}
