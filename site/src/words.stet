@@ -44,3 +44,7 @@ pub fn obstacle(club: Club, leg: Leg, found: Obstacle) -> Text {
     :pins_in_the_way => "What's pinned leaves no way to seat and fly everyone else."
   }
 }
+
+pub fn day_and_distance(leg: Leg) -> Text {
+  if leg.day.is_empty() { "{leg.distance} nm" } else { "{leg.day} · {leg.distance} nm" }
+}

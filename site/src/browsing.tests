@@ -1,0 +1,17 @@
+// Helpers for page tests.
+import json
+import test_tabs { BrowserTab, css, open_tab }
+import ./fixtures { weekend_sheet }
+import ./sheet { Sheet }
+
+pub fn open_with(sheet: Sheet) -> BrowserTab {
+  tab = open_tab("/")
+  tab.store(:local, "crew-sheet", json.encode(sheet))
+  tab.reload()
+  tab
+}
+
+pub fn open_weekend() -> BrowserTab { open_with(weekend_sheet()) }
+
+// Everyone on a leg, aircraft by aircraft, with each pilot before their passengers.
+pub fn seated(tab: BrowserTab, leg: Int) -> List<Text> { tab.texts(css("#leg-{leg} .seat .name")) }

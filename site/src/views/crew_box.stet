@@ -1,0 +1,52 @@
+// One aircraft on one leg: who's aboard, and how much load is left.
+import icons { Icon }
+import ../fuel
+import ../rules
+import ../state
+import ../tour { Aircraft, Crew, Leg }
+import ./seats { Seats }
+
+// With fewer kilograms than this to spare, the figure stands out.
+const tight_margin = 10
+
+pub view CrewBox(leg: Leg, aircraft: Aircraft, crew: Crew, ...article) {
+  <article class="box" ...>
+    <header>
+      <h3>{aircraft.name}</h3>
+      <span class="time">"{fuel.minutes(aircraft, leg.distance)} min"</span>
+    </header>
+    <Seats aircraft={aircraft} crew={crew}/>
+    <Load leg={leg} aircraft={aircraft} crew={crew}/>
+  </article>
+}
+
+view Load(leg: Leg, aircraft: Aircraft, crew: Crew) {
+  people = rules.crew_weight(state.club, crew)
+  for_leg = fuel.weight(aircraft, leg.distance, 0)
+  reserve = fuel.weight(aircraft, leg.distance, state.club.reserve) - for_leg
+  spare = rules.load_to_spare(state.club, aircraft, leg.distance, crew)
+  sum =
+    "Crew {people} kg + leg fuel {for_leg} kg + reserve {reserve} kg, of {aircraft.allowance} kg"
+
+  <div class="gauge" role="img" aria-label={sum} data-tip={sum}>
+    <span class="people" style.flex-grow={people}></span>
+    <span class="for-leg" style.flex-grow={for_leg}></span>
+    <span class="reserve" style.flex-grow={reserve}></span>
+    <span style.flex-grow={spare}></span>
+  </div>
+  <footer>
+    <span class="fuel">
+      "{fuel.liters(aircraft, leg.distance, state.club.reserve)} L with reserve"
+    </span>
+    <strong class="spare" class.warning={spare < tight_margin}>"{spare} kg to spare"</strong>
+  </footer>
+}
+
+pub view Legend() {
+  <ul class="legend" aria-label="Key">
+    <li><Icon name={icons.plane}/>"At the controls"</li>
+    <li><i class="people"></i>"Crew"</li>
+    <li><i class="for-leg"></i>"Leg fuel"</li>
+    <li><i class="reserve"></i>"{state.club.reserve} min reserve"</li>
+  </ul>
+}

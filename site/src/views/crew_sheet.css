@@ -1,0 +1,17 @@
+.legs { display: grid; gap: 1.5rem; min-width: 0 }
+section { break-inside: avoid; scroll-margin: 1rem }
+header { display: flex; flex-wrap: wrap; align-items: center; gap: 0 0.6rem; margin-bottom: 0.5rem }
+h2 { font-size: 1.2rem; overflow-wrap: anywhere }
+
+.leg-number {
+  display: grid;
+  place-items: center;
+  width: 1.5rem;
+  height: 1.5rem;
+  border: 1.5px solid;
+  border-radius: 50%;
+  font-size: 0.75rem;
+  font-weight: 700;
+}
+
+.boxes { display: grid; grid-template-columns: repeat(auto-fit, minmax(14rem, 1fr)); gap: 0.6rem }

@@ -1,0 +1,37 @@
+import ../state
+import ../sheet { Seating }
+import ../tour { Leg }
+import ../words
+import ./crew_box { CrewBox, Legend }
+import ./open_leg { OpenLeg }
+
+pub view CrewSheet() {
+  <div class="sheet">
+    <div class="legs">
+      <Legend/>
+      for at, leg in state.tour.legs {
+        <LegRow at={at} leg={leg} seating={state.sheet.seatings.get(at) else none}/>
+      }
+    </div>
+  </div>
+}
+
+view LegRow(at: Size, leg: Leg, seating: Seating) {
+  <section id="leg-{at + 1}" aria-label="Leg {at + 1}">
+    <header>
+      <span class="leg-number">{at + 1}</span>
+      <h2>{words.route(leg)}</h2>
+      <span class="muted">{words.day_and_distance(leg)}</span>
+    </header>
+    if seating is some(crews) {
+      <div class="boxes">
+        for column, crew in crews {
+          aircraft = state.club.aircraft.get(column) else continue
+          <CrewBox leg={leg} aircraft={aircraft} crew={crew} class="livery-{column}"/>
+        }
+      </div>
+    } else {
+      <OpenLeg leg={leg}/>
+    }
+  </section>
+}

@@ -1,0 +1,13 @@
+.open {
+  display: flex;
+  flex-wrap: wrap;
+  align-items: center;
+  gap: 0.75rem 1rem;
+  padding: 1rem;
+  border: 1.5px dashed var(--warning-mark);
+  border-radius: 10px;
+  background: var(--warning-soft);
+}
+
+.open > :global(svg), .why strong { color: var(--warning) }
+.why { flex: 1 1 14rem }

@@ -1,0 +1,34 @@
+.cabin { display: grid; grid-template-columns: 1fr 1fr; gap: 0.35rem; container-type: inline-size }
+
+.seat {
+  display: flex;
+  align-items: center;
+  gap: 0.3rem;
+  min-width: 0;
+  min-height: 2.25rem;
+  padding: 0.2rem 0.45rem;
+  border: 1px solid transparent;
+  border-radius: 10px 10px 4px 4px;
+  background: color-mix(in srgb, var(--livery) 11%, var(--card));
+  line-height: 1.15;
+  text-align: start;
+}
+
+.seat :global(svg) { flex: none; width: 0.9rem; height: 0.9rem }
+.seat small { margin-inline-start: auto; color: inherit; font-size: 0.7rem; white-space: nowrap }
+.name { overflow-wrap: anywhere; white-space: normal }
+.flying { background: var(--livery); color: var(--card) }
+.flying .name { font-weight: 700 }
+
+.vacant {
+  justify-content: center;
+  border: 1px dashed var(--border);
+  background: none;
+  color: var(--muted-foreground);
+  font-size: 0.75rem;
+}
+
+/* In a narrow cabin, the names need the room more than the weights do. */
+@container (width < 15.5rem) {
+  .seat small { display: none }
+}
