@@ -1,5 +1,5 @@
 import test_tabs { css, open_tab }
-import ./browsing { open_weekend, seated }
+import ./browsing { open_weekend, seated, totals }
 
 with test_tabs
 
@@ -43,4 +43,20 @@ test "an impossible leg is left open, with the reason" {
     "Pipit needs 77 L with the reserve, and its tanks hold 72 L.",
     "A leg of up to 245 nm would work.",
   ]
+}
+
+test "the chart shows each pilot's flights, and how far apart they are" {
+  tab = open_weekend()
+  expect tab.texts(css(".share .who")) == ["Ann", "Bob", "Cy", "Di"]
+  expect totals(tab) == "40 60 30 80"
+  expect tab.texts(css("aside dd")) == ["53 min", "50 min apart"]
+  expect tab.texts(css(".flight")) == ["2", "1", "2", "1"]
+  expect tab.attribute(css(".share:nth-child(1) .livery-1"), "style") == "width: 50%;"
+  expect tab.attribute(css(".share:nth-child(2) .livery-0"), "style") == "width: 75%;"
+  expect tab.attribute(css(".share:nth-child(2) i"), "style") == "left: 66.25%;"
+  expect tab.count(css("aside .warning")) == 0
+}
+
+test "the chart says when it leaves out an open leg" {
+  expect open_tab("/").texts(css("aside .warning")) == ["This leaves out 1 open leg."]
 }

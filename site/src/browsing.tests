@@ -15,3 +15,8 @@ pub fn open_weekend() -> BrowserTab { open_with(weekend_sheet()) }
 
 // Everyone on a leg, aircraft by aircraft, with each pilot before their passengers.
 pub fn seated(tab: BrowserTab, leg: Int) -> List<Text> { tab.texts(css("#leg-{leg} .seat .name")) }
+
+// Each pilot's minutes at the controls, as in "40 60 30 80".
+pub fn totals(tab: BrowserTab) -> Text {
+  tab.texts(css(".share .total")).join(" ").replace(" min", "")
+}

@@ -3,10 +3,12 @@ import ../sheet { Seating }
 import ../tour { Leg }
 import ../words
 import ./crew_box { CrewBox, Legend }
+import ./fairness { Fairness }
 import ./open_leg { OpenLeg }
 
 pub view CrewSheet() {
   <div class="sheet">
+    <div class="summary"><Fairness/></div>
     <div class="legs">
       <Legend/>
       for at, leg in state.tour.legs {

@@ -1,0 +1,51 @@
+// The sheet from each pilot's side: where they sit on each leg, and how much flying that makes.
+import ./sheet { Sheet, minutes_on_leg }
+import ./tour { Aircraft, Crew, Leg, PilotId }
+
+// One pilot's seat on one leg. `column` is the aircraft's position, and a passenger has 0 minutes.
+pub data Stint {
+  key leg_number: Int,
+  leg: Leg,
+  column: Int,
+  aircraft: Aircraft,
+  crew: Crew,
+  minutes: Int,
+}
+
+// Open legs are left out.
+pub fn stints(sheet: Sheet, person: PilotId) -> List<Stint> {
+  club = sheet.tour.club
+  var found = List<Stint>()
+  for at, leg in sheet.tour.legs {
+    crews = sheet.seatings[at] else continue
+    column = crews.find_where(crew => crew.has(person)) else continue
+    found.push(Stint {
+      leg_number: at + 1,
+      leg,
+      column,
+      aircraft: club.aircraft[column],
+      crew: crews[column],
+      minutes: minutes_on_leg(club, leg, crews, person),
+    })
+  }
+
+  found
+}
+
+// The minutes between whoever flies the most and whoever flies the least.
+pub fn gap(sheet: Sheet) -> Int {
+  minutes = flyers_minutes(sheet)
+  (minutes.max() else 0) - (minutes.min() else 0)
+}
+
+// What each would fly if the minutes could be cut up freely, to the nearest minute.
+pub fn even_share(sheet: Sheet) -> Int {
+  minutes = flyers_minutes(sheet)
+  if minutes.is_empty() { 0 } else { (minutes.sum() + minutes.size / 2) / minutes.size }
+}
+
+// Someone who isn't permitted to fly anything is along for the ride, and has no share.
+fn flyers_minutes(sheet: Sheet) -> List<Int> {
+  flyers = sheet.tour.club.pilots.filter(pilot => not pilot.permitted.is_empty())
+  flyers.map(pilot => sheet.minutes(pilot.id))
+}

@@ -1,0 +1,39 @@
+aside {
+  display: grid;
+  gap: 0.7rem;
+  padding: 1rem 1.1rem;
+  border: 1px solid var(--border);
+  border-radius: 12px;
+  background: var(--card);
+  break-inside: avoid;
+}
+
+dl { display: flex; gap: 1.75rem; margin: 0 }
+dt { color: var(--muted-foreground); font-size: 0.8rem; font-weight: 400 }
+dd { margin: 0; font-size: 1.3rem; font-weight: 700 }
+p { font-size: 0.8rem }
+
+ul {
+  display: grid;
+  grid-template-columns: fit-content(6rem) 1fr auto;
+  gap: 0.3rem 0.6rem;
+  margin: 0;
+  padding: 0;
+}
+
+.share { display: grid; grid-column: 1 / -1; grid-template-columns: subgrid; align-items: center; margin: 0 }
+.who { overflow-wrap: anywhere }
+.total { font-size: 0.8rem; text-align: end; white-space: nowrap }
+.bar { position: relative; display: flex; min-width: 0; height: 1.35rem }
+.bar i { position: absolute; inset-block: -0.25rem; border-left: 1.5px solid var(--foreground) }
+
+.flight {
+  overflow: hidden;
+  border-right: 2px solid var(--card);
+  border-radius: 4px;
+  background: var(--livery);
+  color: var(--card);
+  font-size: 0.7rem;
+  line-height: 1.35rem;
+  text-align: center;
+}

@@ -1,0 +1,52 @@
+// Answers "who gets to fly?" with a bar for each pilot, which has a block for each flight.
+import ../shares
+import ../state
+import ../tour { Pilot }
+import ../words
+
+pub view Fairness() {
+  live even_share = shares.even_share(state.sheet)
+  live most = state.club.pilots.map(pilot => state.sheet.minutes(pilot.id)).max() else 0
+  live open_legs = state.sheet.seatings.count(seating => seating is none)
+
+  <aside aria-label="Minutes at the controls">
+    <h2>"Who gets to fly?"</h2>
+    <dl>
+      <div><dt>"An even share"</dt><dd>"{@even_share} min"</dd></div>
+      <div><dt>"Most to least"</dt><dd>"{shares.gap(state.sheet)} min apart"</dd></div>
+    </dl>
+    <ul>
+      for pilot in state.club.pilots {
+        <Share pilot={pilot} even_share={@even_share} scale={max(@most, 1)}/>
+      }
+    </ul>
+    <p class="muted">"Each block is a leg at the controls. The line marks an even share."</p>
+    if @open_legs > 0 {
+      <p class="warning">"This leaves out {@open_legs.with_noun("open leg", "open legs")}."</p>
+    }
+  </aside>
+}
+
+// `scale` is the minutes that would fill the bar.
+view Share(pilot: Pilot, even_share: Int, scale: Int) {
+  live flights = shares.stints(state.sheet, pilot.id).filter(stint => stint.minutes > 0)
+
+  <li class="share">
+    <span class="who">{pilot.name}</span>
+    <div class="bar">
+      for flight in @flights {
+        <span
+          class="flight livery-{flight.column}"
+          style.width="{percent(flight.minutes, scale)}%"
+          data-tip="{words.route(flight.leg)} in {flight.aircraft.name}, {flight.minutes} min"
+        >
+          {flight.leg_number}
+        </span>
+      }
+      <i style.left="{percent(even_share, scale)}%"></i>
+    </div>
+    <span class="total">"{state.sheet.minutes(pilot.id)} min"</span>
+  </li>
+}
+
+fn percent(part: Int, whole: Int) -> F64 { 100.0 * F64(part) / F64(whole) }
