@@ -1,16 +1,38 @@
+import widgets/shortcuts { Command }
+import widgets/toasts
 import widgets/tooltips
+import ./state
 import ./views/crew_sheet { CrewSheet }
 import ./views/masthead { Masthead }
+import ./views/toolbar { Toolbar }
+
+type Shortcut = undo | redo
+
+const commands = [
+  Command { id: Shortcut.undo, label: "Undo", keys: "mod+z" },
+  Command { id: Shortcut.redo, label: "Redo", keys: "mod+shift+z" },
+]
 
 view Page() {
-  <div>
+  var keys = shortcuts.Listener()
+
+  <div on.keydown={if @keys.press(event, commands) is some(shortcut) { run(shortcut) }}>
     <Masthead/>
+    <div class="controls"><Toolbar/></div>
     <main><CrewSheet/></main>
     <footer>
       "Times are for still air, with nothing added for taxi or climb. Fuel is weighed as avgas, at "
       "0.72 kg a liter, and each leg starts with just the fuel that's shown. Wind, balance and "
       "runways aren't checked. The sample's aircraft and their figures are invented."
     </footer>
+    <toasts.ToastList/>
     <tooltips.Tooltips/>
   </div>
+}
+
+fn run(shortcut: Shortcut) {
+  match shortcut {
+    :undo => state.go_back()
+    :redo => state.go_forward()
+  }
 }

@@ -1,5 +1,7 @@
 import test_tabs { css, open_tab }
-import ./browsing { open_weekend, seated, totals }
+import ./browsing { open_weekend, open_with, seated, totals }
+import ./fixtures { bob, di, in_trainer, weekend }
+import ./planner
 
 with test_tabs
 
@@ -59,4 +61,50 @@ test "the chart shows each pilot's flights, and how far apart they are" {
 
 test "the chart says when it leaves out an open leg" {
   expect open_tab("/").texts(css("aside .warning")) == ["This leaves out 1 open leg."]
+}
+
+test "a reshuffle can be undone and redone" {
+  tab = open_weekend()
+  expect tab.is_disabled("Undo")
+  tab.click("Reshuffle")
+  reshuffled = seated(tab, 1) + seated(tab, 2)
+  expect reshuffled != ["Bob", "Cy", "Di", "Ann", "Cy", "Bob", "Di", "Ann"]
+
+  tab.click("Undo")
+  expect seated(tab, 1) + seated(tab, 2) == ["Bob", "Cy", "Di", "Ann", "Cy", "Bob", "Di", "Ann"]
+  tab.press("control+shift+z")
+  expect seated(tab, 1) + seated(tab, 2) == reshuffled and tab.is_disabled("Redo")
+}
+
+test "a pinned crew survives reshuffles and a reload" {
+  tab = open_tab("/")
+  crew = tab.texts(css("#leg-2 .livery-1 .name"))
+  everyone = tab.texts(css(".seat .name"))
+  tab.click("Pin the crew of Kestrel on leg 2")
+  for _ in 0..3 {
+    tab.click("Reshuffle")
+    tab.reload()
+    expect tab.texts(css("#leg-2 .livery-1.pinned .name")) == crew
+    expect tab.texts(css(".seat .name")) != everyone
+  }
+
+  tab.click("Pin the crew of Kestrel on leg 2")
+  expect tab.count(css(".pinned")) == 0
+}
+
+test "a pin that keeps a leg open can be taken off there, which fills the leg" {
+  var tour = weekend
+  tour.legs[0].pins = [in_trainer(di, [bob])]
+  tab = open_with(planner.deal(tour, 0))
+  expect seated(tab, 1).is_empty()
+  tab.click("Unpin Di and Bob")
+  expect seated(tab, 1).size == 4
+}
+
+test "an undo can't erase what another tab has done" {
+  first = open_weekend()
+  second = open_tab("/")
+  first.click("Pin the crew of Tourer on leg 1")
+  second.click("Pin the crew of Trainer on leg 2")
+  expect first.count(css(".pinned")) == 2 and first.is_disabled("Undo")
 }

@@ -1,12 +1,56 @@
-// The sheet that the page shows, which is kept in the browser.
+// The sheet that the page shows, which is kept in the browser, and its history.
 import storage
+import extra/undo
 import ./planner
 import ./sample
+import ./sheet { Sheet }
+import ./tour { Crew }
 
 const sample_sheet = planner.deal(sample.island_week, 3)
 
-live saved = storage.slot("crew-sheet", sample_sheet)
+var history = undo.History<Sheet>.new()
+
+// After another tab has saved, an undo here would erase its work.
+live saved = storage.slot("crew-sheet", sample_sheet, on.outside_change: @history.clear())
 
 pub live sheet = @saved.value
 pub live tour = @sheet.tour
 pub live club = @tour.club
+pub live can_undo = @history.can_undo()
+pub live can_redo = @history.can_redo()
+
+// Every change goes through here, as one step that can be undone.
+pub fn change(make_change: fn(edit Sheet)) {
+  var next = copy @sheet
+  make_change(edit next)
+  if next == @sheet { return }
+
+  @history.record(@sheet)
+  @saved.set(next)
+}
+
+pub fn go_back() {
+  var next = copy @sheet
+  if @history.undo(edit next) { @saved.set(next) }
+}
+
+pub fn go_forward() {
+  var next = copy @sheet
+  if @history.redo(edit next) { @saved.set(next) }
+}
+
+pub fn reshuffle() {
+  seed = Random.below(1_000_000)
+  change(it => it = planner.deal(it.tour, seed))
+}
+
+pub fn pin(at: Size, crew: Crew) { change(it => it.pin(at, crew)) }
+
+pub fn unpin(at: Size, crew: Crew) {
+  change(it => {
+    it.unpin(at, crew)
+
+    // The pin may have been what kept this leg open.
+    if it.seatings[at] is none { it = planner.revise(it, it.tour) }
+  })
+}

@@ -11,10 +11,14 @@ pub fn name(club: Club, person: PilotId) -> Text {
   club.pilots.first_where(pilot => pilot.id == person)?.name else "Someone who has left"
 }
 
+pub fn names(club: Club, people: [PilotId]) -> Text {
+  listed(people.map(person => name(club, person)))
+}
+
 // Joins names as in "Ann, Bob and Cy".
-pub fn listed(names: [Text]) -> Text {
-  last = names.last() else return ""
-  if names.size == 1 { last } else { "{names[..names.size - 1].join(", ")} and {last}" }
+pub fn listed(items: [Text]) -> Text {
+  last = items.last() else return ""
+  if items.size == 1 { last } else { "{items[..items.size - 1].join(", ")} and {last}" }
 }
 
 pub fn fault(club: Club, aircraft: Aircraft, crew: Crew, found: Fault) -> Text {

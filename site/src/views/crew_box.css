@@ -8,6 +8,12 @@
   background: var(--card);
 }
 
+.pinned { border-color: var(--livery); box-shadow: 0 0 0 1px var(--livery) }
+.pin { margin-inline: auto -0.35rem; color: var(--muted-foreground); font-weight: 400 }
+.pin :global(svg) { rotate: 40deg; transition: rotate 150ms }
+.pinned .pin { background: none; color: var(--livery); font-weight: 700 }
+.pinned .pin :global(svg) { fill: currentColor; rotate: 0deg }
+
 header { display: flex; align-items: center; gap: 0.5rem; min-height: 1.75rem }
 h3 { color: var(--livery); font: 700 0.95rem var(--font-sans); overflow-wrap: anywhere }
 .time, .fuel { color: var(--muted-foreground); white-space: nowrap }

@@ -9,11 +9,22 @@ import ./seats { Seats }
 // With fewer kilograms than this to spare, the figure stands out.
 const tight_margin = 10
 
-pub view CrewBox(leg: Leg, aircraft: Aircraft, crew: Crew, ...article) {
-  <article class="box" ...>
+pub view CrewBox(at: Size, leg: Leg, aircraft: Aircraft, crew: Crew, ...article) {
+  live is_pinned = leg.pins.has(crew)
+
+  <article class="box" class.pinned={@is_pinned} ...>
     <header>
       <h3>{aircraft.name}</h3>
       <span class="time">"{fuel.minutes(aircraft, leg.distance)} min"</span>
+      <button
+        class="pin ghost small"
+        aria-label="Pin the crew of {aircraft.name} on leg {at + 1}"
+        aria-pressed={@is_pinned}
+        on.click={if @is_pinned { state.unpin(at, crew) } else { state.pin(at, crew) }}
+      >
+        <Icon name={icons.pin}/>
+        if @is_pinned { "Pinned" } else { "Pin" }
+      </button>
     </header>
     <Seats aircraft={aircraft} crew={crew}/>
     <Load leg={leg} aircraft={aircraft} crew={crew}/>

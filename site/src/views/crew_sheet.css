@@ -3,11 +3,11 @@
 
 @media screen and (width >= 68rem) {
   .sheet { grid-template-columns: 1fr 22rem }
-  .summary { position: sticky; top: 1rem; order: 1; max-height: calc(100dvh - 2rem); overflow: auto }
+  .summary { position: sticky; top: 4.25rem; order: 1; max-height: calc(100dvh - 5rem); overflow: auto }
 }
 
 .legs { display: grid; gap: 1.5rem; min-width: 0 }
-section { break-inside: avoid; scroll-margin: 1rem }
+section { break-inside: avoid; scroll-margin: 7rem }
 header { display: flex; flex-wrap: wrap; align-items: center; gap: 0 0.6rem; margin-bottom: 0.5rem }
 h2 { font-size: 1.2rem; overflow-wrap: anywhere }
 

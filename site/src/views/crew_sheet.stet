@@ -29,11 +29,11 @@ view LegRow(at: Size, leg: Leg, seating: Seating) {
       <div class="boxes">
         for column, crew in crews {
           aircraft = state.club.aircraft.get(column) else continue
-          <CrewBox leg={leg} aircraft={aircraft} crew={crew} class="livery-{column}"/>
+          <CrewBox at={at} leg={leg} aircraft={aircraft} crew={crew} class="livery-{column}"/>
         }
       </div>
     } else {
-      <OpenLeg leg={leg}/>
+      <OpenLeg at={at} leg={leg}/>
     }
   </section>
 }

@@ -5,7 +5,7 @@ import ../state
 import ../tour { Leg }
 import ../words
 
-pub view OpenLeg(leg: Leg) {
+pub view OpenLeg(at: Size, leg: Leg) {
   live obstacle = obstacles.obstacle(state.club, leg)
   live longest = if @obstacle is some(:out_of_range(_) | :too_heavy(_)) {
     obstacles.longest_possible(state.club, leg)
@@ -25,5 +25,10 @@ pub view OpenLeg(leg: Leg) {
       </p>
       if @longest is some(distance) { <p>"A leg of up to {distance} nm would work."</p> }
     </div>
+    for pin in leg.pins {
+      <button on.click={state.unpin(at, pin)}>
+        <Icon name={icons.pin_off}/>"Unpin {words.names(state.club, pin.everyone())}"
+      </button>
+    }
   </div>
 }

@@ -1,0 +1,40 @@
+import icons { Icon }
+import widgets/toasts
+import ../shares
+import ../state
+
+pub view Toolbar() {
+  <div class="row">
+    <button
+      class="ghost icon"
+      aria-label="Undo"
+      data-tip="Undo"
+      disabled={not state.can_undo}
+      on.click={state.go_back()}
+    >
+      <Icon name={icons.undo_2}/>
+    </button>
+    <button
+      class="ghost icon"
+      aria-label="Redo"
+      data-tip="Redo"
+      disabled={not state.can_redo}
+      on.click={state.go_forward()}
+    >
+      <Icon name={icons.redo_2}/>
+    </button>
+    <button class="primary" on.click={reshuffle()}><Icon name={icons.shuffle}/>"Reshuffle"</button>
+  </div>
+}
+
+fn reshuffle() {
+  before = copy state.sheet
+  state.reshuffle()
+  if state.sheet == before {
+    toasts.show("The reshuffle came out the same.")
+  } else {
+    toasts.show(
+      "Reshuffled. The gap is {shares.gap(state.sheet)} min, and was {shares.gap(before)}."
+    )
+  }
+}
