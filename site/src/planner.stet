@@ -12,7 +12,7 @@ pub fn deal(tour: Tour, seed: Int) -> Sheet {
   // No pin is lost and no figure changes, least of all the reserve.
   claim result.tour == tour
 
-  Sheet(tour, propose(tour, List.filled(tour.legs.size, none), seed))
+  Sheet(copy tour, propose(tour, List.filled(tour.legs.size, none), seed))
 }
 
 // Shares out the flying again after the figures have changed. The crews stay as they were, unless
@@ -20,7 +20,7 @@ pub fn deal(tour: Tour, seed: Int) -> Sheet {
 pub fn revise(earlier: Sheet, tour: Tour) -> Sheet {
   claim result.tour == tour
 
-  Sheet(tour, propose(tour, tour.legs.map(leg => seating_in(earlier, leg)), 0))
+  Sheet(copy tour, propose(tour, tour.legs.map(leg => seating_in(earlier, leg)), 0))
 }
 
 fn seating_in(earlier: Sheet, leg: Leg) -> Seating {

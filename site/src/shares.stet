@@ -25,7 +25,7 @@ pub fn stints(sheet: Sheet, person: PilotId) -> List<Stint> {
       column,
       aircraft: club.aircraft[column],
       crew: crews[column],
-      minutes: minutes_on_leg(club, leg, crews, person),
+      minutes: minutes_on_leg(club, leg, sheet.seatings[at], person),
     })
   }
 

@@ -6,14 +6,12 @@ import ./sample
 import ./sheet { Sheet }
 import ./tour { Crew }
 
-const sample_sheet = planner.deal(sample.island_week, 3)
-
 var history = undo.History<Sheet>.new()
 
 // After another tab has saved, an undo here would erase its work.
-live saved = storage.slot("crew-sheet", sample_sheet, on.outside_change: @history.clear())
+live saved = storage.slot<Sheet?>("crew-sheet", none, on.outside_change: @history.clear())
 
-pub live sheet = @saved.value
+pub live sheet = @saved.value else planner.deal(sample.island_week, 3)
 pub live tour = @sheet.tour
 pub live club = @tour.club
 pub live can_undo = @history.can_undo()
