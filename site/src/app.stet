@@ -2,15 +2,17 @@ import widgets/shortcuts { Command }
 import widgets/toasts
 import widgets/tooltips
 import ./state
+import ./trying
 import ./views/crew_sheet { CrewSheet }
 import ./views/masthead { Masthead }
 import ./views/toolbar { Toolbar }
 
-type Shortcut = undo | redo
+type Shortcut = undo | redo | cancel_swap
 
 const commands = [
   Command { id: Shortcut.undo, label: "Undo", keys: "mod+z" },
   Command { id: Shortcut.redo, label: "Redo", keys: "mod+shift+z" },
+  Command { id: Shortcut.cancel_swap, label: "Cancel the swap", keys: "escape" },
 ]
 
 view Page() {
@@ -34,5 +36,6 @@ fn run(shortcut: Shortcut) {
   match shortcut {
     :undo => state.go_back()
     :redo => state.go_forward()
+    :cancel_swap => trying.cancel()
   }
 }

@@ -31,7 +31,10 @@ pub fn random_leg(edit rng: Rng, club: Club, id: Int) -> Leg {
   if rng.chance(0.5) { return leg }
 
   crews = rng.choice(every_seating(club, Leg { ..leg, distance: 1 })) else return leg
-  Leg { ..leg, pins: rng.sample(crews, 1) }
+  var pins = rng.sample(crews, 1)
+  for edit pin in pins { rng.shuffle(edit pin.passengers) }
+
+  Leg { ..leg, pins }
 }
 
 // Tries everyone in every aircraft, and everyone aboard at its controls.
@@ -42,10 +45,22 @@ pub fn every_seating(club: Club, leg: Leg) -> List<List<Crew>> {
     var aboard = List.filled(count, List<PilotId>())
     for at, pilot in club.pilots { aboard[code / Int(count).pow(at) % count].push(pilot.id) }
 
-    found += every_choice_of_pilots(club, aboard).filter(crews => rules.is_sound(club, leg, crews))
+    for choice in every_choice_of_pilots(club, aboard) {
+      crews = choice.map(crew => in_pinned_order(leg, crew))
+      if rules.is_sound(club, leg, crews) { found.push(crews) }
+    }
   }
 
   found
+}
+
+// Only one order of passengers is tried, so for a pinned crew it has to be the pin's.
+fn in_pinned_order(leg: Leg, crew: Crew) -> Crew {
+  pin = leg.pin_for(crew.aircraft) else return crew
+  is_same = pin.pilot == crew.pilot
+    and pin.passengers.size == crew.passengers.size
+    and pin.passengers.all(id => crew.passengers.has(id))
+  if is_same { pin } else { crew }
 }
 
 fn every_choice_of_pilots(club: Club, aboard: [List<PilotId>]) -> List<List<Crew>> {

@@ -40,7 +40,7 @@ fn can_be_flown(club: Club, leg: Leg) -> Bool {
 
 fn blame_pins(club: Club, leg: Leg) -> Obstacle {
   for aircraft in club.aircraft {
-    pin = leg.pins.first_where(crew => crew.aircraft == aircraft.id) else continue
+    pin = leg.pin_for(aircraft.id) else continue
     if rules.fault(club, aircraft, leg.distance, pin) is some(fault) {
       return :faulty_pin(aircraft, pin, fault)
     }

@@ -7,12 +7,26 @@ import ./sharing { Stage }
 import ./sheet { Seating, Sheet }
 import ./tour { Club, Leg, Tour }
 
-// Deals every crew that isn't pinned afresh. Each seed gives its own sheet.
+// Fills in a sheet from nothing. Each seed gives its own.
 pub fn deal(tour: Tour, seed: Int) -> Sheet {
-  // No pin is lost and no figure changes, least of all the reserve.
   claim result.tour == tour
 
   Sheet(copy tour, propose(tour, List.filled(tour.legs.size, none), seed))
+}
+
+// Deals every crew that isn't pinned afresh.
+pub fn reshuffle(edit sheet: Sheet, seed: Int) {
+  // No pin is lost and no figure changes, least of all the reserve.
+  claim sheet.tour == old sheet.tour
+
+  // A leg that was filled is still filled, and has all its pinned crews.
+  claim every at, before in old sheet.seatings {
+    before is none
+      or (sheet.seatings[at] is some(crews)
+        and every pin in sheet.tour.legs[at].pins { crews.has(pin) })
+  }
+
+  sheet.adopt(deal(sheet.tour, seed))
 }
 
 // Shares out the flying again after the figures have changed. The crews stay as they were, unless
@@ -39,7 +53,8 @@ fn propose(tour: Tour, earlier: [Seating], seed: Int) -> List<Seating> {
 
   for stage, lineup in lineups {
     if lineup == start[stage] { continue }
-    seatings[flown[stage]] = crews_for(club, flown_by(stages[stage].cabins, lineup), scales)
+    seatings[flown[stage]] =
+      crews_for(club, legs[flown[stage]], flown_by(stages[stage].cabins, lineup), scales)
   }
 
   seatings
@@ -53,12 +68,12 @@ fn any_seating(club: Club, leg: Leg, earlier: Seating, scales: Scales) -> Seatin
 
     lineup = lineup_of(club, crews)
     if lineup.size == cabins.size
-        and crews_for(club, flown_by(cabins, lineup), scales) is some(reseated) {
+        and crews_for(club, leg, flown_by(cabins, lineup), scales) is some(reseated) {
       return reseated
     }
   }
 
-  crews_for(club, cabins, scales)
+  crews_for(club, leg, cabins, scales)
 }
 
 fn stage_for(club: Club, leg: Leg) -> Stage {

@@ -20,7 +20,7 @@ fn cabin_for(club: Club, leg: Leg, aircraft: Aircraft) -> Cabin {
   permitted = group_where(club, pilot => pilot.permitted.has(aircraft.id))
 
   // A pinned crew is aboard already, and has no seat left for anyone else.
-  if leg.pins.first_where(pin => pin.aircraft == aircraft.id) is some(pin) {
+  if leg.pin_for(aircraft.id) is some(pin) {
     return Cabin {
       seats: min(aircraft.seats, pin.everyone().size),
       room,
@@ -51,9 +51,11 @@ pub fn flown_by(cabins: [Cabin], lineup: [Int]) -> List<Cabin> {
 }
 
 // Seats everyone so that the tightest aircraft has as much load to spare as it can.
-pub fn crews_for(club: Club, cabins: [Cabin], scales: Scales) -> Seating {
+pub fn crews_for(club: Club, leg: Leg, cabins: [Cabin], scales: Scales) -> Seating {
   groups = try packing.pack_roomiest(cabins, scales)
   List.filled_by(groups.size, at => {
+    if leg.pin_for(club.aircraft[at].id) is some(pin) { return pin }
+
     pilot = club.pilots[(groups[at] & cabins[at].may_fly).trailing_zeros()].id
     var crew = Crew { aircraft: club.aircraft[at].id, pilot }
     for position, person in club.pilots {

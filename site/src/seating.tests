@@ -3,13 +3,13 @@ import ./fixtures { ann, bob, cy, di, in_tourer, in_trainer, outward, small_club
 import ./model
 
 fn seat(club: Club, leg: Leg) -> Seating {
-  crews_for(club, cabins_for(club, leg), scales_for(club))
+  crews_for(club, leg, cabins_for(club, leg), scales_for(club))
 }
 
 test "passengers go where they leave the tightest aircraft the most to spare" {
   // With Di beside Ann, the Trainer has 20 kg to spare. With Di in the Tourer, that has only 4.
   cabins = flown_by(cabins_for(small_club, outward), [2, 0])
-  expect crews_for(small_club, cabins, scales_for(small_club)) is some(crews)
+  expect crews_for(small_club, outward, cabins, scales_for(small_club)) is some(crews)
     and crews == [in_tourer(cy, [bob]), in_trainer(ann, [di])]
 }
 

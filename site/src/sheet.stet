@@ -47,6 +47,15 @@ pub fn Sheet.seat(edit self, at: Size, crews: List<Crew>) -> Bool {
   true
 }
 
+// Takes the crews of another sheet for the same tour, except where that has an open leg.
+pub fn Sheet.adopt(edit self, other: Sheet) {
+  proved require other.tour == @tour
+
+  @seatings = List.filled_by(@seatings.size, at => {
+    if other.seatings[at] is none { @seatings[at] } else { other.seatings[at] }
+  })
+}
+
 // Pins a crew that's on the sheet.
 pub fn Sheet.pin(edit self, at: Size, crew: Crew) {
   require at < @seatings.size

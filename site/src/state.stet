@@ -39,7 +39,7 @@ pub fn go_forward() {
 
 pub fn reshuffle() {
   seed = Random.below(1_000_000)
-  change(it => it = planner.deal(it.tour, seed))
+  change(it => planner.reshuffle(edit it, seed))
 }
 
 pub fn pin(at: Size, crew: Crew) { change(it => it.pin(at, crew)) }

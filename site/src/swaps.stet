@@ -44,6 +44,16 @@ fn moved(crew: Crew, mover: PilotId, to: AircraftId) -> Crew {
   Crew { ..crew, passengers: if crew.aircraft == to { others + [mover] } else { others } }
 }
 
+// Only a passenger can take an empty seat, since someone has to stay at the controls.
+pub fn Swap.is_worth_trying(self, sheet: Sheet) -> Bool {
+  crews = (sheet.seatings.get(@at) else none) else return false
+  match @target {
+    :person(other) => other != @mover
+    :empty_seat(aircraft) =>
+      crews.any(crew => crew.aircraft != aircraft and crew.passengers.has(@mover))
+  }
+}
+
 pub fn Swap.is_allowed(self, sheet: Sheet) -> Bool {
   crews = @crews(sheet) else return false
   rules.is_sound(sheet.tour.club, sheet.tour.legs[@at], crews)

@@ -66,3 +66,7 @@ pub fn Crew.everyone(self) -> List<PilotId> { [@pilot] + @passengers }
 pub fn Crew.has(self, person: PilotId) -> Bool { @pilot == person or @passengers.has(person) }
 
 pub fn Club.seats(self) -> Int { @aircraft.sum(aircraft => Int(aircraft.seats)) }
+
+pub fn Leg.pin_for(self, aircraft: AircraftId) -> Crew? {
+  @pins.first_where(pin => pin.aircraft == aircraft)
+}

@@ -2,6 +2,7 @@
 import ./fuel
 import ./obstacles { Obstacle }
 import ./rules { Fault }
+import ./swaps { Effect, Swap }
 import ./tour { Aircraft, Club, Crew, Leg, PilotId }
 
 pub fn route(leg: Leg) -> Text { "{leg.from} to {leg.to}" }
@@ -51,4 +52,28 @@ pub fn obstacle(club: Club, leg: Leg, found: Obstacle) -> Text {
 
 pub fn day_and_distance(leg: Leg) -> Text {
   if leg.day.is_empty() { "{leg.distance} nm" } else { "{leg.day} · {leg.distance} nm" }
+}
+
+pub fn signed(number: Int) -> Text {
+  if number < 0 { "−{-number}" } else { "+{number}" }
+}
+
+pub fn swap(club: Club, tried: Swap) -> Text {
+  match tried.target {
+    :person(other) => "swap {names(club, [tried.mover, other])}"
+    :empty_seat(id) => {
+      aircraft = club.aircraft.first_where(it => it.id == id)?.name else "an empty seat"
+      "move {name(club, tried.mover)} to {aircraft}"
+    }
+  }
+}
+
+pub fn effect(club: Club, found: Effect) -> Text {
+  Effect { aircraft, crew, spare_before, spare_after, .. } = found
+  if found.is_pinned {
+    return "The crew of {aircraft.name} is pinned. Unpin it first."
+  }
+
+  if found.fault is some(cause) { return fault(club, aircraft, crew, cause) }
+  "{aircraft.name} can carry it, with {spare_after} kg to spare (now {spare_before})."
 }

@@ -26,7 +26,7 @@ pub view CrewBox(at: Size, leg: Leg, aircraft: Aircraft, crew: Crew, ...article)
         if @is_pinned { "Pinned" } else { "Pin" }
       </button>
     </header>
-    <Seats aircraft={aircraft} crew={crew}/>
+    <Seats at={at} aircraft={aircraft} crew={crew}/>
     <Load leg={leg} aircraft={aircraft} crew={crew}/>
   </article>
 }

@@ -7,7 +7,9 @@
 }
 
 .legs { display: grid; gap: 1.5rem; min-width: 0 }
-section { break-inside: avoid; scroll-margin: 7rem }
+.legs:has(:global(.dock)) { padding-bottom: 8rem }
+.guide { display: flex; flex-wrap: wrap; justify-content: space-between; gap: 0.3rem 1rem }
+section { break-inside: avoid; scroll-margin: 7rem; outline: none }
 header { display: flex; flex-wrap: wrap; align-items: center; gap: 0 0.6rem; margin-bottom: 0.5rem }
 h2 { font-size: 1.2rem; overflow-wrap: anywhere }
 

@@ -5,12 +5,16 @@ import ../words
 import ./crew_box { CrewBox, Legend }
 import ./fairness { Fairness }
 import ./open_leg { OpenLeg }
+import ./swap_dock { SwapDock }
 
 pub view CrewSheet() {
   <div class="sheet">
     <div class="summary"><Fairness/></div>
     <div class="legs">
-      <Legend/>
+      <div class="guide">
+        <p>"Choose two seats on a leg to try a swap. Pin a crew to keep it."</p>
+        <Legend/>
+      </div>
       for at, leg in state.tour.legs {
         <LegRow at={at} leg={leg} seating={state.sheet.seatings.get(at) else none}/>
       }
@@ -19,7 +23,7 @@ pub view CrewSheet() {
 }
 
 view LegRow(at: Size, leg: Leg, seating: Seating) {
-  <section id="leg-{at + 1}" aria-label="Leg {at + 1}">
+  <section id="leg-{at + 1}" aria-label="Leg {at + 1}" tabindex="-1">
     <header>
       <span class="leg-number">{at + 1}</span>
       <h2>{words.route(leg)}</h2>
@@ -35,5 +39,6 @@ view LegRow(at: Size, leg: Leg, seating: Seating) {
     } else {
       <OpenLeg at={at} leg={leg}/>
     }
+    <SwapDock at={at}/>
   </section>
 }

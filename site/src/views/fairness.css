@@ -37,3 +37,15 @@ ul {
   line-height: 1.35rem;
   text-align: center;
 }
+
+.change {
+  position: absolute;
+  inset: 0 -0.3rem 0 auto;
+  padding: 0 0.4rem;
+  border-radius: 1rem;
+  outline: 2px solid var(--card);
+  background: var(--beacon);
+  color: var(--night);
+  font-size: 0.8rem;
+  line-height: 1.35rem;
+}

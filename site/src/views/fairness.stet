@@ -2,6 +2,7 @@
 import ../shares
 import ../state
 import ../tour { Pilot }
+import ../trying
 import ../words
 
 pub view Fairness() {
@@ -30,6 +31,7 @@ pub view Fairness() {
 // `scale` is the minutes that would fill the bar.
 view Share(pilot: Pilot, even_share: Int, scale: Int) {
   live flights = shares.stints(state.sheet, pilot.id).filter(stint => stint.minutes > 0)
+  live gain = trying.swap.map(swap => swap.gain(state.sheet, pilot.id)) else 0
 
   <li class="share">
     <span class="who">{pilot.name}</span>
@@ -44,6 +46,7 @@ view Share(pilot: Pilot, even_share: Int, scale: Int) {
         </span>
       }
       <i style.left="{percent(even_share, scale)}%"></i>
+      if @gain != 0 { <b class="change">{words.signed(@gain)}</b> }
     </div>
     <span class="total">"{state.sheet.minutes(pilot.id)} min"</span>
   </li>

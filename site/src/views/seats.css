@@ -1,6 +1,7 @@
 .cabin { display: grid; grid-template-columns: 1fr 1fr; gap: 0.35rem; container-type: inline-size }
 
 .seat {
+  position: relative;
   display: flex;
   align-items: center;
   gap: 0.3rem;
@@ -26,6 +27,26 @@
   background: none;
   color: var(--muted-foreground);
   font-size: 0.75rem;
+}
+
+.seat:enabled { cursor: pointer }
+.seat:enabled:hover { border-color: var(--livery) }
+.seat:disabled { opacity: 1; cursor: default }
+.refused { opacity: 0.5 }
+.seat[aria-pressed="true"] { opacity: 1; box-shadow: 0 0 0 1px var(--card), 0 0 0 4px var(--beacon) }
+
+.works::after {
+  content: "✓";
+  position: absolute;
+  inset: -0.4rem -0.25rem auto auto;
+  z-index: 1;
+  width: 1rem;
+  border-radius: 50%;
+  outline: 2px solid var(--card);
+  background: var(--success);
+  color: var(--card);
+  font: 700 0.7rem / 1rem var(--font-sans);
+  text-align: center;
 }
 
 /* In a narrow cabin, the names need the room more than the weights do. */

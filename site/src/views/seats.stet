@@ -1,20 +1,57 @@
-// The cabin of one aircraft, with the pilot in the front left seat.
+// The cabin of one aircraft, with the pilot in the front left seat. Each seat is a button, for
+// swaps.
 import icons { Icon }
 import ../state
+import ../swaps { Target }
 import ../tour { Aircraft, Crew }
+import ../trying { Held }
 
-pub view Seats(aircraft: Aircraft, crew: Crew) {
+pub view Seats(at: Size, aircraft: Aircraft, crew: Crew) {
+  place = "{aircraft.name} on leg {at + 1}"
+  people = crew.everyone().filter_map(id => state.club.pilots.first_where(pilot => pilot.id == id))
+
   <div class="cabin">
-    for id in crew.everyone() key Int(id) {
-      person = state.club.pilots.first_where(pilot => pilot.id == id) else continue
-      <div class="seat" class.flying={id == crew.pilot}>
-        if id == crew.pilot { <Icon name={icons.plane}/> }
+    for position, person in people key position {
+      is_flying = person.id == crew.pilot
+      doing = if is_flying { "flying" } else { "riding in" }
+      <Seat
+        at={at}
+        seat={:person(person.id)}
+        class.flying={is_flying}
+        aria-label="{person.name}, {doing} {place}"
+      >
+        if is_flying { <Icon name={icons.plane}/> }
         <span class="name">{person.name}</span>
         <small>"{person.weight} kg"</small>
-      </div>
+      </Seat>
     }
-    for _ in crew.everyone().size..aircraft.seats {
-      <div class="seat vacant">"Empty"</div>
+    for position in people.size..aircraft.seats {
+      <Seat
+        at={at}
+        seat={:empty_seat(aircraft.id)}
+        class="vacant"
+        aria-label="Empty seat {position + 1} in {place}"
+      >
+        "Empty"
+      </Seat>
     }
   </div>
+}
+
+view Seat(at: Size, seat: Target, children: view(), ...button) {
+  live swap = trying.swap_with(at, seat)
+  live would_work = @swap.map(it => it.is_allowed(state.sheet))
+  live is_held = seat is :person(mover) and trying.held == Held { at, mover }
+
+  <button
+    class="seat plain"
+    class.works={@would_work == true}
+    class.refused={@would_work == false}
+    aria-pressed={@is_held or (@swap is not none and @swap == trying.swap)}
+    disabled={seat is :empty_seat(_) and @swap is none}
+    on.click={trying.choose(at, seat)}
+    ...
+  >
+    children()
+  </button>
 }
