@@ -5,7 +5,7 @@ import ./rules
 import ./seating { Lineup, cabins_for, crews_for, flown_by, lineup_of }
 import ./sharing { Stage }
 import ./sheet { Seating, Sheet }
-import ./tour { Club, Leg, Tour }
+import ./tour { Aircraft, Club, Leg, Pilot, Tour }
 
 // Fills in a sheet from nothing. Each seed gives its own.
 pub fn deal(tour: Tour, seed: Int) -> Sheet {
@@ -34,7 +34,21 @@ pub fn reshuffle(edit sheet: Sheet, seed: Int) {
 pub fn revise(earlier: Sheet, tour: Tour) -> Sheet {
   claim result.tour == tour
 
-  Sheet(copy tour, propose(tour, tour.legs.map(leg => seating_in(earlier, leg)), 0))
+  seatings = tour.legs.map(leg => seating_in(earlier, leg))
+  if figures_of(tour) == figures_of(earlier.tour) { return Sheet(copy tour, seatings) }
+  Sheet(copy tour, propose(tour, seatings, 0))
+}
+
+// Leaves out names and the legs' order, so that mending a typo doesn't undo a swap made by hand.
+fn figures_of(tour: Tour) -> (Club, List<Leg>) {
+  club = Club {
+    aircraft: tour.club.aircraft.map(aircraft => Aircraft { ..aircraft, name: "-" }),
+    pilots: tour.club.pilots.map(pilot => Pilot { ..pilot, name: "-" }),
+    reserve: tour.club.reserve,
+  }
+
+  legs = tour.legs.map(leg => Leg { ..leg, day: "", from: "-", to: "-" })
+  (club, legs.sorted_by(leg => Int(leg.id)))
 }
 
 fn seating_in(earlier: Sheet, leg: Leg) -> Seating {

@@ -80,3 +80,15 @@ test "a pinned crew that no longer fits keeps its pin, and opens its leg until i
 test "an empty tour has an empty sheet" {
   expect deal(Tour { title: "Empty" }, 0).seatings.is_empty()
 }
+
+test "new names and a new order leave even an unfair sheet's crews alone" {
+  unfair = weekend_sheet()
+  var tour = copy unfair.tour
+  tour.club.pilots[0].name = "Anne"
+  tour.legs.reverse()
+  expect revise(unfair, tour).seatings == unfair.seatings.reversed()
+
+  tour.club.reserve = 39
+  expect squares(revise(Sheet(unfair.tour, [usual_crews, usual_crews]), tour))
+    == least_squares(tour)
+}

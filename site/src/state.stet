@@ -46,9 +46,10 @@ pub fn pin(at: Size, crew: Crew) { change(it => it.pin(at, crew)) }
 
 pub fn unpin(at: Size, crew: Crew) {
   change(it => {
+    before = copy it
     it.unpin(at, crew)
 
     // The pin may have been what kept this leg open.
-    if it.seatings[at] is none { it = planner.revise(it, it.tour) }
+    if it.seatings[at] is none { it = planner.revise(before, it.tour) }
   })
 }
