@@ -21,3 +21,16 @@ h2 { font-family: var(--font-heading); font-size: 1.3rem; letter-spacing: 0 }
 .livery-2 { --livery: light-dark(#27734d, #78cc9f) }
 .livery-3 { --livery: light-dark(#7a4bab, #c4a2ec) }
 .livery-4 { --livery: light-dark(#856500, #dec260) }
+
+/* A screen on which the tour's figures are entered. */
+.setup {
+  display: grid;
+  grid-template-columns: minmax(0, 1fr);
+  gap: 1rem;
+  max-width: 62rem;
+  margin-inline: auto;
+  padding: clamp(0.9rem, 2vw, 1.5rem);
+  border: 1px solid var(--border);
+  border-radius: 12px;
+  background: var(--card);
+}

@@ -1,11 +1,18 @@
 import widgets/shortcuts { Command }
+import widgets/tabs
 import widgets/toasts
 import widgets/tooltips
 import ./state
 import ./trying
 import ./views/crew_sheet { CrewSheet }
 import ./views/masthead { Masthead }
+import ./views/pilots { Pilots }
 import ./views/toolbar { Toolbar }
+
+table Screen | label: Str {
+  sheet      | "Crew sheet"
+  pilots     | "Pilots"
+}
 
 type Shortcut = undo | redo | cancel_swap
 
@@ -16,12 +23,31 @@ const commands = [
 ]
 
 view Page() {
+  var screen = Screen.sheet
   var keys = shortcuts.Listener()
 
   <div on.keydown={if @keys.press(event, commands) is some(shortcut) { run(shortcut) }}>
     <Masthead/>
-    <div class="controls"><Toolbar/></div>
-    <main><CrewSheet/></main>
+    <div class="controls">
+      <tabs.Tabs
+        id="screens"
+        aria-label="Screens"
+        items={Screen.all}
+        selected={@screen}
+        on.select={@screen = value}
+      >
+        view label(choice) { {choice.label} }
+      </tabs.Tabs>
+      <Toolbar/>
+    </div>
+    <main>
+      <tabs.Panel id="screens">
+        match @screen {
+          :sheet => <CrewSheet/>
+          :pilots => <Pilots/>
+        }
+      </tabs.Panel>
+    </main>
     <footer>
       "Times are for still air, with nothing added for taxi or climb. Fuel is weighed as avgas, at "
       "0.72 kg a liter, and each leg starts with just the fuel that's shown. Wind, balance and "

@@ -20,3 +20,8 @@ pub fn seated(tab: BrowserTab, leg: Int) -> List<Text> { tab.texts(css("#leg-{le
 pub fn totals(tab: BrowserTab) -> Text {
   tab.texts(css(".share .total")).join(" ").replace(" min", "")
 }
+
+// One column of the table that's showing, counting from 1.
+pub fn cells(tab: BrowserTab, column: Int) -> Text {
+  tab.texts(css("tbody tr > :nth-child({column})")).join(", ")
+}

@@ -34,7 +34,7 @@ pub fn reshuffle(edit sheet: Sheet, seed: Int) {
 pub fn revise(earlier: Sheet, tour: Tour) -> Sheet {
   claim result.tour == tour
 
-  seatings = tour.legs.map(leg => seating_in(earlier, leg))
+  seatings = tour.legs.map(leg => earlier.seating_of(leg.id))
   if figures_of(tour) == figures_of(earlier.tour) { return Sheet(copy tour, seatings) }
   Sheet(copy tour, propose(tour, seatings, 0))
 }
@@ -49,10 +49,6 @@ fn figures_of(tour: Tour) -> (Club, List<Leg>) {
 
   legs = tour.legs.map(leg => Leg { ..leg, day: "", from: "-", to: "-" })
   (club, legs.sorted_by(leg => Int(leg.id)))
-}
-
-fn seating_in(earlier: Sheet, leg: Leg) -> Seating {
-  earlier.seatings[try earlier.tour.legs.find_where(other => other.id == leg.id)]
 }
 
 fn propose(tour: Tour, earlier: [Seating], seed: Int) -> List<Seating> {

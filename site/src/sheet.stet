@@ -2,7 +2,7 @@
 import json { Json }
 import ./fuel
 import ./rules { is_sound }
-import ./tour { Club, Crew, Leg, PilotId, Tour }
+import ./tour { Club, Crew, Leg, LegId, PilotId, Tour }
 
 // The crews of one leg, in the order of the aircraft, or none if the leg is open.
 pub type Seating = List<Crew>?
@@ -75,6 +75,10 @@ pub fn Sheet.unpin(edit self, at: Size, crew: Crew) {
 
   // allow(slow-guard): a tour has only a few legs.
   @tour.legs[at].pins = @tour.legs[at].pins.filter(pin => pin != crew)
+}
+
+pub fn Sheet.seating_of(self, id: LegId) -> Seating {
+  @seatings[try @tour.legs.find_where(leg => leg.id == id)]
 }
 
 // A pilot's minutes at the controls on one leg, if it has these crews.

@@ -4,7 +4,7 @@ import extra/undo
 import ./planner
 import ./sample
 import ./sheet { Sheet }
-import ./tour { Crew }
+import ./tour { Crew, Tour }
 
 var history = undo.History<Sheet>.new()
 
@@ -35,6 +35,12 @@ pub fn go_back() {
 pub fn go_forward() {
   var next = copy @sheet
   if @history.redo(edit next) { @saved.set(next) }
+}
+
+pub fn revise(make_change: fn(edit Tour)) {
+  var next = copy @tour
+  make_change(edit next)
+  change(it => it = planner.revise(it, next))
 }
 
 pub fn reshuffle() {

@@ -70,3 +70,5 @@ pub fn Club.seats(self) -> Int { @aircraft.sum(aircraft => Int(aircraft.seats)) 
 pub fn Leg.pin_for(self, aircraft: AircraftId) -> Crew? {
   @pins.first_where(pin => pin.aircraft == aircraft)
 }
+
+pub fn Club.pilot(self, id: PilotId) -> Pilot? { @pilots.first_where(pilot => pilot.id == id) }

@@ -1,7 +1,9 @@
 // How the page words its figures and its reasons.
+import unicode
 import ./fuel
 import ./obstacles { Obstacle }
 import ./rules { Fault }
+import ./sheet { Sheet }
 import ./swaps { Effect, Swap }
 import ./tour { Aircraft, Club, Crew, Leg, PilotId }
 
@@ -9,7 +11,7 @@ pub fn route(leg: Leg) -> Text { "{leg.from} to {leg.to}" }
 
 // Only a pin in a file that was edited by hand can name someone who isn't in the club.
 pub fn name(club: Club, person: PilotId) -> Text {
-  club.pilots.first_where(pilot => pilot.id == person)?.name else "Someone who has left"
+  club.pilot(person)?.name else "Someone who has left"
 }
 
 pub fn names(club: Club, people: [PilotId]) -> Text {
@@ -76,4 +78,30 @@ pub fn effect(club: Club, found: Effect) -> Text {
 
   if found.fault is some(cause) { return fault(club, aircraft, crew, cause) }
   "{aircraft.name} can carry it, with {spare_after} kg to spare (now {spare_before})."
+}
+
+pub fn is_same_name(taken: Str, typed: Text?) -> Bool {
+  unicode.name_key(taken) == unicode.name_key((typed else return false).trim())
+}
+
+// A sentence for each thing that a change of figures did to the sheet.
+pub fn consequences(before: Sheet, after: Sheet) -> List<Text> {
+  pins_lost = before.tour.legs.sum(leg => leg.pins.size) - after.tour.legs.sum(leg => leg.pins.size)
+  recrewed = after.tour.legs.count(leg => {
+    after.seating_of(leg.id) is not none and after.seating_of(leg.id) != before.seating_of(leg.id)
+  })
+
+  open = after.seatings.count(seating => seating is none)
+
+  var said = List<Text>()
+  if pins_lost > 0 {
+    said.push("That took away {pins_lost.with_noun("pinned crew", "pinned crews")}.")
+  }
+
+  if recrewed > 0 {
+    said.push("{recrewed.with_noun("leg has", "legs have")} new crews.")
+  }
+
+  if open > 0 { said.push("{open.with_noun("leg is", "legs are")} open.") }
+  said
 }

@@ -8,7 +8,7 @@ import ../trying { Held }
 
 pub view Seats(at: Size, aircraft: Aircraft, crew: Crew) {
   place = "{aircraft.name} on leg {at + 1}"
-  people = crew.everyone().filter_map(id => state.club.pilots.first_where(pilot => pilot.id == id))
+  people = crew.everyone().filter_map(id => state.club.pilot(id))
 
   <div class="cabin">
     for position, person in people key position {
