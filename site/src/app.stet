@@ -5,12 +5,14 @@ import widgets/tooltips
 import ./state
 import ./trying
 import ./views/crew_sheet { CrewSheet }
+import ./views/fleet { Fleet }
 import ./views/masthead { Masthead }
 import ./views/pilots { Pilots }
 import ./views/toolbar { Toolbar }
 
 table Screen | label: Str {
   sheet      | "Crew sheet"
+  aircraft   | "Aircraft"
   pilots     | "Pilots"
 }
 
@@ -44,6 +46,7 @@ view Page() {
       <tabs.Panel id="screens">
         match @screen {
           :sheet => <CrewSheet/>
+          :aircraft => <Fleet/>
           :pilots => <Pilots/>
         }
       </tabs.Panel>

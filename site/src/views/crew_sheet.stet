@@ -5,11 +5,12 @@ import ../words
 import ./crew_box { CrewBox, Legend }
 import ./fairness { Fairness }
 import ./open_leg { OpenLeg }
+import ./reserve { ReserveField }
 import ./swap_dock { SwapDock }
 
 pub view CrewSheet() {
   <div class="sheet">
-    <div class="summary"><Fairness/></div>
+    <div class="summary"><Fairness/><ReserveField/></div>
     <div class="legs">
       <div class="guide">
         <p>"Choose two seats on a leg to try a swap. Pin a crew to keep it."</p>

@@ -1,0 +1,1 @@
+.call-sign { color: var(--livery) }

@@ -1,0 +1,20 @@
+import test_tabs { css }
+import ../browsing { open_weekend }
+
+with test_tabs
+
+test "a larger reserve takes more fuel, and opens a leg that can't keep it" {
+  tab = open_weekend()
+  tab.type("Fuel reserve on landing", "164")
+  tab.press("enter")
+  expect tab.texts(css("#leg-2 .fuel")) == ["97 L with reserve", "68 L with reserve"]
+  expect tab.is_visible("Trainer needs 82 L with the reserve, and its tanks hold 80 L.")
+}
+
+test "a reserve that makes no sense is turned down" {
+  tab = open_weekend()
+  tab.type("Fuel reserve on landing", each("", "-5", "lots", "999"))
+  tab.press("tab")
+  expect tab.is_visible("40 min reserve") and tab.is_disabled("Undo")
+  expect tab.value("Fuel reserve on landing") == "40"
+}
