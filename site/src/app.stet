@@ -6,12 +6,14 @@ import ./state
 import ./trying
 import ./views/crew_sheet { CrewSheet }
 import ./views/fleet { Fleet }
+import ./views/legs { Legs }
 import ./views/masthead { Masthead }
 import ./views/pilots { Pilots }
 import ./views/toolbar { Toolbar }
 
 table Screen | label: Str {
   sheet      | "Crew sheet"
+  legs       | "Legs"
   aircraft   | "Aircraft"
   pilots     | "Pilots"
 }
@@ -46,6 +48,7 @@ view Page() {
       <tabs.Panel id="screens">
         match @screen {
           :sheet => <CrewSheet/>
+          :legs => <Legs/>
           :aircraft => <Fleet/>
           :pilots => <Pilots/>
         }

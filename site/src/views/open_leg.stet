@@ -2,10 +2,12 @@
 import icons { Icon }
 import ../obstacles
 import ../state
-import ../tour { Leg }
+import ../tour { Leg, max_legs }
 import ../words
+import ./leg_forms { FuelStopForm }
 
 pub view OpenLeg(at: Size, leg: Leg) {
+  var is_adding_stop = false
   live obstacle = obstacles.obstacle(state.club, leg)
   live longest = if @obstacle is some(:out_of_range(_) | :too_heavy(_)) {
     obstacles.longest_possible(state.club, leg)
@@ -25,10 +27,16 @@ pub view OpenLeg(at: Size, leg: Leg) {
       </p>
       if @longest is some(distance) { <p>"A leg of up to {distance} nm would work."</p> }
     </div>
+    if @longest is not none and state.tour.legs.size < max_legs {
+      <button on.click={@is_adding_stop = true}><Icon name={icons.fuel}/>"Add a fuel stop"</button>
+    }
     for pin in leg.pins {
       <button on.click={state.unpin(at, pin)}>
         <Icon name={icons.pin_off}/>"Unpin {words.names(state.club, pin.everyone())}"
       </button>
     }
   </div>
+  if @is_adding_stop {
+    <FuelStopForm key={leg.id} leg={leg} on.close={@is_adding_stop = false}/>
+  }
 }

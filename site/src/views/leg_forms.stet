@@ -1,0 +1,64 @@
+import ../edits
+import ../state
+import ../tour { Leg, LegId, Miles, Name }
+import ../words
+import ./forms { FormDialog, revise }
+
+// A new leg starts where the last one ends.
+pub view LegForm(id: LegId, before: Leg?, on.close) {
+  var from: Name? = if before is none { state.tour.legs.last()?.to } else { before?.from }
+  var to: Name? = before?.to
+  var distance: Miles? = before?.distance
+  var day: Text = before?.day else ""
+
+  fn save() {
+    leg = Leg {
+      id,
+      day: @day.trim(),
+      from: (@from else return).trim(),
+      to: (@to else return).trim(),
+      distance: @distance else return,
+    }
+
+    revise("Saved {words.route(leg)}.", tour => edits.put_leg(edit tour, leg))
+    on.close()
+  }
+
+  <FormDialog
+    title={if before is none { "New leg" } else { "Edit leg" }}
+    on.save={save()}
+    on.close={on.close()}
+  >
+    <label>"From" <input required value={edit @from}/></label>
+    <label>
+      "To" <input required autofocus={not state.tour.legs.is_empty()} value={edit @to}/>
+    </label>
+    <label>"Distance (nm)" <input required inputmode="numeric" value={edit @distance}/></label>
+    <label>"Day (optional)" <input value={edit @day}/></label>
+  </FormDialog>
+}
+
+// Its distances start as halves of the leg, for a stop that's right on the way.
+pub view FuelStopForm(leg: Leg, on.close) {
+  var stop: Name? = none
+  var to_stop = Miles.of(leg.distance / 2)
+  var onward = Miles.of(leg.distance - leg.distance / 2)
+
+  fn save() {
+    name: Name = (@stop else return).trim()
+    (first, second) = (@to_stop else return, @onward else return)
+    revise(
+      "Added a stop at {name}.",
+      tour => edits.add_fuel_stop(edit tour, leg.id, name, first, second),
+    )
+    on.close()
+  }
+
+  <FormDialog title="New fuel stop" on.save={save()} on.close={on.close()}>
+    <label class="full">"Stop at" <input required autofocus value={edit @stop}/></label>
+    <label>
+      "From {leg.from} (nm)" <input required inputmode="numeric" value={edit @to_stop}/>
+    </label>
+    <label>"On to {leg.to} (nm)" <input required inputmode="numeric" value={edit @onward}/></label>
+  </FormDialog>
+}

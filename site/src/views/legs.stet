@@ -1,0 +1,59 @@
+import extra/sortable { Sortable }
+import ../edits
+import ../state
+import ../tour { Leg, LegId, max_legs }
+import ../words
+import ./forms { ListHeader, RowButtons, revise }
+import ./leg_forms { LegForm }
+
+pub view Legs() {
+  var editing: LegId? = none
+  live legs = state.tour.legs
+  live distance = @legs.sum(leg => Int(leg.distance))
+
+  <section class="setup">
+    <ListHeader
+      title="Legs"
+      add_label="Add a leg"
+      count={@legs.size}
+      limit={max_legs}
+      on.add={@editing = edits.new_leg_id(state.tour)}
+    >
+      if @legs.is_empty() {
+        "There are no legs yet. Where does the tour go first?"
+      } else {
+        "{@distance.with_commas()} nm in all. Drag a leg to change the order."
+      }
+    </ListHeader>
+    <Sortable
+      items={@legs}
+      id={leg => leg.id}
+      name={leg => words.route(leg)}
+      label="Legs of the tour"
+      on.move={state.revise(tour => value.apply(edit tour.legs, leg => leg.id))}
+    >
+      view row(leg) {
+        <div class="leg">
+          <div class="route">
+            <strong>{words.route(leg)}</strong>
+            <small>{words.day_and_distance(leg)}</small>
+          </div>
+          if state.sheet.seating_of(leg.id) is none { <span class="badge warning">"Open"</span> }
+          <RowButtons name={words.route(leg)} on.open={@editing = leg.id} on.remove={remove(leg)}/>
+        </div>
+      }
+    </Sortable>
+  </section>
+  if @editing is some(id) {
+    <LegForm
+      key={id}
+      id={id}
+      before={@legs.first_where(leg => leg.id == id)}
+      on.close={@editing = none}
+    />
+  }
+}
+
+fn remove(leg: Leg) {
+  revise("Removed {words.route(leg)}.", tour => tour.legs.retain(other => other.id != leg.id))
+}

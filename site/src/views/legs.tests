@@ -1,0 +1,52 @@
+import test_tabs { css, open_tab }
+import ../browsing { open_weekend, seated, totals }
+
+with test_tabs
+
+test "a new leg starts where the last one ended, and is filled in" {
+  tab = open_weekend()
+  tab.click("Legs")
+  tab.click("Add a leg")
+  expect tab.value("From") == "Home"
+  tab.type("To", "Coast")
+  tab.type("Distance (nm)", "30")
+  tab.click("Save")
+  expect tab.texts(css(".route small")) == ["Sat · 120 nm", "Sun · 60 nm", "30 nm"]
+  expect tab.is_visible("210 nm in all. Drag a leg to change the order.")
+  tab.click("Crew sheet")
+  expect tab.texts(css("#leg-3 .time")) == ["15 min", "20 min"]
+}
+
+test "a pin stays with its leg when that's changed, and when another is removed" {
+  tab = open_weekend()
+  tab.click("Pin the crew of Tourer on leg 2")
+  tab.click("Legs")
+  tab.click("Edit Away to Home")
+  tab.type("Distance (nm)", "70")
+  tab.click("Save")
+  tab.click("Remove Home to Away")
+  tab.click("Crew sheet")
+  expect tab.texts(css("#leg-1 .pinned .name")) == ["Cy", "Bob", "Di"]
+}
+
+test "crews move with their legs" {
+  tab = open_weekend()
+  tab.click("Legs")
+  tab.press_in(css(".setup li:first-child > button"), "space")
+  tab.press("down")
+  tab.press("space")
+  tab.click("Crew sheet")
+  expect tab.texts(css(".legs h2")) == ["Away to Home", "Home to Away"]
+  expect seated(tab, 2) == ["Bob", "Cy", "Di", "Ann"] and totals(tab) == "40 60 30 80"
+}
+
+test "a fuel stop mends the sample's open leg" {
+  tab = open_tab("/")
+  tab.click("Add a fuel stop")
+  tab.type("Stop at", "Moor End")
+  tab.type("On to Abbey Sands (nm)", "140")
+  tab.click("Save")
+  expect tab.texts(css("#leg-7 > header > *")) == ["7", "Northwick to Moor End", "Fri · 134 nm"]
+  expect tab.texts(css("#leg-8 > header > *")) == ["8", "Moor End to Abbey Sands", "Fri · 140 nm"]
+  expect tab.count(css(".why")) == 0 and seated(tab, 8).size == 8
+}
