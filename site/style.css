@@ -11,7 +11,7 @@
   --gutter: max(1rem, (100vw - 82rem) / 2, 2.5vw);
 }
 
-body { background: var(--paper); font-variant-numeric: tabular-nums }
+html, body { background: var(--paper); font-variant-numeric: tabular-nums }
 h1, h2, h3, p { margin: 0 }
 h2 { font-family: var(--font-heading); font-size: 1.3rem; letter-spacing: 0 }
 
@@ -24,6 +24,7 @@ h2 { font-family: var(--font-heading); font-size: 1.3rem; letter-spacing: 0 }
 
 /* A screen on which the tour's figures are entered. */
 .setup {
+  --background: var(--card);
   display: grid;
   grid-template-columns: minmax(0, 1fr);
   gap: 1rem;

@@ -2,6 +2,7 @@ import widgets/shortcuts { Command }
 import widgets/tabs
 import widgets/toasts
 import widgets/tooltips
+import ./screens { Screen }
 import ./state
 import ./trying
 import ./views/crew_sheet { CrewSheet }
@@ -10,13 +11,6 @@ import ./views/legs { Legs }
 import ./views/masthead { Masthead }
 import ./views/pilots { Pilots }
 import ./views/toolbar { Toolbar }
-
-table Screen | label: Str {
-  sheet      | "Crew sheet"
-  legs       | "Legs"
-  aircraft   | "Aircraft"
-  pilots     | "Pilots"
-}
 
 type Shortcut = undo | redo | cancel_swap
 
@@ -27,7 +21,6 @@ const commands = [
 ]
 
 view Page() {
-  var screen = Screen.sheet
   var keys = shortcuts.Listener()
 
   <div on.keydown={if @keys.press(event, commands) is some(shortcut) { run(shortcut) }}>
@@ -37,16 +30,21 @@ view Page() {
         id="screens"
         aria-label="Screens"
         items={Screen.all}
-        selected={@screen}
-        on.select={@screen = value}
+        selected={screens.current}
+        on.select={screens.show(value)}
       >
         view label(choice) { {choice.label} }
       </tabs.Tabs>
       <Toolbar/>
     </div>
     <main>
+      if state.is_unreadable {
+        <p class="alert warning">
+          "The tour that was saved in this browser can't be read, so this is the sample."
+        </p>
+      }
       <tabs.Panel id="screens">
-        match @screen {
+        match screens.current {
           :sheet => <CrewSheet/>
           :legs => <Legs/>
           :aircraft => <Fleet/>

@@ -57,7 +57,7 @@ pub fn put_leg(edit tour: Tour, leg: Leg) {
   claim every at, before in old tour.legs { tour.legs[at].pins == before.pins }
 
   match tour.legs.find_where(other => other.id == leg.id) {
-    some(at) => tour.legs[at] = Leg { ..leg, pins: tour.legs[at].pins }
+    some(at) => tour.legs[at] = Leg { ..leg, pins: copy tour.legs[at].pins }
     none => tour.legs.push(leg)
   }
 }
@@ -81,6 +81,7 @@ pub fn remove_aircraft(edit tour: Tour, id: AircraftId) {
 pub fn add_fuel_stop(edit tour: Tour, id: LegId, stop: Name, to_stop: Miles, onward: Miles) {
   at = tour.legs.find_where(leg => leg.id == id) else return
   second = Leg { ..tour.legs[at], id: new_leg_id(tour), from: stop, distance: onward }
-  tour.legs[at] = Leg { ..tour.legs[at], to: stop, distance: to_stop }
+  tour.legs[at].to = stop
+  tour.legs[at].distance = to_stop
   tour.legs.insert(at + 1, second)
 }

@@ -11,11 +11,14 @@ var history = undo.History<Sheet>.new()
 // After another tab has saved, an undo here would erase its work.
 live saved = storage.slot<Sheet?>("crew-sheet", none, on.outside_change: @history.clear())
 
-pub live sheet = @saved.value else planner.deal(sample.island_week, 3)
+pub live sheet = @saved.value else sample_sheet()
 pub live tour = @sheet.tour
 pub live club = @tour.club
+pub live is_unreadable = @saved.is_unreadable
 pub live can_undo = @history.can_undo()
 pub live can_redo = @history.can_redo()
+
+pub fn sample_sheet() -> Sheet { planner.deal(sample.island_week, 3) }
 
 // Every change goes through here, as one step that can be undone.
 pub fn change(make_change: fn(edit Sheet)) {
@@ -36,6 +39,8 @@ pub fn go_forward() {
   var next = copy @sheet
   if @history.redo(edit next) { @saved.set(next) }
 }
+
+pub fn replace(next: Sheet) { change(it => it = next) }
 
 pub fn revise(make_change: fn(edit Tour)) {
   var next = copy @tour

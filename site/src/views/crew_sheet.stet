@@ -1,5 +1,6 @@
-import ../state
+import ../screens
 import ../sheet { Seating }
+import ../state
 import ../tour { Leg }
 import ../words
 import ./crew_box { CrewBox, Legend }
@@ -9,6 +10,24 @@ import ./reserve { ReserveField }
 import ./swap_dock { SwapDock }
 
 pub view CrewSheet() {
+  live missing = screens.still_empty(state.tour)
+
+  if @missing.is_empty() {
+    <FilledSheet/>
+  } else {
+    <div class="setup empty">
+      <h2>"Nothing to share out yet"</h2>
+      <p>"The sheet fills itself in once the tour has legs, aircraft and pilots."</p>
+      <div class="row">
+        for screen in @missing {
+          <button on.click={screens.show(screen)}>"Add {screen.name}"</button>
+        }
+      </div>
+    </div>
+  }
+}
+
+view FilledSheet() {
   <div class="sheet">
     <div class="summary"><Fairness/><ReserveField/></div>
     <div class="legs">
@@ -17,6 +36,7 @@ pub view CrewSheet() {
         <Legend/>
       </div>
       for at, leg in state.tour.legs {
+        // allow(old-index): only the fuel stop's form waits, and it goes by the leg's id.
         <LegRow at={at} leg={leg} seating={state.sheet.seatings.get(at) else none}/>
       }
     </div>

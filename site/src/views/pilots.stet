@@ -44,7 +44,7 @@ pub view Pilots() {
         pilot = state.club.pilot(PilotId(row.id)) else return
         match field {
           "name" => <span class="row">
-            <Avatar name={pilot.name}/><strong>{pilot.name}</strong>
+            <Avatar class="initials" name={pilot.name}/><strong>{pilot.name}</strong>
           </span>
           "permitted" => <Permissions pilot={pilot}/>
           "actions" => <RowButtons
@@ -63,7 +63,7 @@ pub view Pilots() {
 }
 
 view Permissions(pilot: Pilot) {
-  <div class="row">
+  <div class="row permissions">
     for aircraft in state.club.aircraft {
       <label>
         <input

@@ -2,6 +2,7 @@ import icons { Icon }
 import widgets/toasts
 import ../shares
 import ../state
+import ./tour_menu { TourMenu }
 
 pub view Toolbar() {
   <div class="row">
@@ -23,6 +24,7 @@ pub view Toolbar() {
     >
       <Icon name={icons.redo_2}/>
     </button>
+    <TourMenu/>
     <button class="primary" on.click={reshuffle()}><Icon name={icons.shuffle}/>"Reshuffle"</button>
   </div>
 }

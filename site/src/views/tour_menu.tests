@@ -1,0 +1,73 @@
+import test_tabs { BrowserTab, css, open_tab }
+import ../browsing { open_weekend, totals }
+import ../fixtures { weekend_sheet }
+
+with test_tabs
+
+fn pick(tab: BrowserTab, item: Str) {
+  tab.click("More")
+  tab.click(item)
+}
+
+fn open_file(tab: BrowserTab, contents: [u8]) {
+  pick(tab, "Open a file…")
+  tab.add_file("tour.json", "application/json", contents)
+  tab.drop_files(css(".drop-zone"), ["tour.json"])
+}
+
+test "renaming the tour leaves its crews alone" {
+  tab = open_weekend()
+  pick(tab, "Rename the tour…")
+  tab.type("Title", "Spring hop")
+  tab.click("Save")
+  expect tab.texts(css("h1")) == ["Spring hop"] and totals(tab) == "40 60 30 80"
+}
+
+test "a new tour says what it still needs" {
+  tab = open_weekend()
+  pick(tab, "Start a new tour…")
+  tab.type("Title", "Next year")
+  keeps_club = each(true, false)
+  if not keeps_club { tab.click("Keep the aircraft and pilots") }
+  tab.click("Save")
+  needs = if keeps_club { "Add legs" } else { "Add legs, Add aircraft, Add pilots" }
+  expect tab.texts(css(".empty button")).join(", ") == needs
+
+  tab.click("Add legs")
+  expect tab.is_visible("There are no legs yet. Where does the tour go first?")
+}
+
+test "a saved file opens in another browser, with its pins" {
+  tab = open_weekend()
+  tab.click("Pin the crew of Trainer on leg 1")
+  pick(tab, "Save to a file")
+
+  other = open_tab("/", browser: "phone")
+  open_file(other, tab.downloads()[0].body)
+  expect totals(other) == "40 60 30 80" and other.texts(css(".pinned .name")) == ["Di", "Ann"]
+}
+
+test "a file that's nonsense, or has an overweight crew, is refused" {
+  tab = open_weekend()
+  overweight = json.encode(weekend_sheet()).replace(`"weight":70`, `"weight":99`)
+  open_file(tab, if each(true, false) { overweight.bytes } else { "hello".bytes })
+  expect tab.is_visible("That isn't a crew sheet, or its crews break the rules.")
+  tab.click("Cancel")
+  expect tab.is_disabled("Undo")
+}
+
+test "the sample comes back after a question" {
+  tab = open_weekend()
+  pick(tab, "Load the sample…")
+  tab.click("Load it")
+  expect tab.texts(css("h1")) == ["Larkfield Flying Club's island week"]
+}
+
+test "the page says so if what it had saved can't be read" {
+  tab = open_tab("/")
+  tab.store(:local, "crew-sheet", "damaged")
+  tab.reload()
+  expect tab.is_visible(
+    "The tour that was saved in this browser can't be read, so this is the sample."
+  )
+}
