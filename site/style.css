@@ -35,3 +35,14 @@ h2 { font-family: var(--font-heading); font-size: 1.3rem; letter-spacing: 0 }
   border-radius: 12px;
   background: var(--card);
 }
+
+@media print {
+  :root { --paper: white; --gutter: 0px; font-size: 12px; print-color-adjust: exact }
+}
+
+/* Every sheet of paper says that it's a draft, since they may be handed out one at a time. */
+@page {
+  margin: 14mm;
+
+  @bottom-center { content: "DRAFT for each pilot's own checks"; font: 9pt sans-serif }
+}

@@ -21,3 +21,7 @@ footer {
   color: var(--muted-foreground);
   font-size: 0.8rem;
 }
+
+@media print {
+  .controls { display: none }
+}

@@ -108,3 +108,11 @@ test "an undo can't erase what another tab has done" {
   second.click("Pin the crew of Trainer on leg 2")
   expect first.count(css(".pinned")) == 2 and first.is_disabled("Undo")
 }
+
+test "a printout has the crews, the reserve and the draft label, and no controls" {
+  tab = open_weekend()
+  expect tab.is_visible("Reshuffle")
+  tab.set_printing(true)
+  expect tab.is_visible("Draft for each pilot's own checks") and tab.is_visible("40 min reserve")
+  expect tab.is_visible("74 kg to spare") and not tab.is_visible("Reshuffle")
+}

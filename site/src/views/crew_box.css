@@ -45,3 +45,7 @@ footer { display: flex; flex-wrap: wrap; justify-content: space-between; font-si
 .legend li { display: flex; align-items: center; gap: 0.35rem; margin: 0 }
 .legend i { width: 1rem; height: 0.5rem; border-radius: 2px }
 .legend :global(svg) { width: 0.9rem; height: 0.9rem }
+
+@media print {
+  .pin[aria-pressed="false"] { display: none }
+}

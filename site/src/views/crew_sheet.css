@@ -25,3 +25,7 @@ h2 { font-size: 1.2rem; overflow-wrap: anywhere }
 }
 
 .boxes { display: grid; grid-template-columns: repeat(auto-fit, minmax(14rem, 1fr)); gap: 0.6rem }
+
+@media print {
+  .guide p { display: none }
+}

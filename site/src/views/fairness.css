@@ -22,7 +22,7 @@ ul {
 }
 
 .share { display: grid; grid-column: 1 / -1; grid-template-columns: subgrid; align-items: center; margin: 0 }
-.who { overflow-wrap: anywhere }
+.who { justify-content: start; text-align: start; white-space: normal; overflow-wrap: anywhere }
 .total { font-size: 0.8rem; text-align: end; white-space: nowrap }
 .bar { position: relative; display: flex; min-width: 0; height: 1.35rem }
 .bar i { position: absolute; inset-block: -0.25rem; border-left: 1.5px solid var(--foreground) }

@@ -4,6 +4,7 @@ import ../state
 import ../tour { Pilot }
 import ../trying
 import ../words
+import ./pilot_card { PilotCard }
 
 pub view Fairness() {
   live even_share = shares.even_share(state.sheet)
@@ -21,7 +22,9 @@ pub view Fairness() {
         <Share pilot={pilot} even_share={@even_share} scale={max(@most, 1)}/>
       }
     </ul>
-    <p class="muted">"Each block is a leg at the controls. The line marks an even share."</p>
+    <p class="muted">
+      "Each block is a leg at the controls. The line marks an even share. Choose a name for that pilot's own card."
+    </p>
     if @open_legs > 0 {
       <p class="warning">"This leaves out {@open_legs.with_noun("open leg", "open legs")}."</p>
     }
@@ -30,11 +33,14 @@ pub view Fairness() {
 
 // `scale` is the minutes that would fill the bar.
 view Share(pilot: Pilot, even_share: Int, scale: Int) {
+  var shows_card = false
   live flights = shares.stints(state.sheet, pilot.id).filter(stint => stint.minutes > 0)
   live gain = trying.swap.map(swap => swap.gain(state.sheet, pilot.id)) else 0
 
   <li class="share">
-    <span class="who">{pilot.name}</span>
+    <button class="who link" aria-label="{pilot.name}'s tour" on.click={@shows_card = true}>
+      {pilot.name}
+    </button>
     <div class="bar">
       for flight in @flights {
         <span
@@ -49,6 +55,9 @@ view Share(pilot: Pilot, even_share: Int, scale: Int) {
       if @gain != 0 { <b class="change">{words.signed(@gain)}</b> }
     </div>
     <span class="total">"{state.sheet.minutes(pilot.id)} min"</span>
+    if @shows_card {
+      <PilotCard pilot={pilot} on.close={@shows_card = false}/>
+    }
   </li>
 }
 

@@ -22,3 +22,8 @@ h1 { font-size: clamp(1.5rem, 3vw, 2.1rem); font-weight: 500; overflow-wrap: any
 }
 
 .stamp strong { letter-spacing: 0.12em; text-transform: uppercase }
+
+@media print {
+  header { padding-top: 0.5rem; background: none }
+  header, hgroup p, .stamp { color: black }
+}

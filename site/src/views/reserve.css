@@ -11,3 +11,7 @@
 label { flex: 1; margin: 0 }
 .input { width: 6rem }
 input { min-width: 0; font-weight: 700; text-align: end }
+
+@media print {
+  .reserve-field { display: none }
+}

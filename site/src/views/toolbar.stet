@@ -1,7 +1,9 @@
 import icons { Icon }
 import widgets/toasts
+import ../screens
 import ../shares
 import ../state
+import ../trying
 import ./tour_menu { TourMenu }
 
 pub view Toolbar() {
@@ -24,6 +26,9 @@ pub view Toolbar() {
     >
       <Icon name={icons.redo_2}/>
     </button>
+    <button class="ghost icon" aria-label="Print" data-tip="Print" on.click={print_sheet()}>
+      <Icon name={icons.printer}/>
+    </button>
     <TourMenu/>
     <button class="primary" on.click={reshuffle()}><Icon name={icons.shuffle}/>"Reshuffle"</button>
   </div>
@@ -39,4 +44,13 @@ fn reshuffle() {
       "Reshuffled. The gap is {shares.gap(state.sheet)} min, and was {shares.gap(before)}."
     )
   }
+}
+
+action print_sheet() {
+  skip if running
+
+  screens.show(:sheet)
+  trying.cancel()
+  await next_draw()
+  Window.print()
 }
