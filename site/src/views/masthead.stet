@@ -1,4 +1,5 @@
 import ../state
+import ./route { Route }
 
 pub view Masthead() {
   <header>
@@ -7,5 +8,6 @@ pub view Masthead() {
       <h1>{state.tour.title}</h1>
     </hgroup>
     <p class="stamp"><strong>"Draft"</strong>" for each pilot's own checks"</p>
+    <Route/>
   </header>
 }

@@ -1,0 +1,38 @@
+// The tour as a row of hops, which are wider for longer legs. An open leg's hop is dashed.
+import icons { Icon }
+import ../screens
+import ../state
+import ../words
+
+pub view Route() {
+  last = state.tour.legs.last() else return
+
+  <nav aria-label="Route">
+    for at, leg in state.tour.legs {
+      is_open = state.sheet.seating_of(leg.id) is none
+      label = "{words.route(leg)}, {leg.distance} nm{if is_open { ", left open" } else { "" }}"
+      <button
+        class="hop plain"
+        class.is-open={is_open}
+        style.flex-grow={leg.distance}
+        aria-label={label}
+        on.click={go_to_leg(at + 1)}
+      >
+        <span class="arc">
+          <Icon name={if is_open { icons.triangle_alert } else { icons.plane }}/>
+        </span>
+        <span class="place">{leg.from}</span>
+      </button>
+    }
+    <span class="place">{last.to}</span>
+  </nav>
+}
+
+action go_to_leg(number: Int) {
+  restart if running
+
+  screens.show(:sheet)
+  await next_draw()
+  Window.focus("leg-{number}")
+  Window.scroll_to("leg-{number}")
+}
