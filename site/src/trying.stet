@@ -45,6 +45,12 @@ pub fn pick_up(picked: Held) {
   @target = none
 }
 
+// Tries the seat that a drag is over, if that's one to try.
+pub fn aim(seat: Target?) {
+  at = (@held else return).at
+  @target = if seat is some(over) and swap_with(at, over) is not none { seat } else { none }
+}
+
 pub fn cancel() {
   @held = none
   @target = none

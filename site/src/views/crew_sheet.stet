@@ -7,6 +7,7 @@ import ./crew_box { CrewBox, Legend }
 import ./fairness { Fairness }
 import ./open_leg { OpenLeg }
 import ./reserve { ReserveField }
+import ./seat_drag { DraggedName }
 import ./swap_dock { SwapDock }
 
 pub view CrewSheet() {
@@ -40,6 +41,7 @@ view FilledSheet() {
         <LegRow at={at} leg={leg} seating={state.sheet.seatings.get(at) else none}/>
       }
     </div>
+    <DraggedName/>
   </div>
 }
 

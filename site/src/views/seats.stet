@@ -5,6 +5,7 @@ import ../state
 import ../swaps { Target }
 import ../tour { Aircraft, Crew }
 import ../trying { Held }
+import ./seat_drag
 
 pub view Seats(at: Size, aircraft: Aircraft, crew: Crew) {
   place = "{aircraft.name} on leg {at + 1}"
@@ -49,6 +50,11 @@ view Seat(at: Size, seat: Target, children: view(), ...button) {
     class.refused={@would_work == false}
     aria-pressed={@is_held or (@swap is not none and @swap == trying.swap)}
     disabled={seat is :empty_seat(_) and @swap is none}
+    data-seat={seat_drag.tag(seat)}
+    on.pointerdown={
+      if seat is :person(mover) { seat_drag.drag.begin(Held { at, mover }, event.handle) }
+    }
+    on.touchmove={if seat_drag.drag.is_lifted { event.prevent_default() }}
     on.click={trying.choose(at, seat)}
     ...
   >
