@@ -5,7 +5,7 @@
 :root {
   --radius: 8px;
   --font-heading: "Iowan Old Style", "Palatino Linotype", Palatino, Georgia, serif;
-  --paper: light-dark(#f6f3ec, #14171c);
+  --paper: light-dark(#f6f3ec, #100e0c);
   --night: #11293f;
   --beacon: #ffc857;
   --gutter: max(1rem, (100vw - 82rem) / 2, 2.5vw);
@@ -37,7 +37,13 @@ h2 { font-family: var(--font-heading); font-size: 1.3rem; letter-spacing: 0 }
 }
 
 @media print {
-  :root { --paper: white; --gutter: 0px; font-size: 12px; print-color-adjust: exact }
+  :root {
+    --paper: white;
+    --gutter: 0px;
+    color-scheme: light;
+    font-size: 12px;
+    print-color-adjust: exact;
+  }
 }
 
 /* Every sheet of paper says that it's a draft, since they may be handed out one at a time. */

@@ -116,3 +116,13 @@ test "a printout has the crews, the reserve and the draft label, and no controls
   expect tab.is_visible("Draft for each pilot's own checks") and tab.is_visible("40 min reserve")
   expect tab.is_visible("74 kg to spare") and not tab.is_visible("Reshuffle")
 }
+
+test "every screen fits a phone" {
+  set_time_limit(120s)
+  tab = open_tab("/")
+  tab.resize(360, 740)
+  for screen in Screen.all {
+    tab.click(screen.label)
+    expect not tab.overflows_horizontally(css("html"))
+  }
+}

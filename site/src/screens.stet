@@ -10,7 +10,10 @@ pub table Screen | label: Str {
 
 pub var current = Screen.sheet
 
-pub fn show(screen: Screen) { @current = screen }
+pub fn show(screen: Screen) {
+  @current = screen
+  Window.scroll_to("top")
+}
 
 // The screens that have to be filled in before there can be a sheet.
 pub fn still_empty(tour: Tour) -> List<Screen> {

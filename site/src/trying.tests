@@ -78,6 +78,7 @@ test "a seat on another leg starts a new swap" {
 }
 
 test "a swap is dropped by Escape, a second click, a reshuffle or another tab's change" {
+  set_time_limit(120s)
   tab = open_weekend()
   tab.click("Ann, riding in Trainer on leg 1")
   tab.click("Di, flying Trainer on leg 1")

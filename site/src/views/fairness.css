@@ -49,3 +49,8 @@ ul {
   font-size: 0.8rem;
   line-height: 1.35rem;
 }
+
+@media print {
+  .tip { display: none }
+  .who { color: inherit; text-decoration: none }
+}

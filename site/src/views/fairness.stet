@@ -23,7 +23,8 @@ pub view Fairness() {
       }
     </ul>
     <p class="muted">
-      "Each block is a leg at the controls. The line marks an even share. Choose a name for that pilot's own card."
+      "Each block is a leg at the controls. The line marks an even share."
+      <span class="tip">" Choose a name for that pilot's own card."</span>
     </p>
     if @open_legs > 0 {
       <p class="warning">"This leaves out {@open_legs.with_noun("open leg", "open legs")}."</p>

@@ -35,11 +35,12 @@ const columns = [
 fn row_for(club: Club, person: PilotId, stint: Stint) -> Row {
   Stint { leg, aircraft, crew, .. } = stint
   is_flying = crew.pilot == person
+  others = crew.everyone().filter(other => other != person)
   Row {
     leg: stint.leg_number,
     route: "{stint.leg_number}. {words.route(leg)}",
     seat: "{if is_flying { "Flying" } else { "Riding in" }} {aircraft.name}",
-    company: words.names(club, crew.everyone().filter(other => other != person)),
+    company: if others.is_empty() { "Solo" } else { words.names(club, others) },
     minutes: if is_flying { stint.minutes } else { none },
     liters: fuel.liters(aircraft, leg.distance, club.reserve),
     spare: rules.load_to_spare(club, aircraft, leg.distance, crew),

@@ -14,7 +14,7 @@ pub view ReserveField() {
         value={state.club.reserve}
         on.change={set_reserve(value)}
       />
-      "min"
+      <span>"min"</span>
     </span>
   </div>
 }

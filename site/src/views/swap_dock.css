@@ -14,6 +14,9 @@
   box-shadow: 0 8px 40px #0005;
 }
 
+/* A seat that someone is being dragged to may be underneath. */
+.faded { opacity: 0 }
+
 .outcome { display: grid; flex: 1 1 20rem; gap: 0.2rem }
 h2 { font-size: 1.2rem }
 p { display: flex; gap: 0.5rem }

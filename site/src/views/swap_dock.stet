@@ -4,6 +4,7 @@ import ../state
 import ../swaps { Effect, Swap }
 import ../trying
 import ../words
+import ./seat_drag
 
 // It floats over the page, but is drawn after its own leg so that the Tab key reaches it next.
 pub view SwapDock(at: Size) {
@@ -13,7 +14,11 @@ pub view SwapDock(at: Size) {
 
   mover = words.name(state.club, held.mover)
 
-  <section class="dock" aria-label="Swap">
+  <section
+    class="dock"
+    class.faded={seat_drag.drag.is_lifted and trying.swap is none}
+    aria-label="Swap"
+  >
     <div class="outcome" role="status">
       if trying.swap is some(swap) {
         <h2>"Leg {swap.at + 1}: {words.swap(state.club, swap)}"</h2>

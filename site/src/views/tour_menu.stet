@@ -19,8 +19,8 @@ const replacement_warning =
 pub view TourMenu() {
   var asking: Asking? = none
 
-  <Menu class="ghost icon" aria-label="More">
-    view label() { <Icon name={icons.ellipsis}/> }
+  <Menu class="ghost">
+    view label() { "Tour" <Icon name={icons.chevron_down}/> }
     <MenuItem on.click={@asking = :rename}>"Rename the tour…"</MenuItem>
     <MenuItem on.click={@asking = :start}>"Start a new tour…"</MenuItem>
     <MenuItem on.click={download()}>"Save to a file"</MenuItem>

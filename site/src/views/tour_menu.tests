@@ -5,7 +5,7 @@ import ../fixtures { weekend_sheet }
 with test_tabs
 
 fn pick(tab: BrowserTab, item: Str) {
-  tab.click("More")
+  tab.click("Tour")
   tab.click(item)
 }
 
