@@ -37,6 +37,9 @@ pub view Legs() {
           <div class="route">
             <strong>{words.route(leg)}</strong>
             <small>{words.day_and_distance(leg)}</small>
+            if break_before(@legs, leg) is some(airfield) {
+              <span class="warning">"The leg before this ends at {airfield}."</span>
+            }
           </div>
           if state.sheet.seating_of(leg.id) is none { <span class="badge warning">"Open"</span> }
           <RowButtons name={words.route(leg)} on.open={@editing = leg.id} on.remove={remove(leg)}/>
@@ -52,6 +55,13 @@ pub view Legs() {
       on.close={@editing = none}
     />
   }
+}
+
+// Where the aircraft are left, if that isn't where this leg starts.
+fn break_before(legs: [Leg], leg: Leg) -> Text? {
+  at = try legs.find_where(other => other.id == leg.id)
+  previous = try legs[..at].last()
+  if words.is_same_name(previous.to, leg.from) { none } else { previous.to }
 }
 
 fn remove(leg: Leg) {

@@ -50,3 +50,10 @@ test "a fuel stop mends the sample's open leg" {
   expect tab.texts(css("#leg-8 > header > *")) == ["8", "Moor End to Abbey Sands", "Fri · 140 nm"]
   expect tab.count(css(".why")) == 0 and seated(tab, 8).size == 8
 }
+
+test "a leg that doesn't start where the last one ended is pointed out" {
+  tab = open_tab("/")
+  tab.click("Legs")
+  tab.click("Remove Saltmarsh to Crow's Fell")
+  expect tab.texts(css(".route .warning")) == ["The leg before this ends at Saltmarsh."]
+}
