@@ -1,7 +1,10 @@
+import random
 import test_tabs { css, open_tab }
 import ./browsing { open_weekend, open_with, seated, totals }
-import ./fixtures { bob, di, in_trainer, weekend }
+import ./fixtures { bob, di, in_trainer, outward, weekend }
+import ./model
 import ./planner
+import ./tour { Leg, LegId, Tour, max_aircraft, max_legs, max_pilots }
 
 with test_tabs
 
@@ -125,4 +128,24 @@ test "every screen fits a phone" {
     tab.click(screen.label)
     expect not tab.overflows_horizontally(css("html"))
   }
+}
+
+test "the largest tour is reshuffled and drawn" {
+  set_time_limit(120s)
+  var rng = random.new(each(0..3))
+  club = model.random_club(edit rng, max_aircraft, max_pilots)
+  legs = List.filled_by(max_legs, at => Leg { ..outward, id: LegId(at), distance: 30 + 11 * at })
+  dealt = planner.deal(Tour { title: "Grand tour", club, legs }, 0)
+
+  tab = open_with(dealt)
+  tab.click("Reshuffle")
+  open = dealt.seatings.count(seating => seating is none)
+  expect tab.count(css(".why")) == open and tab.count(css(".seat .name")) == (30 - open) * 12
+}
+
+test "clicking and typing at random never breaks the page" {
+  set_time_limit(120s)
+  tab = open_weekend()
+  tab.click(Screen.all[each(0..4)].label)
+  tab.run_random_steps(40)
 }
