@@ -25,7 +25,11 @@ pub view OpenLeg(at: Size, leg: Leg) {
           none => "It can be flown. Reshuffle to fill it in."
         }
       </p>
-      if @longest is some(distance) { <p>"A leg of up to {distance} nm would work."</p> }
+      if @longest is some(distance) {
+        <p>
+          "A leg of up to {distance} nm would work{if leg.pins.is_empty() { "" } else { ", leaving its pins aside" }}."
+        </p>
+      }
     </div>
     if @longest is not none and state.tour.legs.size < max_legs {
       <button on.click={@is_adding_stop = true}><Icon name={icons.fuel}/>"Add a fuel stop"</button>

@@ -2,6 +2,7 @@
 import icons { Icon }
 import ../screens
 import ../state
+import ../tour { LegId }
 import ../words
 
 pub view Route() {
@@ -16,7 +17,7 @@ pub view Route() {
         class.is-open={is_open}
         style.flex-grow={leg.distance}
         aria-label={label}
-        on.click={go_to_leg(at + 1)}
+        on.click={go_to_leg(leg.id)}
       >
         <span class="arc">
           <Icon name={if is_open { icons.triangle_alert } else { icons.plane }}/>
@@ -28,11 +29,12 @@ pub view Route() {
   </nav>
 }
 
-action go_to_leg(number: Int) {
+action go_to_leg(id: LegId) {
   restart if running
 
   screens.show(:sheet)
   await next_draw()
-  Window.focus("leg-{number}")
-  Window.scroll_to("leg-{number}")
+  at = state.tour.legs.find_where(leg => leg.id == id) else return
+  Window.focus("leg-{at + 1}")
+  Window.scroll_to("leg-{at + 1}")
 }
