@@ -1,9 +1,10 @@
 import random
 import test_tabs { css, open_tab }
 import ./browsing { open_weekend, open_with, seated, totals }
-import ./fixtures { bob, di, in_trainer, outward, weekend }
+import ./fixtures { bob, di, in_trainer, outward, usual_crews, weekend }
 import ./model
 import ./planner
+import ./sheet { Sheet }
 import ./tour { Leg, LegId, Tour, max_aircraft, max_legs, max_pilots }
 
 with test_tabs
@@ -22,6 +23,7 @@ test "each box shows its crew, time, fuel and load to spare" {
   expect tab.texts(css(".legs h2")) == ["Home to Away", "Away to Home"]
   expect seated(tab, 1) == ["Bob", "Cy", "Di", "Ann"]
   expect tab.texts(css(".flying .name")) == ["Bob", "Di", "Cy", "Ann"]
+  expect tab.texts(css("#leg-1 .seat small")) == ["100 kg", "90 kg", "70 kg", "60 kg"]
   expect tab.count(css("#leg-1 .vacant")) == 2
   expect tab.texts(css(".box .time")) == ["60 min", "80 min", "30 min", "40 min"]
   expect tab.texts(css("#leg-2 .fuel")) == ["35 L with reserve", "27 L with reserve"]
@@ -59,6 +61,8 @@ test "the chart shows each pilot's flights, and how far apart they are" {
   expect tab.attribute(css(".share:nth-child(1) .livery-1"), "style") == "width: 50%;"
   expect tab.attribute(css(".share:nth-child(2) .livery-0"), "style") == "width: 75%;"
   expect tab.attribute(css(".share:nth-child(2) i"), "style") == "left: 66.25%;"
+  expect tab.attribute(css(".share:nth-child(3) .flight"), "data-tip")
+    == "Away to Home in Tourer, 30 min"
   expect tab.count(css("aside .warning")) == 0
 }
 
@@ -77,6 +81,22 @@ test "a reshuffle can be undone and redone" {
   expect seated(tab, 1) + seated(tab, 2) == ["Bob", "Cy", "Di", "Ann", "Cy", "Bob", "Di", "Ann"]
   tab.press("control+shift+z")
   expect seated(tab, 1) + seated(tab, 2) == reshuffled and tab.is_disabled("Redo")
+}
+
+test "a reshuffle evens out the minutes, and says by how much" {
+  tab = open_with(Sheet(weekend, [usual_crews, usual_crews]))
+  expect totals(tab) == "0 90 0 120"
+  tab.click("Reshuffle")
+
+  // The four flights of 30, 40, 60 and 80 minutes now go to four different pilots.
+  expect tab.is_visible("Reshuffled. The gap is 50 min, and was 120.")
+}
+
+test "a load with little to spare stands out" {
+  var tour = weekend
+  tour.club.pilots[3].weight = 81
+  tab = open_with(Sheet(tour, [usual_crews, usual_crews]))
+  expect tab.texts(css(".spare.warning")) == ["9 kg to spare"]
 }
 
 test "a pinned crew survives reshuffles and a reload" {
