@@ -9,7 +9,7 @@ pub view Route() {
   last = state.tour.legs.last() else return
 
   <nav aria-label="Route">
-    for at, leg in state.tour.legs {
+    for leg in state.tour.legs {
       is_open = state.sheet.seating_of(leg.id) is none
       label = "{words.route(leg)}, {leg.distance} nm{if is_open { ", left open" } else { "" }}"
       <button
