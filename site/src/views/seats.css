@@ -3,8 +3,10 @@
 .seat {
   position: relative;
   display: flex;
+  flex-wrap: wrap;
+  align-content: center;
   align-items: center;
-  gap: 0.3rem;
+  gap: 0 0.3rem;
   min-width: 0;
   min-height: 2.25rem;
   padding: 0.2rem 0.45rem;
@@ -17,7 +19,9 @@
 
 .seat :global(svg) { flex: none; width: 0.9rem; height: 0.9rem }
 .seat small { margin-inline-start: auto; color: inherit; font-size: 0.7rem; white-space: nowrap }
-.name { overflow-wrap: anywhere; white-space: normal }
+
+/* If a seat is short of room, the weight drops to a second line before any word of a name is split. */
+.name { flex: 1 1 min-content; min-width: 0; overflow-wrap: break-word; white-space: normal }
 .flying { background: var(--livery); color: var(--card) }
 .flying .name { font-weight: 700 }
 
