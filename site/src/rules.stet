@@ -24,10 +24,42 @@ pub fn room_for_crew(club: Club, aircraft: Aircraft, distance: Miles) -> Int {
 
 // The kilograms that are left with the crew aboard too. It's negative if that's too heavy.
 pub fn load_to_spare(club: Club, aircraft: Aircraft, distance: Miles, crew: Crew) -> Int {
+  // It's the exact figure rounded down, so it never promises room that isn't there.
+  claim result * 1000 <= grams_to_spare(club, aircraft, distance, crew) < (result + 1) * 1000
+
   room_for_crew(club, aircraft, distance) - crew_weight(club, crew)
 }
 
+spec fn grams_to_spare(club: Club, aircraft: Aircraft, distance: Miles, crew: Crew) -> Int {
+  (aircraft.allowance - kilograms_aboard(club, crew)) * 1000
+    - fuel.liters(aircraft, distance, club.reserve) * 720
+}
+
+spec fn kilograms_aboard(club: Club, crew: Crew) -> Int {
+  club.pilots.sum(it => if it.id == crew.pilot or crew.passengers.has(it.id) {
+    it.weight
+  } else {
+    0
+  })
+}
+
 pub fn fault(club: Club, aircraft: Aircraft, distance: Miles, crew: Crew) -> Fault? {
+  // What a fault says is true, figure and all.
+  claim if result is some(:not_permitted) {
+    every pilot in club.pilots {
+      pilot.id != crew.pilot or not pilot.permitted.has(aircraft.id)
+    }
+  }
+
+  claim if result is some(:too_few_seats) { 1 + crew.passengers.size > aircraft.seats }
+  claim if result is some(:tank_too_small(short)) {
+    short > 0 and aircraft.tank + short == fuel.liters(aircraft, distance, club.reserve)
+  }
+
+  claim if result is some(:overweight(over)) {
+    over > 0 and (over - 1) * 1000 < -grams_to_spare(club, aircraft, distance, crew) <= over * 1000
+  }
+
   if not may_fly(club, crew.pilot, aircraft.id) { return :not_permitted }
   if crew.passengers.size >= aircraft.seats { return :too_few_seats }
 
@@ -75,17 +107,12 @@ fn can_all_go(club: Club, distance: Miles, crews: [Crew]) -> Bool {
 // the reserve. This says so of the liters on the sheet, in exact figures with no rounding.
 pub spec fn keeps_reserve(club: Club, aircraft: Aircraft, distance: Miles, crew: Crew) -> Bool {
   liters = fuel.liters(aircraft, distance, club.reserve)
-  aboard = club.pilots.sum(it => if it.id == crew.pilot or crew.passengers.has(it.id) {
-    it.weight
-  } else {
-    0
-  })
 
   // The hours in the tank, liters / burn, are at least distance / speed + reserve / 60.
   liters * aircraft.speed * 60
       >= aircraft.hourly_burn * (distance * 60 + club.reserve * aircraft.speed)
     and liters <= aircraft.tank
-    and aboard * 100 + liters * 72 <= aircraft.allowance * 100
+    and kilograms_aboard(club, crew) * 100 + liters * 72 <= aircraft.allowance * 100
 }
 
 pub proof fn faultless_keeps_reserve(club: Club, aircraft: Aircraft, distance: Miles, crew: Crew) {

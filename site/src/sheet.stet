@@ -1,5 +1,6 @@
 // The crew sheet. Only this file can write crews on it, so its claims hold whatever the page does.
 import json { Json }
+import ./counting
 import ./fuel
 import ./rules { is_sound }
 import ./tour { Club, Crew, Leg, LegId, PilotId, Tour }
@@ -107,12 +108,20 @@ pub proof fn keeps_every_rule(sheet: Sheet, at: Size, crews: List<Crew>) {
   spec club = sheet.tour.club
   spec leg = sheet.tour.legs[at]
 
-  // Everyone has exactly one seat, and no aircraft has more people than seats.
+  // Everyone has exactly one seat, and everyone aboard is in the club, and so has been weighed.
   claim every pilot in club.pilots {
     crews.sum(crew => ([crew.pilot] + crew.passengers).count(id => id == pilot.id)) == 1
   }
 
+  claim every crew in crews {
+    every id in [crew.pilot] + crew.passengers {
+      any pilot in club.pilots { pilot.id == id }
+    }
+  }
+
+  // Each aircraft has one crew, which names it, and no more people than seats.
   claim crews.size == club.aircraft.size
+  claim every i, aircraft in club.aircraft { crews[i].aircraft == aircraft.id }
   claim every i, aircraft in club.aircraft { 1 + crews[i].passengers.size <= aircraft.seats }
 
   // Every aircraft is flown by a pilot who's permitted to fly it.
@@ -130,9 +139,44 @@ pub proof fn keeps_every_rule(sheet: Sheet, at: Size, crews: List<Crew>) {
   // Every pinned crew is there, just as it was pinned.
   claim every pin in leg.pins { crews.has(pin) }
 
+  counting.head_count_finds_strangers(club, crews)
   prove every i, aircraft in club.aircraft {
     rules.keeps_reserve(club, aircraft, leg.distance, crews[i])
   } by {
     rules.faultless_keeps_reserve(club, aircraft, leg.distance, crews[i])
   }
+}
+
+// The other way around: crews that keep those rules are never refused.
+pub proof fn accepts_what_keeps_the_rules(club: Club, leg: Leg, crews: List<Crew>) {
+  require every pilot in club.pilots {
+    crews.sum(crew => ([crew.pilot] + crew.passengers).count(id => id == pilot.id)) == 1
+  }
+
+  require every crew in crews {
+    every id in [crew.pilot] + crew.passengers {
+      any pilot in club.pilots { pilot.id == id }
+    }
+  }
+
+  require crews.size == club.aircraft.size
+  require every i, aircraft in club.aircraft {
+    crews[i].aircraft == aircraft.id
+      and 1 + crews[i].passengers.size <= aircraft.seats
+      and rules.keeps_reserve(club, aircraft, leg.distance, crews[i])
+      and any pilot in club.pilots {
+        pilot.id == crews[i].pilot and pilot.permitted.has(aircraft.id)
+      }
+  }
+
+  require every pin in leg.pins { crews.has(pin) }
+  claim is_sound(club, leg, crews)
+
+  counting.head_count_finds_strangers(club, crews)
+  prove crews.sum(crew => 1 + crew.passengers.size) == club.pilots.size
+  prove every i, aircraft in club.aircraft {
+    rules.fault(club, aircraft, leg.distance, crews[i]) is none
+  }
+
+  prove every pilot in club.pilots { rules.seats_taken(crews, pilot.id) == 1 }
 }
