@@ -1,6 +1,6 @@
 // Changes to a tour's figures. A pin is only touched if its leg, its aircraft or one of its people
 // is removed.
-import ./tour { Aircraft, AircraftId, Leg, LegId, Miles, Name, Pilot, PilotId, Tour }
+import ./tour { Aircraft, AircraftId, Crew, Leg, LegId, Miles, Name, Pilot, PilotId, Tour }
 
 pub fn new_pilot_id(tour: Tour) -> PilotId {
   PilotId(unused(tour.club.pilots.map(it => Int(it.id))))
@@ -32,6 +32,7 @@ pub fn put_pilot(edit tour: Tour, pilot: Pilot) {
 // `flyers` are all the pilots who are permitted to fly it.
 pub fn put_aircraft(edit tour: Tour, aircraft: Aircraft, flyers: [PilotId]) {
   claim tour.legs == old tour.legs and tour.club.reserve == old tour.club.reserve
+  claim permits_only(tour.club.pilots, old tour.club.pilots, aircraft.id, flyers)
 
   match tour.club.aircraft.find_where(other => other.id == aircraft.id) {
     some(at) => tour.club.aircraft[at] = aircraft
@@ -39,6 +40,21 @@ pub fn put_aircraft(edit tour: Tour, aircraft: Aircraft, flyers: [PilotId]) {
   }
 
   permit_only(edit tour, aircraft.id, flyers)
+}
+
+// Just the flyers may fly this aircraft. Weights and all other permissions are as they were.
+spec fn permits_only(
+  pilots: [Pilot],
+  before: [Pilot],
+  aircraft: AircraftId,
+  flyers: [PilotId],
+) -> Bool {
+  pilots.size == before.size and every at, pilot in before {
+    pilots[at] == (Pilot { ..pilot, permitted: pilots[at].permitted }) and every id: AircraftId {
+      pilots[at].permitted.has(id)
+        == if id == aircraft { flyers.has(pilot.id) } else { pilot.permitted.has(id) }
+    }
+  }
 }
 
 fn permit_only(edit tour: Tour, aircraft: AircraftId, flyers: [PilotId]) {
@@ -55,6 +71,8 @@ pub fn with_permission(pilot: Pilot, aircraft: AircraftId, is_permitted: Bool) -
 // A leg that's replaced keeps its pins.
 pub fn put_leg(edit tour: Tour, leg: Leg) {
   claim every at, before in old tour.legs { tour.legs[at].pins == before.pins }
+  claim every at, before in old tour.legs { before.id == leg.id or tour.legs[at] == before }
+  claim tour.club == old tour.club
 
   match tour.legs.find_where(other => other.id == leg.id) {
     some(at) => tour.legs[at] = Leg { ..leg, pins: copy tour.legs[at].pins }
@@ -62,16 +80,55 @@ pub fn put_leg(edit tour: Tour, leg: Leg) {
   }
 }
 
+pub fn remove_leg(edit tour: Tour, id: LegId) {
+  claim tour.legs == old tour.legs.filter(leg => leg.id != id)
+  claim tour.club == old tour.club
+
+  tour.legs.retain(leg => leg.id != id)
+}
+
 // A crew that they were to fly is unpinned, and one that they were to ride with stays pinned.
 pub fn remove_pilot(edit tour: Tour, id: PilotId) {
+  claim tour.club.reserve == old tour.club.reserve and tour.club.aircraft == old tour.club.aircraft
+  claim tour.club.pilots == old tour.club.pilots.filter(pilot => pilot.id != id)
+  claim tour.legs.size == old tour.legs.size
+  claim every at, before in old tour.legs {
+    tour.legs[at] == (Leg { ..before, pins: tour.legs[at].pins })
+      and lack_only(tour.legs[at].pins, before.pins.filter(pin => pin.pilot != id), id)
+  }
+
   tour.club.pilots.retain(pilot => pilot.id != id)
-  for edit leg in tour.legs {
-    leg.pins.retain(pin => pin.pilot != id)
-    for edit pin in leg.pins { pin.passengers.retain(person => person != id) }
+  for edit leg in tour.legs { leg.pins = pins_without(leg.pins, id) }
+}
+
+fn pins_without(pins: [Crew], id: PilotId) -> List<Crew> {
+  claim lack_only(result, pins.filter(pin => pin.pilot != id), id)
+
+  kept = pins.filter(pin => pin.pilot != id)
+  kept.map(pin => Crew { ..pin, passengers: pin.passengers.filter(person => person != id) })
+}
+
+// They're the same crews as before, except that this passenger has left.
+spec fn lack_only(pins: [Crew], before: [Crew], id: PilotId) -> Bool {
+  pins.size == before.size and every at, pin in before {
+    pins[at].aircraft == pin.aircraft
+      and pins[at].pilot == pin.pilot
+      and pins[at].passengers == pin.passengers.filter(person => person != id)
   }
 }
 
 pub fn remove_aircraft(edit tour: Tour, id: AircraftId) {
+  claim tour.club.reserve == old tour.club.reserve
+  claim tour.club.aircraft == old tour.club.aircraft.filter(aircraft => aircraft.id != id)
+  claim tour.legs.size == old tour.legs.size
+  claim every at, before in old tour.legs {
+    tour.legs[at] == (Leg { ..before, pins: tour.legs[at].pins })
+      and tour.legs[at].pins == before.pins.filter(pin => pin.aircraft != id)
+  }
+
+  // Its id may be used again, and nobody is then permitted to fly the new aircraft by accident.
+  claim permits_only(tour.club.pilots, old tour.club.pilots, id, [])
+
   tour.club.aircraft.retain(aircraft => aircraft.id != id)
   permit_only(edit tour, id, [])
   for edit leg in tour.legs { leg.pins.retain(pin => pin.aircraft != id) }
@@ -79,6 +136,19 @@ pub fn remove_aircraft(edit tour: Tour, id: AircraftId) {
 
 // Splits a leg in two. Its pinned crews stay together for both halves.
 pub fn add_fuel_stop(edit tour: Tour, id: LegId, stop: Name, to_stop: Miles, onward: Miles) {
+  spec before = old tour.legs
+  claim tour.club == old tour.club
+  claim if before.find_where(leg => leg.id == id) is some(split) {
+    tour.legs.size == before.size + 1
+      and tour.legs[..split] == before[..split]
+      and tour.legs[split] == (Leg { ..before[split], to: stop, distance: to_stop })
+      and tour.legs[split + 1]
+        == (Leg { ..before[split], id: tour.legs[split + 1].id, from: stop, distance: onward })
+      and tour.legs[split + 2..] == before[split + 1..]
+  } else {
+    tour.legs == before
+  }
+
   at = tour.legs.find_where(leg => leg.id == id) else return
   second = Leg { ..tour.legs[at], id: new_leg_id(tour), from: stop, distance: onward }
   tour.legs[at].to = stop

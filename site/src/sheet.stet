@@ -62,6 +62,12 @@ pub fn Sheet.pin(edit self, at: Size, crew: Crew) {
   require at < @seatings.size
   claim @seatings == old @seatings
   claim if @seatings[at] is some(crews) and crews.has(crew) { @tour.legs[at].pins.has(crew) }
+  claim differs_only_in_pins(@tour, old @tour, at)
+
+  // The leg's other pins stay, and it gains no pin but this one.
+  spec before = old @tour.legs[at].pins
+  spec is_new = (old @seatings)[at] is some(crews) and crews.has(crew) and not before.has(crew)
+  claim if is_new { @tour.legs[at].pins == before + [crew] } else { @tour.legs[at].pins == before }
 
   if @seatings[at] is some(crews) and crews.has(crew) and not @tour.legs[at].pins.has(crew) {
     // allow(slow-guard): a tour has only a few legs.
@@ -73,9 +79,24 @@ pub fn Sheet.unpin(edit self, at: Size, crew: Crew) {
   require at < @seatings.size
   claim @seatings == old @seatings
   claim @tour.legs[at].pins == old @tour.legs[at].pins.filter(pin => pin != crew)
+  claim differs_only_in_pins(@tour, old @tour, at)
 
   // allow(slow-guard): a tour has only a few legs.
   @tour.legs[at].pins = @tour.legs[at].pins.filter(pin => pin != crew)
+}
+
+// Every name and figure is as it was, and so are the pins of every leg but this one.
+spec fn differs_only_in_pins(tour: Tour, before: Tour, at: Size) -> Bool {
+  tour.title == before.title
+    and tour.club == before.club
+    and tour.legs.size == before.legs.size
+    and every other, leg in before.legs {
+      if other == at {
+        tour.legs[other] == (Leg { ..leg, pins: tour.legs[other].pins })
+      } else {
+        tour.legs[other] == leg
+      }
+    }
 }
 
 pub fn Sheet.seating_of(self, id: LegId) -> Seating {

@@ -65,5 +65,5 @@ fn break_before(legs: [Leg], leg: Leg) -> Text? {
 }
 
 fn remove(leg: Leg) {
-  revise("Removed {words.route(leg)}.", tour => tour.legs.retain(other => other.id != leg.id))
+  revise("Removed {words.route(leg)}.", tour => edits.remove_leg(edit tour, leg.id))
 }
