@@ -1,5 +1,7 @@
 // The counting arguments that the sheet's proofs rest on. Nothing here is ever run.
-import ./tour { Club, Crew, PilotId }
+import ./fuel
+import ./sheet { Seating, minutes_on_leg }
+import ./tour { Club, Crew, Leg, PilotId }
 
 spec fn is_member(club: Club, id: PilotId) -> Bool { club.pilots.any(pilot => pilot.id == id) }
 
@@ -73,4 +75,50 @@ proof fn goes_to_one_pilot(club: Club, id: PilotId, amount: Int) {
 
   prove club.pilots.map(it => it.id).count(other => other == id) <= 1
   prove club.pilots.count(pilot => id == pilot.id) <= 1
+}
+
+// Someone who has one seat isn't at the controls of a second aircraft.
+pub proof fn flies_only_one(club: Club, crews: [Crew], column: Size) {
+  require column < crews.size and any pilot in club.pilots { pilot.id == crews[column].pilot }
+  require every pilot in club.pilots {
+    crews.sum(crew => ([crew.pilot] + crew.passengers).count(id => id == pilot.id)) == 1
+  }
+
+  claim every other, crew in crews { other == column or crew.pilot != crews[column].pilot }
+
+  flyer = club.pilots.first_where(pilot => pilot.id == crews[column].pilot) else return
+  sum_without(crews, column, crew => ([crew.pilot] + crew.passengers).count(id => id == flyer.id))
+}
+
+// No two aircraft have the same id.
+pub proof fn names_only_one(club: Club, column: Size) {
+  require column < club.aircraft.size
+  claim every other, aircraft in club.aircraft {
+    other == column or aircraft.id != club.aircraft[column].id
+  }
+
+  prove club.aircraft.map(it => it.id).count(id => id == club.aircraft[column].id) == 1
+}
+
+// Someone who flies just one aircraft gets just its minutes.
+pub proof fn counts_a_single_flight(
+  club: Club,
+  leg: Leg,
+  seating: Seating,
+  person: PilotId,
+  column: Size,
+) {
+  require column < club.aircraft.size
+  require seating is some(crews) and every other, aircraft in club.aircraft {
+    crews.any(crew => crew.aircraft == aircraft.id and crew.pilot == person) == (other == column)
+  }
+
+  claim minutes_on_leg(club, leg, seating, person)
+    == fuel.minutes(club.aircraft[column], leg.distance)
+
+  crews = seating else return
+  sum_without(club.aircraft, column, aircraft => {
+    flies = crews.any(crew => crew.aircraft == aircraft.id and crew.pilot == person)
+    if flies { fuel.minutes(aircraft, leg.distance) } else { 0 }
+  })
 }

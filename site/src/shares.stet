@@ -1,5 +1,5 @@
 // The sheet from each pilot's side: where they sit on each leg, and how much flying that makes.
-import ./sheet { Sheet, minutes_on_leg }
+import ./sheet { Sheet, minutes_at, minutes_on_leg }
 import ./tour { Aircraft, Crew, Leg, PilotId }
 
 // One pilot's seat on one leg. `column` is the aircraft's position, and a passenger has 0 minutes.
@@ -14,9 +14,18 @@ pub data Stint {
 
 // Open legs are left out.
 pub fn stints(sheet: Sheet, person: PilotId) -> List<Stint> {
+  // The blocks in a pilot's bar, and the rows on their card, add up to their total.
+  claim result.sum(stint => stint.minutes) == sheet.minutes(person)
+  claim every stint in result {
+    stint.minutes == minutes_at(sheet, stint.leg_number - 1, person)
+  }
+
   club = sheet.tour.club
   var found = List<Stint>()
   for at, leg in sheet.tour.legs {
+    invariant found.sum(stint => stint.minutes)
+      == range_list(0, at).sum(it => minutes_at(sheet, it, person))
+
     crews = sheet.seatings[at] else continue
     column = crews.find_where(crew => crew.has(person)) else continue
     found.push(Stint {
@@ -34,18 +43,40 @@ pub fn stints(sheet: Sheet, person: PilotId) -> List<Stint> {
 
 // The minutes between whoever flies the most and whoever flies the least.
 pub fn gap(sheet: Sheet) -> Int {
+  spec totals = shares_of(sheet)
+  claim every one in totals {
+    every other in totals { one - other <= result }
+  }
+
+  claim if totals.is_empty() {
+    result == 0
+  } else {
+    any one in totals { totals.has(one - result) }
+  }
+
   minutes = flyers_minutes(sheet)
   (minutes.max() else 0) - (minutes.min() else 0)
 }
 
 // What each would fly if the minutes could be cut up freely, to the nearest minute.
 pub fn even_share(sheet: Sheet) -> Int {
+  spec totals = shares_of(sheet)
+  claim -totals.size <= 2 * (result * totals.size - totals.sum()) <= totals.size
+
   minutes = flyers_minutes(sheet)
   if minutes.is_empty() { 0 } else { (minutes.sum() + minutes.size / 2) / minutes.size }
 }
 
 // Someone who isn't permitted to fly anything is along for the ride, and has no share.
+spec fn shares_of(sheet: Sheet) -> [Int] {
+  flyers = sheet.tour.club.pilots.filter(pilot => pilot.permitted.size > 0)
+  flyers.map(pilot => range_list(0, sheet.seatings.size).sum(at => minutes_at(sheet, at, pilot.id)))
+}
+
 fn flyers_minutes(sheet: Sheet) -> List<Int> {
+  claim result == shares_of(sheet)
+  claim every minutes in result { minutes >= 0 }
+
   flyers = sheet.tour.club.pilots.filter(pilot => not pilot.permitted.is_empty())
   flyers.map(pilot => sheet.minutes(pilot.id))
 }

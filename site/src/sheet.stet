@@ -105,6 +105,8 @@ pub fn Sheet.seating_of(self, id: LegId) -> Seating {
 
 // A pilot's minutes at the controls on one leg, if it has these crews.
 pub fn minutes_on_leg(club: Club, leg: Leg, seating: Seating, person: PilotId) -> Int {
+  claim result >= 0
+
   crews = seating else return 0
   club.aircraft.sum(aircraft => {
     flies = crews.any(crew => crew.aircraft == aircraft.id and crew.pilot == person)
@@ -114,12 +116,49 @@ pub fn minutes_on_leg(club: Club, leg: Leg, seating: Seating, person: PilotId) -
 
 // A pilot's minutes at the controls over the whole tour.
 pub fn Sheet.minutes(self, person: PilotId) -> Int {
+  claim result == range_list(0, @seatings.size).sum(at => minutes_at(self, at, person))
+
   List
     .filled_by(
       @seatings.size,
       at => minutes_on_leg(@tour.club, @tour.legs[at], @seatings[at], person),
     )
     .sum()
+}
+
+pub spec fn minutes_at(sheet: Sheet, at: Int, person: PilotId) -> Int {
+  if not 0 <= at < sheet.seatings.size { return 0 }
+  minutes_on_leg(sheet.tour.club, sheet.tour.legs[at], sheet.seatings[at], person)
+}
+
+// Whoever is at the controls earns that aircraft's time over the leg, once.
+pub proof fn flying_earns_its_minutes(sheet: Sheet, at: Size, crews: List<Crew>, column: Size) {
+  require at < sheet.seatings.size and sheet.seatings[at] == crews and column < crews.size
+
+  spec fleet = sheet.tour.club.aircraft
+  spec person = crews[column].pilot
+  claim minutes_at(sheet, at, person) == fuel.minutes(fleet[column], sheet.tour.legs[at].distance)
+
+  keeps_every_rule(sheet, at, crews)
+  counting.flies_only_one(sheet.tour.club, crews, column)
+  counting.names_only_one(sheet.tour.club, column)
+  counting.counts_a_single_flight(
+    sheet.tour.club,
+    sheet.tour.legs[at],
+    sheet.seatings[at],
+    person,
+    column,
+  )
+}
+
+// A passenger earns nothing, and nor does anyone on an open leg.
+pub proof fn nothing_else_earns_minutes(sheet: Sheet, at: Size, person: PilotId) {
+  require at < sheet.seatings.size
+  require if sheet.seatings[at] is some(crews) {
+    every crew in crews { crew.pilot != person }
+  }
+
+  claim minutes_at(sheet, at, person) == 0
 }
 
 // What the type's claim comes to, in the organizer's terms, for any leg that isn't open.

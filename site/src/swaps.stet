@@ -1,6 +1,6 @@
 // Trying a swap on one leg, and making it.
 import ./rules { Fault }
-import ./sheet { Sheet, minutes_on_leg }
+import ./sheet { Sheet, minutes_at, minutes_on_leg }
 import ./tour { Aircraft, AircraftId, Crew, PilotId }
 
 pub type Target = person(PilotId) | empty_seat(AircraftId)
@@ -104,9 +104,4 @@ pub fn Swap.make(self, edit sheet: Sheet) {
   }
 
   if @crews(sheet) is some(crews) { _ = sheet.seat(@at, crews) }
-}
-
-spec fn minutes_at(sheet: Sheet, at: Size, person: PilotId) -> Int {
-  if at >= sheet.seatings.size { return 0 }
-  minutes_on_leg(sheet.tour.club, sheet.tour.legs[at], sheet.seatings[at], person)
 }
