@@ -1,6 +1,6 @@
 // The counting arguments that the sheet's proofs rest on. Nothing here is ever run.
 import ./fuel
-import ./sheet { Seating, minutes_on_leg }
+import ./sheet { Seating, Sheet, minutes_at, minutes_on_leg, total_minutes }
 import ./tour { Club, Crew, Leg, PilotId }
 
 spec fn is_member(club: Club, id: PilotId) -> Bool { club.pilots.any(pilot => pilot.id == id) }
@@ -121,4 +121,24 @@ pub proof fn counts_a_single_flight(
     flies = crews.any(crew => crew.aircraft == aircraft.id and crew.pilot == person)
     if flies { fuel.minutes(aircraft, leg.distance) } else { 0 }
   })
+}
+
+// If just one leg's crews change, a pilot's total changes by as much as their minutes on it.
+pub proof fn total_follows_one_leg(before: Sheet, after: Sheet, at: Size, person: PilotId) {
+  require after.tour == before.tour
+  require every other, seating in before.seatings {
+    other == at or after.seatings[other] == seating
+  }
+
+  claim total_minutes(after, person) - minutes_at(after, at, person)
+    == total_minutes(before, person) - minutes_at(before, at, person)
+
+  if at < before.seatings.size {
+    sum_differs_at(
+      range_list(0, before.seatings.size),
+      at,
+      it => minutes_at(after, it, person),
+      it => minutes_at(before, it, person),
+    )
+  }
 }

@@ -1,5 +1,5 @@
 // The sheet from each pilot's side: where they sit on each leg, and how much flying that makes.
-import ./sheet { Sheet, minutes_at, minutes_on_leg }
+import ./sheet { Sheet, minutes_at, minutes_on_leg, total_minutes }
 import ./tour { Aircraft, Crew, Leg, PilotId }
 
 // One pilot's seat on one leg. `column` is the aircraft's position, and a passenger has 0 minutes.
@@ -15,7 +15,7 @@ pub data Stint {
 // Open legs are left out.
 pub fn stints(sheet: Sheet, person: PilotId) -> List<Stint> {
   // The blocks in a pilot's bar, and the rows on their card, add up to their total.
-  claim result.sum(stint => stint.minutes) == sheet.minutes(person)
+  claim result.sum(stint => stint.minutes) == total_minutes(sheet, person)
   claim every stint in result {
     stint.minutes == minutes_at(sheet, stint.leg_number - 1, person)
   }
@@ -70,7 +70,7 @@ pub fn even_share(sheet: Sheet) -> Int {
 // Someone who isn't permitted to fly anything is along for the ride, and has no share.
 spec fn shares_of(sheet: Sheet) -> [Int] {
   flyers = sheet.tour.club.pilots.filter(pilot => pilot.permitted.size > 0)
-  flyers.map(pilot => range_list(0, sheet.seatings.size).sum(at => minutes_at(sheet, at, pilot.id)))
+  flyers.map(pilot => total_minutes(sheet, pilot.id))
 }
 
 fn flyers_minutes(sheet: Sheet) -> List<Int> {

@@ -116,7 +116,7 @@ pub fn minutes_on_leg(club: Club, leg: Leg, seating: Seating, person: PilotId) -
 
 // A pilot's minutes at the controls over the whole tour.
 pub fn Sheet.minutes(self, person: PilotId) -> Int {
-  claim result == range_list(0, @seatings.size).sum(at => minutes_at(self, at, person))
+  claim result == total_minutes(self, person)
 
   List
     .filled_by(
@@ -124,6 +124,10 @@ pub fn Sheet.minutes(self, person: PilotId) -> Int {
       at => minutes_on_leg(@tour.club, @tour.legs[at], @seatings[at], person),
     )
     .sum()
+}
+
+pub spec fn total_minutes(sheet: Sheet, person: PilotId) -> Int {
+  range_list(0, sheet.seatings.size).sum(at => minutes_at(sheet, at, person))
 }
 
 pub spec fn minutes_at(sheet: Sheet, at: Int, person: PilotId) -> Int {
