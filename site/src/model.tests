@@ -1,6 +1,7 @@
 // Random clubs, and a slow, obvious way to seat them that the real searches are compared with.
+// It works from README.md, and uses nothing from rules.stet or fuel.stet, so as not to share a
+// slip.
 import random { Rng }
-import ./rules
 import ./tour { Aircraft, AircraftId, Club, Crew, Leg, LegId, Pilot, PilotId }
 
 // The figures are tight enough that a good share of legs can't be flown.
@@ -37,18 +38,54 @@ pub fn random_leg(edit rng: Rng, club: Club, id: Int) -> Leg {
   Leg { ..leg, pins }
 }
 
-// Tries everyone in every aircraft, and everyone aboard at its controls.
+pub fn minutes(aircraft: Aircraft, leg: Leg) -> Int {
+  rounded_up(leg.distance * 60, aircraft.speed)
+}
+
+pub fn liters(club: Club, aircraft: Aircraft, leg: Leg) -> Int {
+  rounded_up((minutes(aircraft, leg) + club.reserve) * aircraft.hourly_burn, 60)
+}
+
+pub fn spare(club: Club, aircraft: Aircraft, leg: Leg, crew: Crew) -> Int {
+  var left = aircraft.allowance - rounded_up(liters(club, aircraft, leg) * 72, 100)
+  for it in club.pilots {
+    if it.id == crew.pilot or crew.passengers.has(it.id) { left -= it.weight }
+  }
+
+  left
+}
+
+fn rounded_up(amount: Int, divisor: Int) -> Int { (amount + divisor - 1) / divisor }
+
+// Every way that the leg could be flown.
 pub fn every_seating(club: Club, leg: Leg) -> List<List<Crew>> {
+  fit_for(club, leg, every_crewing(club))
+}
+
+// Those that can carry the leg's fuel, and have its pinned crews.
+pub fn fit_for(club: Club, leg: Leg, crewings: [List<Crew>]) -> List<List<Crew>> {
+  if club.aircraft.any(aircraft => liters(club, aircraft, leg) > aircraft.tank) { return [] }
+
+  var found = List<List<Crew>>()
+  for crewing in crewings {
+    if least_spare(club, leg, crewing) is some(least) and least < 0 { continue }
+    crews = crewing.map(crew => in_pinned_order(leg, crew))
+    if leg.pins.all(pin => crews.has(pin)) { found.push(crews) }
+  }
+
+  found
+}
+
+// Tries everyone in every aircraft, and everyone aboard at its controls. Seats and permissions
+// count here, but weight and fuel don't.
+pub fn every_crewing(club: Club) -> List<List<Crew>> {
   count = club.aircraft.size
   var found = List<List<Crew>>()
   for code in 0..Int(count).pow(club.pilots.size) {
     var aboard = List.filled(count, List<PilotId>())
     for at, pilot in club.pilots { aboard[code / Int(count).pow(at) % count].push(pilot.id) }
 
-    for choice in every_choice_of_pilots(club, aboard) {
-      crews = choice.map(crew => in_pinned_order(leg, crew))
-      if rules.is_sound(club, leg, crews) { found.push(crews) }
-    }
+    found += every_choice_of_pilots(club, aboard)
   }
 
   found
@@ -56,7 +93,7 @@ pub fn every_seating(club: Club, leg: Leg) -> List<List<Crew>> {
 
 // Only one order of passengers is tried, so for a pinned crew it has to be the pin's.
 fn in_pinned_order(leg: Leg, crew: Crew) -> Crew {
-  pin = leg.pin_for(crew.aircraft) else return crew
+  pin = leg.pins.first_where(it => it.aircraft == crew.aircraft) else return crew
   is_same = pin.pilot == crew.pilot
     and pin.passengers.size == crew.passengers.size
     and pin.passengers.all(id => crew.passengers.has(id))
@@ -66,8 +103,13 @@ fn in_pinned_order(leg: Leg, crew: Crew) -> Crew {
 fn every_choice_of_pilots(club: Club, aboard: [List<PilotId>]) -> List<List<Crew>> {
   var choices: List<List<Crew>> = [[]]
   for at, people in aboard {
-    crews = people.map(pilot => Crew {
-      aircraft: club.aircraft[at].id,
+    aircraft = club.aircraft[at]
+    if people.size > aircraft.seats { return [] }
+
+    flyers =
+      people.filter(id => club.pilots.any(it => it.id == id and it.permitted.has(aircraft.id)))
+    crews = flyers.map(pilot => Crew {
+      aircraft: aircraft.id,
       pilot,
       passengers: people.filter(id => id != pilot),
     })
@@ -79,10 +121,13 @@ fn every_choice_of_pilots(club: Club, aboard: [List<PilotId>]) -> List<List<Crew
 }
 
 pub fn least_spare(club: Club, leg: Leg, crews: [Crew]) -> Int? {
-  List
-    .filled_by(
-      crews.size,
-      at => rules.load_to_spare(club, club.aircraft[at], leg.distance, crews[at]),
-    )
-    .min()
+  List.filled_by(crews.size, at => spare(club, club.aircraft[at], leg, crews[at])).min()
+}
+
+// Each pilot's minutes at the controls with these crews.
+pub fn earnings(club: Club, leg: Leg, crews: [Crew]) -> List<Int> {
+  club.pilots.map(pilot => match crews.find_where(crew => crew.pilot == pilot.id) {
+    some(at) => minutes(club.aircraft[at], leg)
+    none => 0
+  })
 }

@@ -14,9 +14,7 @@ fn least_squares(tour: Tour) -> Int? {
   Tour { club, legs, .. } = tour
   var outcomes: List<List<Int>> = [List.filled(club.pilots.size, 0)]
   for leg in legs {
-    gains = Set.of(model.every_seating(club, leg).map(crews => {
-      club.pilots.map(pilot => sheet.minutes_on_leg(club, leg, crews, pilot.id))
-    }))
+    gains = Set.of(model.every_seating(club, leg).map(crews => model.earnings(club, leg, crews)))
 
     if gains.size == 0 { continue }
 

@@ -1,4 +1,7 @@
+import random
 import ./fixtures { ann, bob, cy, di, in_tourer, in_trainer, tourer, usual_crews, weekend_sheet }
+import ./model
+import ./tour { Tour }
 
 fn on_first_leg(mover: PilotId, target: Target) -> Swap { Swap { at: 0, mover, target } }
 
@@ -49,4 +52,29 @@ test "two people are refused a swap just when one of its effects gives a reason"
 
   has_reason = swap.effects(sheet).any(effect => effect.is_pinned or effect.fault is not none)
   expect swap.is_allowed(sheet) == not has_reason
+}
+
+// The order of passengers makes no difference to whether a crew can go.
+fn in_order(crews: [Crew]) -> List<Crew> {
+  crews.map(crew => Crew { ..crew, passengers: crew.passengers.sorted_by(id => Int(id)) })
+}
+
+test "in a random club, a swap is refused just when it breaks a rule, and then it says why" {
+  var rng = random.new(each(0..100))
+  club = model.random_club(edit rng, 3, rng.between(4, 6))
+  leg = model.random_leg(edit rng, club, 1)
+  possible = model.every_seating(club, leg)
+  seated = rng.choice(possible) else return
+  sheet = Sheet(Tour { title: "Random", club, legs: [leg] }, [seated])
+
+  workable = Set.of(possible.map(crews => in_order(crews)))
+  targets =
+    club.pilots.map(it => Target.person(it.id)) + club.aircraft.map(it => Target.empty_seat(it.id))
+  swaps = club.pilots.flat_map(pilot => targets.map(target => on_first_leg(pilot.id, target)))
+  for swap in swaps.filter(it => it.is_worth_trying(sheet)) {
+    tried = swap.crews(sheet) else panic("the leg is filled")
+    keeps_rules = workable.has(in_order(tried)) and leg.pins.all(pin => tried.has(pin))
+    expect swap.is_allowed(sheet) == keeps_rules
+    expect swap.effects(sheet).all(it => it.fault is none and not it.is_pinned) == keeps_rules
+  }
 }
