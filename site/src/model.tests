@@ -2,28 +2,35 @@
 // It works from README.md, and uses nothing from rules.stet or fuel.stet, so as not to share a
 // slip.
 import random { Rng }
-import ./tour { Aircraft, AircraftId, Club, Crew, Leg, LegId, Pilot, PilotId }
+import ./sheet { Sheet }
+import ./tour { Aircraft, AircraftId, Club, Crew, Leg, LegId, Pilot, PilotId, Tour }
 
 // The figures are tight enough that a good share of legs can't be flown.
 pub fn random_club(edit rng: Rng, aircraft_count: Size, pilot_count: Size) -> Club {
-  aircraft = List.filled_by(aircraft_count, at => Aircraft {
-    id: AircraftId(9 - at),
-    name: "Aircraft {at}",
+  aircraft = List.filled_by(aircraft_count, at => random_aircraft(edit rng, AircraftId(9 - at)))
+  pilots = List.filled_by(pilot_count, at => random_pilot(edit rng, PilotId(50 - at), aircraft))
+  Club { aircraft, pilots, reserve: rng.between(30, 60) }
+}
+
+pub fn random_aircraft(edit rng: Rng, id: AircraftId) -> Aircraft {
+  Aircraft {
+    id,
+    name: "Aircraft {Int(id)}",
     seats: rng.between(2, 4),
     speed: rng.between(80, 140),
     hourly_burn: rng.between(18, 40),
     tank: rng.between(80, 200),
     allowance: rng.between(190, 380),
-  })
+  }
+}
 
-  pilots = List.filled_by(pilot_count, at => Pilot {
-    id: PilotId(50 - at),
-    name: "Pilot {at}",
+pub fn random_pilot(edit rng: Rng, id: PilotId, fleet: [Aircraft]) -> Pilot {
+  Pilot {
+    id,
+    name: "Pilot {Int(id)}",
     weight: rng.between(55, 115),
-    permitted: aircraft.map(it => it.id).filter(_ => rng.chance(0.65)),
-  })
-
-  Club { aircraft, pilots, reserve: rng.between(30, 60) }
+    permitted: fleet.map(it => it.id).filter(_ => rng.chance(0.65)),
+  }
 }
 
 // Half of these have a pinned crew, which was fine when the leg was shorter.
@@ -130,4 +137,38 @@ pub fn earnings(club: Club, leg: Leg, crews: [Crew]) -> List<Int> {
     some(at) => minutes(club.aircraft[at], leg)
     none => 0
   })
+}
+
+// Each pilot's minutes over the whole tour.
+pub fn totals(sheet: Sheet) -> List<Int> {
+  var sums = List.filled(sheet.tour.club.pilots.size, 0)
+  for at, leg in sheet.tour.legs {
+    crews = sheet.seatings[at] else continue
+    for pilot, earned in earnings(sheet.tour.club, leg, crews) { sums[pilot] += earned }
+  }
+
+  sums
+}
+
+// The less this is, the more even the sheet.
+pub fn squares(sheet: Sheet) -> Int { totals(sheet).sum(total => total * total) }
+
+// Tries every combination of the legs' lineups.
+pub fn least_squares(tour: Tour) -> Int? {
+  Tour { club, legs, .. } = tour
+  var outcomes: List<List<Int>> = [List.filled(club.pilots.size, 0)]
+  for leg in legs {
+    gains = Set.of(every_seating(club, leg).map(crews => earnings(club, leg, crews)))
+
+    if gains.size == 0 { continue }
+
+    var next = List<List<Int>>()
+    for gain in gains {
+      next += outcomes.map(so_far => List.filled_by(gain.size, at => so_far[at] + gain[at]))
+    }
+
+    outcomes = next
+  }
+
+  outcomes.map(outcome => outcome.sum(total => total * total)).min()
 }

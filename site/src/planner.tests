@@ -1,33 +1,7 @@
 import random
 import ./fixtures { usual_crews, weekend_sheet }
-import ./model
+import ./model { least_squares, squares, totals }
 import ./sample { island_week }
-
-fn totals(sheet: Sheet) -> List<Int> {
-  sheet.tour.club.pilots.map(pilot => sheet.minutes(pilot.id))
-}
-
-fn squares(sheet: Sheet) -> Int { totals(sheet).sum(minutes => minutes * minutes) }
-
-// Tries every combination of the legs' lineups.
-fn least_squares(tour: Tour) -> Int? {
-  Tour { club, legs, .. } = tour
-  var outcomes: List<List<Int>> = [List.filled(club.pilots.size, 0)]
-  for leg in legs {
-    gains = Set.of(model.every_seating(club, leg).map(crews => model.earnings(club, leg, crews)))
-
-    if gains.size == 0 { continue }
-
-    var next = List<List<Int>>()
-    for gain in gains {
-      next += outcomes.map(so_far => List.filled_by(gain.size, at => so_far[at] + gain[at]))
-    }
-
-    outcomes = next
-  }
-
-  outcomes.map(outcome => outcome.sum(minutes => minutes * minutes)).min()
-}
 
 test "the sample's pilots come within a quarter of an hour of each other" {
   dealt = deal(island_week, each(0..8))

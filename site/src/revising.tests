@@ -1,0 +1,125 @@
+// Makes random runs of the changes that the page offers, and compares each sheet with brute force.
+import random { Rng }
+import ./edits
+import ./model
+import ./planner { deal, reshuffle, revise }
+import ./sheet { Sheet }
+import ./swaps { Swap }
+import ./tour { Leg, Tour }
+
+type Change =
+  | add_pilot
+  | edit_pilot
+  | remove_pilot
+  | add_aircraft
+  | edit_aircraft
+  | remove_aircraft
+  | add_leg
+  | edit_leg
+  | remove_leg
+  | add_fuel_stop
+  | set_reserve
+
+// A tour is kept small enough for brute force, and may be emptied altogether.
+fn make(change: Change, edit rng: Rng, edit tour: Tour) {
+  pilot = rng.choice(tour.club.pilots)?.id
+  aircraft = rng.choice(tour.club.aircraft)?.id
+  leg = rng.choice(tour.legs)?.id
+
+  match change {
+    :add_pilot | :edit_pilot => {
+      is_new = change == :add_pilot and tour.club.pilots.size < 5
+      id = if is_new { edits.new_pilot_id(tour) } else { pilot else return }
+      edits.put_pilot(edit tour, model.random_pilot(edit rng, id, tour.club.aircraft))
+    }
+    :add_aircraft | :edit_aircraft => {
+      is_new = change == :add_aircraft and tour.club.aircraft.size < 3
+      id = if is_new { edits.new_aircraft_id(tour) } else { aircraft else return }
+      flyers = tour.club.pilots.map(it => it.id).filter(_ => rng.chance(0.7))
+      edits.put_aircraft(edit tour, model.random_aircraft(edit rng, id), flyers)
+    }
+    :add_leg | :edit_leg => {
+      is_new = change == :add_leg and tour.legs.size < 3
+      id = if is_new { edits.new_leg_id(tour) } else { leg else return }
+      edits.put_leg(edit tour, Leg { id, from: "A", to: "B", distance: rng.between(30, 300) })
+    }
+    :add_fuel_stop => if tour.legs.size < 3 {
+      (to_stop, onward) = (rng.between(20, 120), rng.between(20, 120))
+      edits.add_fuel_stop(edit tour, leg else return, "Stop", to_stop, onward)
+    }
+    :remove_pilot => edits.remove_pilot(edit tour, pilot else return)
+    :remove_aircraft => edits.remove_aircraft(edit tour, aircraft else return)
+    :remove_leg => edits.remove_leg(edit tour, leg else return)
+    :set_reserve => tour.club.reserve = rng.between(0, 120)
+  }
+}
+
+fn random_sheet(edit rng: Rng) -> Sheet {
+  club = model.random_club(edit rng, rng.between(2, 3), rng.between(4, 5))
+  legs = List.filled_by(rng.between(2, 3), at => model.random_leg(edit rng, club, at))
+  deal(Tour { title: "Random", club, legs }, 1)
+}
+
+// Swaps two people and perhaps pins a crew, so that a revision starts from a sheet made by hand.
+fn tinker(edit rng: Rng, edit sheet: Sheet) {
+  if sheet.seatings.is_empty() { return }
+  at = rng.below(sheet.seatings.size)
+  [one, other] = rng.sample(
+    sheet.tour.club.pilots.map(it => it.id),
+    min(2, sheet.tour.club.pilots.size),
+  ) else return
+  Swap { at, mover: one, target: :person(other) }.make(edit sheet)
+
+  crew = rng.choice(sheet.seatings[at] else return) else return
+  if rng.chance(0.3) { sheet.pin(at, crew) }
+}
+
+fn expect_best(sheet: Sheet) {
+  for at, leg in sheet.tour.legs {
+    expect (sheet.seatings[at] is none) == model.every_seating(sheet.tour.club, leg).is_empty()
+  }
+
+  expect model.squares(sheet) == model.least_squares(sheet.tour)
+}
+
+test "after each change of figures, only impossible legs are open and the sheet is the fairest" {
+  set_time_limit(120s)
+  var rng = random.new(each(0..60))
+  var sheet = random_sheet(edit rng)
+  var changes: List<Change> = Change.all
+  rng.shuffle(edit changes)
+
+  for change in changes {
+    tinker(edit rng, edit sheet)
+    var tour = copy sheet.tour
+    make(change, edit rng, edit tour)
+    if tour == sheet.tour { continue }
+
+    sheet = revise(sheet, tour)
+    expect_best(sheet)
+  }
+}
+
+test "a reshuffle evens out a sheet that was swapped and pinned by hand" {
+  set_time_limit(120s)
+  var rng = random.new(each(0..30))
+  var sheet = random_sheet(edit rng)
+  for _ in 0..6 { tinker(edit rng, edit sheet) }
+
+  reshuffle(edit sheet, 2)
+  expect_best(sheet)
+}
+
+test "new names for everything, and a new order for the legs, move nobody" {
+  set_time_limit(120s)
+  var rng = random.new(each(0..30))
+  var sheet = random_sheet(edit rng)
+  for _ in 0..6 { tinker(edit rng, edit sheet) }
+
+  var tour = Tour { ..sheet.tour, title: "New" }
+  for edit pilot in tour.club.pilots { pilot.name = "New" }
+  for edit aircraft in tour.club.aircraft { aircraft.name = "New" }
+  tour.legs = tour.legs.reversed().map(leg => Leg { ..leg, day: "New", from: "New", to: "New" })
+
+  expect revise(sheet, tour).seatings == sheet.seatings.reversed()
+}
