@@ -2,7 +2,7 @@
 import ./fuel
 import ./packing
 import ./rules { Fault }
-import ./seating { cabins_for, scales_for }
+import ./seating { cabins_for, has_coherent_pins, scales_for }
 import ./tour { Aircraft, Club, Crew, Leg }
 
 // With this many more kilograms of room, no crew is too heavy for any aircraft.
@@ -15,6 +15,7 @@ pub type Obstacle =
   | too_few_permitted
   | out_of_range(Aircraft)
   | too_heavy(kilograms: Int)  // How far over the worst aircraft is, with the best seating.
+  | incoherent_pins
   | faulty_pin(Aircraft, Crew, Fault)
   | pins_in_the_way
 
@@ -35,10 +36,12 @@ pub fn longest_possible(club: Club, leg: Leg) -> Int? {
 }
 
 fn can_be_flown(club: Club, leg: Leg) -> Bool {
-  packing.pack(cabins_for(club, leg), scales_for(club)) is not none
+  has_coherent_pins(club, leg) and packing.pack(cabins_for(club, leg), scales_for(club)) is not none
 }
 
 fn blame_pins(club: Club, leg: Leg) -> Obstacle {
+  if not has_coherent_pins(club, leg) { return :incoherent_pins }
+
   for aircraft in club.aircraft {
     pin = leg.pin_for(aircraft.id) else continue
     if rules.fault(club, aircraft, leg.distance, pin) is some(fault) {

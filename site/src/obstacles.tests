@@ -1,5 +1,7 @@
+import random { Rng }
 import ./fixtures { ann, bob, cy, di, in_tourer, in_trainer, outward, small_club, tourer, trainer }
-import ./tour { Pilot }
+import ./model
+import ./tour { AircraftId, Pilot, PilotId }
 import ./words
 
 fn reason(club: Club, leg: Leg) -> Text {
@@ -61,4 +63,122 @@ test "a pinned crew that can't go" {
 test "a pinned crew that takes everyone who could fly the other aircraft" {
   expect reason_with_pin(in_tourer(ann, [cy, di]))
     == "What's pinned leaves no way to seat and fly everyone else."
+}
+
+test "pins from a file that name a stranger, or clash" {
+  cases: List<List<Crew>> = [
+    [in_trainer(di, [PilotId(99)])],
+    [Crew { aircraft: AircraftId(99), pilot: ann }],
+    [in_tourer(bob, [cy, cy])],
+    [in_tourer(bob, [cy, ann]), in_trainer(di, [ann])],
+    [in_trainer(di, []), in_trainer(ann, [])],
+  ]
+  expect reason(small_club, Leg { ..outward, pins: cases[each(0..5)] })
+    == "A pilot or an aircraft is pinned twice, or is pinned but isn't on the tour."
+}
+
+// Any crew at all may be pinned, since the figures can have changed in any way since. A file that
+// was edited by hand can also pin a stranger, or pin someone twice.
+fn random_case(seed: Int) -> (Club, Leg) {
+  var rng = random.new(seed)
+  club = model.random_club(edit rng, rng.between(1, 3), rng.between(1, 6))
+  pins = List.filled_by(rng.between(0, 2), _ => random_pin(edit rng, club))
+  (club, Leg { ..outward, distance: rng.between(30, 400), pins })
+}
+
+fn random_pin(edit rng: Rng, club: Club) -> Crew {
+  var people = club.pilots.map(it => it.id), fleet = club.aircraft.map(it => it.id)
+  if rng.chance(0.1) { people.push(PilotId(99)) }
+  if rng.chance(0.1) { fleet.push(AircraftId(99)) }
+
+  aboard = rng.sample(people, rng.between(1, min(4, people.size)))
+  Crew { aircraft: fleet[rng.below(fleet.size)], pilot: aboard[0], passengers: aboard[1..] }
+}
+
+fn is_possible(club: Club, leg: Leg) -> Bool { not model.every_seating(club, leg).is_empty() }
+
+fn is_true(found: Obstacle, club: Club, leg: Leg) -> Bool {
+  seats = club.aircraft.sum(it => Int(it.seats))
+  pins_are_to_blame = is_possible(club, Leg { ..leg, pins: [] })
+  match found {
+    :too_few_pilots => club.pilots.size < club.aircraft.size
+    :too_few_seats => seats < club.pilots.size
+    :nobody_permitted(aircraft) =>
+      club.aircraft.has(aircraft) and club.pilots.all(it => not it.permitted.has(aircraft.id))
+    :too_few_permitted =>
+      club.aircraft.size <= club.pilots.size <= seats and model.every_crewing(club).is_empty()
+    :out_of_range(aircraft) =>
+      club.aircraft.has(aircraft) and model.liters(club, aircraft, leg) > aircraft.tank
+    :too_heavy(kilograms) => {
+      spares = model.every_crewing(club).filter_map(crews => model.least_spare(club, leg, crews))
+      kilograms > 0 and spares.max() == -kilograms
+    }
+    :faulty_pin(aircraft, pin, fault) => pins_are_to_blame
+      and leg.pins.has(pin)
+      and pin.aircraft == aircraft.id
+      and has_fault(fault, club, aircraft, leg, pin)
+    :incoherent_pins => pins_are_to_blame and are_incoherent(club, leg.pins)
+    :pins_in_the_way => pins_are_to_blame and not are_incoherent(club, leg.pins)
+  }
+}
+
+fn are_incoherent(club: Club, pins: [Crew]) -> Bool {
+  pins.any(pin => {
+    not club.aircraft.any(it => it.id == pin.aircraft)
+      or pin.everyone().any(id => club.pilot(id) is none)
+      or pins.any(
+        other => other != pin
+          and (other.aircraft == pin.aircraft or other.everyone().any(id => pin.has(id)))
+      )
+  })
+}
+
+fn has_fault(fault: Fault, club: Club, aircraft: Aircraft, leg: Leg, pin: Crew) -> Bool {
+  match fault {
+    :not_permitted =>
+      not club.pilots.any(it => it.id == pin.pilot and it.permitted.has(aircraft.id))
+    :too_few_seats => 1 + pin.passengers.size > aircraft.seats
+    :overweight(kilograms) => kilograms > 0 and model.spare(club, aircraft, leg, pin) == -kilograms
+    :tank_too_small(_) => false  // No pin can be to blame for that.
+  }
+}
+
+const case_count = 3000
+
+test "a random leg has a reason just when it's impossible, and the reason is true" {
+  (club, leg) = random_case(each(0..case_count))
+  found = obstacle(club, leg)
+  expect (found is none) == is_possible(club, leg)
+  if found is some(cause) { expect is_true(cause, club, leg) }
+  if found is some(:out_of_range(it)) {
+    needed = model.liters(club, it, leg)
+    expect reason(club, leg)
+      == "{it.name} needs {needed} L with the reserve, and its tanks hold {it.tank} L."
+  }
+}
+
+test "the longest distance that's offered can be flown, and one mile more can't" {
+  (club, leg) = random_case(each(0..case_count))
+  longest = longest_possible(club, leg) else 0
+  expect longest <= leg.distance
+  if longest > 0 {
+    expect is_possible(club, Leg { ..leg, distance: longest, pins: [] })
+  }
+
+  if longest < leg.distance {
+    expect not is_possible(club, Leg { ..leg, distance: longest + 1, pins: [] })
+  }
+}
+
+test "the random legs meet every kind of reason" {
+  set_time_limit(120s)
+  reasons =
+    List.filled_by(case_count, seed => random_case(seed)).map(((club, leg)) => reason(club, leg))
+  for phrase in [
+    "can be flown", "aircraft and only", "pilots and only", "Nobody is", "aren't enough",
+    "tanks hold", "best seating", "isn't permitted", "has only", "would be", "leaves no way",
+    "pinned twice",
+  ] {
+    expect (phrase, reasons.count(text => text.contains(phrase)) >= 5) == (phrase, true)
+  }
 }

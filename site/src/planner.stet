@@ -72,6 +72,8 @@ fn propose(tour: Tour, earlier: [Seating], seed: Int) -> List<Seating> {
 
 // Prefers the earlier crews, then their pilots with other passengers, and then anything that works.
 fn any_seating(club: Club, leg: Leg, earlier: Seating, scales: Scales) -> Seating {
+  if not seating.has_coherent_pins(club, leg) { return none }
+
   cabins = cabins_for(club, leg)
   if earlier is some(crews) {
     if rules.is_sound(club, leg, crews) { return crews }

@@ -1,7 +1,8 @@
 import random
-import ./fixtures { usual_crews, weekend_sheet }
+import ./fixtures { bob, in_tourer, usual_crews, weekend, weekend_sheet }
 import ./model { least_squares, squares, totals }
 import ./sample { island_week }
+import ./tour { LegId, PilotId }
 
 test "the sample's pilots come within a quarter of an hour of each other" {
   dealt = deal(island_week, each(0..8))
@@ -63,4 +64,16 @@ test "new names and a new order leave even an unfair sheet's crews alone" {
   tour.club.reserve = 39
   expect squares(revise(Sheet(unfair.tour, [usual_crews, usual_crews]), tour))
     == least_squares(tour)
+}
+
+test "a leg that a pinned stranger keeps open doesn't count toward anyone's share" {
+  var tour = weekend
+  tour.legs.push(Leg {
+    ..tour.legs[0],
+    id: LegId(23),
+    pins: [in_tourer(bob, [PilotId(99), PilotId(98)])],
+  })
+
+  dealt = deal(tour, 0)
+  expect dealt.seatings[2] is none and totals(dealt).sorted() == [30, 40, 60, 80]
 }

@@ -10,6 +10,15 @@ pub type Lineup = List<Int>
 
 pub fn scales_for(club: Club) -> Scales { Scales(club.pilots.map(pilot => Int(pilot.weight))) }
 
+// A file that was edited by hand can pin what isn't on the tour, or put one person or aircraft in
+// two crews. Cabins can't express that, so ask this before searching.
+pub fn has_coherent_pins(club: Club, leg: Leg) -> Bool {
+  pinned = club.aircraft.filter_map(aircraft => leg.pin_for(aircraft.id))
+  people = pinned.flat_map(pin => pin.everyone())
+  leg.pins.all(pin => pinned.has(pin))
+    and club.pilots.count(pilot => people.has(pilot.id)) == people.size
+}
+
 pub fn cabins_for(club: Club, leg: Leg) -> List<Cabin> {
   club.aircraft.map(aircraft => cabin_for(club, leg, aircraft))
 }
