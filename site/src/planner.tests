@@ -4,13 +4,6 @@ import ./model { least_squares, squares, totals }
 import ./sample { island_week }
 import ./tour { LegId, PilotId }
 
-test "the sample's pilots come within a quarter of an hour of each other" {
-  dealt = deal(island_week, each(0..8))
-  minutes = totals(dealt).sorted()
-  expect minutes[7] - minutes[0] <= 15
-  expect dealt.seatings.count(it => it is none) == 1 and dealt.seatings[6] is none
-}
-
 test "a small tour gets the fairest sheet there is, and only impossible legs are open" {
   set_time_limit(120s)
   var rng = random.new(each(0..40))

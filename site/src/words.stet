@@ -46,7 +46,8 @@ pub fn obstacle(club: Club, leg: Leg, found: Obstacle) -> Text {
       "{aircraft.name} needs {liters} L with the reserve, and its tanks hold {aircraft.tank} L."
     }
     :too_heavy(kilograms) => "With fuel and reserve aboard, even the best seating leaves an aircraft {kilograms} kg too heavy."
-    :incoherent_pins => "A pilot or an aircraft is pinned twice, or is pinned but isn't on the tour."
+    :incoherent_pins =>
+      "A pilot or an aircraft is pinned twice, or is pinned but isn't on the tour."
     :faulty_pin(aircraft, crew, cause) =>
       "A pinned crew can't go: {fault(club, aircraft, crew, cause)}"
     :pins_in_the_way => "What's pinned leaves no way to seat and fly everyone else."
