@@ -1,11 +1,12 @@
 // Makes random runs of the changes that the page offers, and compares each sheet with brute force.
 import random { Rng }
 import ./edits
+import ./fixtures { weekend }
 import ./model
 import ./planner { deal, reshuffle, revise }
 import ./sheet { Sheet }
 import ./swaps { Swap }
-import ./tour { Leg, Tour }
+import ./tour { Club, Leg, Tour }
 
 type Change =
   | add_pilot
@@ -19,6 +20,9 @@ type Change =
   | remove_leg
   | add_fuel_stop
   | set_reserve
+  | nudge_pilot
+  | nudge_aircraft
+  | change_pins
 
 // A tour is kept small enough for brute force, and may be emptied altogether.
 fn make(change: Change, edit rng: Rng, edit tour: Tour) {
@@ -51,7 +55,38 @@ fn make(change: Change, edit rng: Rng, edit tour: Tour) {
     :remove_aircraft => edits.remove_aircraft(edit tour, aircraft else return)
     :remove_leg => edits.remove_leg(edit tour, leg else return)
     :set_reserve => tour.club.reserve = rng.between(0, 120)
+    :nudge_pilot => if pilot is not none { nudge_pilot(edit rng, edit tour.club) }
+    :nudge_aircraft => if aircraft is not none { nudge_aircraft(edit rng, edit tour.club) }
+    :change_pins => if leg is not none {
+      pins = copy model.random_leg(edit rng, tour.club, 0).pins
+      tour.legs[rng.below(tour.legs.size)].pins = pins
+    }
   }
+}
+
+// These two change a single figure, which `revise` mustn't mistake for a new name.
+fn nudge_pilot(edit rng: Rng, edit club: Club) {
+  at = rng.below(club.pilots.size)
+  other = model.random_pilot(edit rng, club.pilots[at].id, club.aircraft)
+  if rng.chance(0.5) {
+    club.pilots[at].weight = other.weight
+  } else {
+    club.pilots[at].permitted = other.permitted
+  }
+}
+
+fn nudge_aircraft(edit rng: Rng, edit club: Club) {
+  at = rng.below(club.aircraft.size)
+  var aircraft = copy club.aircraft[at]
+  match rng.below(5) {
+    0 => aircraft.seats = rng.between(1, 4)
+    1 => aircraft.speed = rng.between(60, 160)
+    2 => aircraft.hourly_burn = rng.between(10, 90)
+    3 => aircraft.tank = rng.between(20, 120)
+    else => aircraft.allowance = rng.between(120, 400)
+  }
+
+  club.aircraft[at] = aircraft
 }
 
 fn random_sheet(edit rng: Rng) -> Sheet {
@@ -122,4 +157,24 @@ test "new names for everything, and a new order for the legs, move nobody" {
   tour.legs = tour.legs.reversed().map(leg => Leg { ..leg, day: "New", from: "New", to: "New" })
 
   expect revise(sheet, tour).seatings == sheet.seatings.reversed()
+}
+
+test "any one figure can open a leg, and putting it back fills the leg again" {
+  var tour = weekend
+  match each(0..9) {
+    0 => tour.club.aircraft[0].seats = 1
+    1 => tour.club.aircraft[1].speed = 30
+    2 => tour.club.aircraft[1].hourly_burn = 49
+    3 => tour.club.aircraft[1].tank = 39
+    4 => tour.club.aircraft[1].allowance = 88
+    5 => tour.club.pilots[1].weight = 265
+    6 => edits.put_aircraft(edit tour, weekend.club.aircraft[1], [])
+    7 => tour.club.reserve = 161
+    else => tour.legs[0].distance = 301
+  }
+
+  opened = revise(deal(weekend, 0), tour)
+  expect opened.seatings[0] is none
+  expect_best(opened)
+  expect_best(revise(opened, weekend))
 }
