@@ -174,11 +174,12 @@ test "the random legs meet every kind of reason" {
   set_time_limit(120s)
   reasons =
     List.filled_by(case_count, seed => random_case(seed)).map(((club, leg)) => reason(club, leg))
-  for phrase in [
+  phrases = [
     "can be flown", "aircraft and only", "pilots and only", "Nobody is", "aren't enough",
     "tanks hold", "best seating", "isn't permitted", "has only", "would be", "leaves no way",
     "pinned twice",
-  ] {
-    expect (phrase, reasons.count(text => text.contains(phrase)) >= 5) == (phrase, true)
-  }
+  ]
+
+  rare = phrases.filter(phrase => reasons.count(text => text.contains(phrase)) < 5)
+  expect rare.join(", ") == ""
 }

@@ -21,7 +21,7 @@ fn split_names(tab: BrowserTab) -> List<Text> {
 fn expect_whole_names(tab: BrowserTab) {
   for width in [1280, 320, 390, 500, 560, 740, 820, 900, 1024, 1100, 1152, 1240, 1366, 1920] {
     tab.resize(width, 800)
-    expect (width, split_names(tab).join(" ")) == (width, "")
+    expect split_names(tab).map(name => "{name} at {width} px").join(", ") == ""
     expect not tab.overflows_horizontally(css(".seat"))
   }
 }
