@@ -29,6 +29,7 @@ pub proof fn head_count_finds_strangers(club: Club, crews: [Crew]) {
     counts_each_member_once(club, aboard(crew))
   }
 
+  // Counting the members crew by crew gives the same number as counting them pilot by pilot.
   sum_by_rows_or_columns(
     club.pilots,
     crews,
@@ -39,8 +40,8 @@ pub proof fn head_count_finds_strangers(club: Club, crews: [Crew]) {
 
   if crews.sum(crew => 1 + crew.passengers.size) == club.pilots.size {
     prove every at, crew in crews { members_aboard(club, crew) == 1 + crew.passengers.size } by {
+      // If this crew had a stranger, the others would need more members than they have people.
       sum_without(crews, at, it => members_aboard(club, it))
-      sum_without(crews, at, it => 1 + it.passengers.size)
       sum_le(crews.without(at), it => members_aboard(club, it), it => 1 + it.passengers.size)
     }
   } else {
@@ -52,13 +53,6 @@ proof fn counts_each_member_once(club: Club, ids: [PilotId]) {
   claim club.pilots.sum(pilot => ids.count(id => id == pilot.id))
     == ids.count(id => is_member(club, id))
 
-  prove every id in ids {
-    club.pilots.sum(pilot => if id == pilot.id { 1 } else { 0 })
-      == if is_member(club, id) { 1 } else { 0 }
-  } by {
-    goes_to_one_pilot(club, id, 1)
-  }
-
   sum_by_rows_or_columns(
     club.pilots,
     ids,
@@ -66,15 +60,6 @@ proof fn counts_each_member_once(club: Club, ids: [PilotId]) {
     pilot => ids.count(id => id == pilot.id),
     id => if is_member(club, id) { 1 } else { 0 },
   )
-}
-
-// No two pilots have the same id.
-proof fn goes_to_one_pilot(club: Club, id: PilotId, amount: Int) {
-  claim club.pilots.sum(pilot => if id == pilot.id { amount } else { 0 })
-    == if is_member(club, id) { amount } else { 0 }
-
-  prove club.pilots.map(it => it.id).count(other => other == id) <= 1
-  prove club.pilots.count(pilot => id == pilot.id) <= 1
 }
 
 // Someone who has one seat isn't at the controls of a second aircraft.
@@ -85,9 +70,6 @@ pub proof fn flies_only_one(club: Club, crews: [Crew], column: Size) {
   }
 
   claim every other, crew in crews { other == column or crew.pilot != crews[column].pilot }
-
-  flyer = club.pilots.first_where(pilot => pilot.id == crews[column].pilot) else return
-  sum_without(crews, column, crew => ([crew.pilot] + crew.passengers).count(id => id == flyer.id))
 }
 
 // No two aircraft have the same id.
@@ -96,8 +78,6 @@ pub proof fn names_only_one(club: Club, column: Size) {
   claim every other, aircraft in club.aircraft {
     other == column or aircraft.id != club.aircraft[column].id
   }
-
-  prove club.aircraft.map(it => it.id).count(id => id == club.aircraft[column].id) == 1
 }
 
 // Someone who flies just one aircraft gets just its minutes.
@@ -115,12 +95,6 @@ pub proof fn counts_a_single_flight(
 
   claim minutes_on_leg(club, leg, seating, person)
     == fuel.minutes(club.aircraft[column], leg.distance)
-
-  crews = seating else return
-  sum_without(club.aircraft, column, aircraft => {
-    flies = crews.any(crew => crew.aircraft == aircraft.id and crew.pilot == person)
-    if flies { fuel.minutes(aircraft, leg.distance) } else { 0 }
-  })
 }
 
 // If just one leg's crews change, a pilot's total changes by as much as their minutes on it.
