@@ -17,6 +17,22 @@ test "a small tour gets the fairest sheet there is, and only impossible legs are
   }
 }
 
+test "a deal's passengers couldn't sit anywhere that leaves the tightest aircraft more to spare" {
+  set_time_limit(120s)
+  var rng = random.new(each(0..40))
+  club = model.random_club(edit rng, 3, rng.between(5, 6))
+  legs = List.filled_by(3, at => model.random_leg(edit rng, club, at))
+  dealt = deal(Tour { title: "Random", club, legs }, 1)
+
+  for at, leg in legs {
+    crews = dealt.seatings[at] else continue
+    flyers = crews.map(crew => crew.pilot)
+    rivals = model.every_seating(club, leg).filter(it => it.map(crew => crew.pilot) == flyers)
+    expect model.least_spare(club, leg, crews)
+      == rivals.filter_map(it => model.least_spare(club, leg, it)).max()
+  }
+}
+
 test "pinned crews survive a reshuffle that moves the others" {
   var first = deal(island_week, 0)
   crews = first.seatings[2] else panic("Tuesday can be flown")
