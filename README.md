@@ -27,32 +27,58 @@ keeps the tour in the browser. It's written in Stet, whose pages are experimenta
 
 **Proved,** of every leg that isn't open (`keeps_every_rule` in [sheet.stet](site/src/sheet.stet)):
 
-- Everyone has exactly one seat, and no aircraft has more people than seats.
+- Everyone has exactly one seat, and everyone aboard is in the club.
+- Each aircraft has one crew, which names it, and no more people than seats.
 - Every aircraft is flown by a pilot who is permitted to fly it.
 - Each aircraft's fuel lasts the leg and the whole reserve, fits in its tanks, and together with its
   crew is within its allowance.
 - Every pinned crew is there, just as it was pinned.
 
-These hold because crews are checked every time that they're written on the sheet or read from a
-file. The proofs show that the check implies these rules, and that no code gets round it. The search
-that proposes the crews isn't proved.
+These hold because crews are **checked at run time,** every time that they're written on the sheet or
+read from a file. The proofs show that the check passes just the crews that keep these rules, and that
+no code gets round it. The search that proposes the crews isn't proved, and a bad proposal would leave
+its leg open. The limits on figures, and that ids differ, are also checked at run time.
 
-**Also proved:**
+**Also proved,** of the functions that the page calls, whenever they return:
 
 - A reshuffle changes no pin and no figure, the reserve included, and never opens a filled leg.
-- A swap that's allowed changes each pilot's minutes on that leg by the gain that trying it gave, and
-  changes no other leg. One that's refused changes nothing. Counting a pilot's minutes is only tested.
-- Time, fuel and the fuel's weight are each rounded up, by less than one minute, liter or kilogram.
+- Pinning adds just that pin, and unpinning removes just that pin. Neither changes a figure or a seat.
+  (If the leg was open, the page then shares the flying out again, as for a changed figure.)
+- Saving a pilot, an aircraft or a leg keeps every pin and the reserve. Removing one keeps the reserve
+  and every pin that didn't involve it, and a removed passenger just leaves their pinned crews. A fuel
+  stop gives both halves the leg's pins, and changes no other leg and not the reserve. Sharing out again
+  afterward changes no pin or figure.
+- Whoever is at the controls earns that aircraft's minutes. Passengers and open legs earn none. A
+  pilot's total is the sum over the legs, and their flights in the chart add up to it. Among those who
+  are permitted to fly something, the gap is the most less the least, and the even share is the mean,
+  to the nearest minute.
+- A swap that's allowed exchanges those two people's seats, or moves that one passenger, and moves
+  nobody else on any leg. Each pilot's total changes by the gain that trying it gave. Trying it gives
+  the load to spare, before and after, of every aircraft whose crew changes. A swap that's refused
+  changes nothing.
+- Time, fuel and the fuel's weight are each rounded up, by less than one minute, liter or kilogram. The
+  load to spare is what that fuel and the crew leave, rounded down. What's said to be wrong with a
+  single crew is true, with its liters or kilograms.
 
-**Only tested:**
+**Only tested,** mostly against brute force that has its own arithmetic
+([model.tests](site/src/model.tests)):
 
-- A leg is left open only if it's impossible. That's compared with trying every seating, for 300
-  random small clubs.
-- The reason for an open leg is right.
-- The sharing is even. It matches the best possible on 40 random small tours, and brings the sample's
-  pilots within 15 minutes of each other. On a larger tour, a fairer sheet may exist.
-- Pins outlast changes to the figures.
-- All that the page draws, and its saving, undo, files and printing.
+- A leg is left open only if it's impossible. That's tried on fresh deals, after reshuffles, and after
+  each step of 60 random runs of edits.
+- The reason for an open leg is true, with its kilograms, liters and longest distance, on 3,000 random
+  legs.
+- The sharing is even. On the random tours of up to five pilots and three legs, dealt or edited, it's the
+  fairest possible. With eight pilots and three aircraft, a fairer sheet often exists. On the sample and
+  24 random weeks, the pilots' typical distance from an even share (the root mean square) is less than
+  2 minutes worse than on the fairest sheet. In 40 deals of the sample, the gap is at most 8 minutes,
+  though a rare deal is a little wider. Evenness isn't measured on larger tours.
+- A deal's passengers sit where they leave the most to spare.
+- A swap is refused only if it breaks a rule, and then says why.
+- New names, or a new order for the legs, move nobody. Reordering the legs and setting the reserve are
+  done in the views, outside the proofs.
+- That each control calls the right function, and all that the page draws, with its saving, undo, files
+  and printing. Names of ordinary length stay whole in their seats, at 14 widths from 320 to 1,920
+  pixels. Only Chromium is tried.
 
 ## Decisions where the brief is silent
 
@@ -63,21 +89,24 @@ that proposes the crews isn't proved.
 - "Even" means the least sum of squared minutes, which is sought by simulated annealing. Ties go to
   the sheet that was found first. Passengers sit where they leave the tightest aircraft the most to
   spare. A reshuffle is a new deal, so it may be a little less even than the last, and says how it did.
-- Changing a figure shares the flying out again, which may undo a swap that isn't pinned. Changing a
-  name or the order of the legs doesn't.
+- Changing a figure shares the flying out again, which may undo a swap that isn't pinned. A leg whose
+  pilots stay, and whose crews still fit, keeps its passengers where they were. Changing a name or the
+  order of the legs moves nobody.
 - A pin holds one aircraft's whole crew on one leg, and nobody joins it. If that crew stops fitting,
   the pin stays and the leg is left open. A pin goes when its leg, aircraft or pilot is removed, and
-  the page says so. A passenger who's removed just leaves it.
+  the page says so. A passenger who's removed just leaves it. If a file's pins clash, or name a pilot
+  or aircraft that isn't on the tour, their leg stays open until they're taken off.
 - A tour has up to 12 pilots, 5 aircraft and 30 legs, which keeps the search quick. Figures are whole
   numbers.
 
 ## The code
 
-It's all in site/src, with each file's tests beside it.
+It's all in site/src, with each file's tests beside it. The random runs of edits are in revising.tests.
 
 | Files | What they do |
 |-|-|
 | tour, fuel, rules, sheet | The figures, and the rules that crews keep |
+| counting | Lemmas for the proofs about seats and minutes |
 | packing, seating, sharing, planner | The search that fills the sheet |
 | obstacles, swaps, shares, edits, words | Reasons, swaps, totals, changes and their wording |
 | state, trying, screens | What the page remembers |
