@@ -1,6 +1,7 @@
 // The largest tours, on which a slow search would freeze the page. Each run does many tours, so
 // that a search that takes seconds over one of them runs past Stet's limit on a test's steps.
 // That's the same on any machine, and `set_time_limit` would lift it.
+import ./edits { with_permission }
 import ./fixtures { outward, tourer }
 import ./obstacles
 import ./planner
@@ -44,5 +45,56 @@ test "a slip in the last aircraft's allowance is explained quickly" {
   for allowance in 10..=100 by 10 {
     club.aircraft[4].allowance = allowance
     expect open_legs(club) == max_legs
+  }
+}
+
+// What can make one aircraft, or one person, hard to find a crew for.
+type Snag =
+  | light
+  | barely_enough
+  | short_range
+  | one_seat
+  | unflyable
+  | shared_pilot
+  | heavy_pilot
+  | heavy_pair
+
+fn with_snag(snag: Snag, at: Size) -> Club {
+  var club = roomy_club()
+  (id, next) = (AircraftId(at), AircraftId((at + 1) % max_aircraft))
+  match snag {
+    :light => club.aircraft[at].allowance = 60
+    :barely_enough => club.aircraft[at].allowance = 122
+    :short_range => club.aircraft[at].tank = 40
+    :one_seat => club.aircraft[at].seats = 1
+    :unflyable => club.pilots = club.pilots.map(it => with_permission(it, id, false))
+    :shared_pilot => for other in 1..max_pilots {
+      club.pilots[other].permitted.retain(it => it != id and it != next)
+    }
+    :heavy_pilot | :heavy_pair => {
+      club.aircraft = club.aircraft.map(it => Aircraft { ..it, allowance: 330 })
+      club.pilots = club.pilots.map(it => Pilot { ..it, weight: it.weight - 25 })
+      club.pilots[2 * at].weight = 300
+      if snag == :heavy_pair {
+        club.pilots[2 * at + 3].weight = 300
+        club.aircraft[at].allowance = 600
+      }
+    }
+  }
+
+  club
+}
+
+// With 122 kg, the lightest pilot leaves 42 kg for fuel, which is enough for the 15 shortest legs.
+table legs_opened_by(snag: Snag) -> Int {
+  :one_seat      => 0
+  :barely_enough => 15
+  else           => max_legs
+}
+
+test "no snag makes the search slow, wherever it comes in the club's lists" {
+  snag = Snag.all[each(0..Snag.all.size)]
+  for at in 0..max_aircraft {
+    expect open_legs(with_snag(snag, at)) == legs_opened_by(snag)
   }
 }
