@@ -26,8 +26,18 @@ pub fn pack(cabins: [Cabin], scales: Scales) -> List<Group>? {
   var waiting = scales.weights.size - 1
   for cabin in cabins { waiting = waiting & ~cabin.aboard }
 
-  var dead_ends = Set<Int>()
-  fill(cabins, waiting, scales, edit dead_ends)
+  // Anyone who's too heavy for all but one cabin boards that before the search starts.
+  var loaded: List<Cabin> = copy cabins
+  for position in 0..scales.weights.size.trailing_zeros() {
+    if not includes(waiting, position) { continue }
+    person = only(position)
+    at = try loaded.find_where(cabin => cabin.could_lift(person, scales))
+    if loaded[at + 1..].any(cabin => cabin.could_lift(person, scales)) { continue }
+    loaded[at].aboard = loaded[at].aboard | person
+    waiting = waiting & ~person
+  }
+
+  fill_hardest_first(loaded, waiting, scales)
 }
 
 // Returns the packing that leaves the tightest aircraft the most load to spare.
@@ -45,6 +55,20 @@ pub fn least_spare(cabins: [Cabin], groups: [Group], scales: Scales) -> Int? {
 
 pub fn with_more_room(cabins: [Cabin], kilograms: Int) -> List<Cabin> {
   cabins.map(cabin => Cabin { ..cabin, room: cabin.room + kilograms })
+}
+
+// If the cabin with the fewest choices came last, it would be tried after every way to fill the
+// rest.
+fn fill_hardest_first(cabins: [Cabin], waiting: Group, scales: Scales) -> List<Group>? {
+  choices = cabins.map(cabin => cabin.choices(waiting, scales))
+  order = List.filled_by(cabins.size, at => at).sorted_by(at => choices[at])
+
+  var dead_ends = Set<Int>()
+  filled = try fill(order.map(at => cabins[at]), waiting, scales, edit dead_ends)
+  var groups = List.filled(cabins.size, 0)
+  for turn, at in order { groups[at] = filled[turn] }
+
+  groups
 }
 
 // Tries each subset of those who are waiting in the first cabin, and the rest in the others.
@@ -69,6 +93,20 @@ fn fill(cabins: [Cabin], waiting: Group, scales: Scales, edit dead_ends: Set<Int
 
   dead_ends.add(situation)
   none
+}
+
+// How many different groups of those who are waiting could board.
+fn Cabin.choices(self, waiting: Group, scales: Scales) -> Int {
+  var count = 0, boarding = waiting
+  loop {
+    if @takes(@aboard | boarding, scales) { count += 1 }
+    if boarding == 0 { return count }
+    boarding = (boarding - 1) & waiting
+  }
+}
+
+fn Cabin.could_lift(self, person: Group, scales: Scales) -> Bool {
+  scales.weights[@aboard | person] <= @room
 }
 
 fn Cabin.takes(self, group: Group, scales: Scales) -> Bool {

@@ -19,10 +19,7 @@ test "nobody joins a pinned crew" {
     and crews == [in_tourer(bob, [cy, di]), in_trainer(ann, [])]
 }
 
-test "a seating is found whenever there is one, and none is roomier" {
-  var rng = random.new(each(0..300))
-  club = model.random_club(edit rng, rng.between(1, 3), rng.between(2, 6))
-  leg = model.random_leg(edit rng, club, 1)
+fn expect_roomiest(club: Club, leg: Leg) {
   all = model.every_seating(club, leg)
 
   crews = seat(club, leg) else {
@@ -33,4 +30,18 @@ test "a seating is found whenever there is one, and none is roomier" {
   expect all.has(crews)
   expect model.least_spare(club, leg, crews)
     == all.filter_map(it => model.least_spare(club, leg, it)).max()
+}
+
+test "a seating is found whenever there is one, and none is roomier" {
+  var rng = random.new(each(0..300))
+  club = model.random_club(edit rng, rng.between(1, 3), rng.between(2, 6))
+  expect_roomiest(club, model.random_leg(edit rng, club, 1))
+}
+
+test "that holds for a larger fleet too, with two pilots whom few aircraft can carry" {
+  var rng = random.new(each(0..100))
+  var club = model.random_club(edit rng, rng.between(4, 5), 6)
+  for at in 0..2 { club.pilots[at].weight = rng.between(170, 300) }
+
+  expect_roomiest(club, model.random_leg(edit rng, club, 1))
 }
