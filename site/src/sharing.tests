@@ -1,9 +1,11 @@
 // Evenness at the brief's own size: eight pilots, three aircraft and a week of legs.
 import ./model
+import ./obstacles
 import ./planner { deal, revise }
 import ./sample { island_week }
+import ./shares
 import ./sheet { Sheet }
-import ./tour { Leg, LegId, PilotId, Tour }
+import ./tour { Aircraft, Leg, LegId, PilotId, Tour }
 
 // What one pilot might fly over the tour. Each flight, which is one aircraft on one leg, is a bit.
 data Duty { pilot: PilotId, flights: Int = 0, minutes: Int = 0 }
@@ -117,6 +119,21 @@ fn random_week(seed: Int) -> Tour {
   }
 }
 
+// Every leg is nearly the longest that the load allows, so few choices of pilots will work.
+fn tight_week(seed: Int) -> Tour {
+  var rng = random.new(seed)
+  loop {
+    var club = model.random_club(edit rng, 3, 8)
+    club.aircraft = club.aircraft.map(aircraft => Aircraft { ..aircraft, tank: 1000 })
+    far = Leg { id: LegId(0), from: "A", to: "B", distance: 2000 }
+    longest = obstacles.longest_possible(club, far) else continue
+    if longest < 80 or club.pilots.any(pilot => pilot.permitted.is_empty()) { continue }
+
+    legs = List.filled_by(7, at => Leg { ..far, id: LegId(at), distance: longest - rng.below(40) })
+    return Tour { title: "Tight", club, legs }
+  }
+}
+
 // How far a pilot typically is from an even share, in minutes: the root of the mean square.
 fn spread(squares: Int, total: Int) -> F64 { F64(8 * squares - total * total).sqrt() / 8.0 }
 
@@ -181,4 +198,8 @@ test "with a crew pinned on three legs, the rest of the sample is shared out aro
   revised = revise(sheet, tour)
   expect revised.seatings[..3].all(seating => seating is not none)
   expect_nearly_fairest(revised, least_squares(revised))
+}
+
+test "a heavily loaded week whose pilots can be 128 minutes apart is dealt nearly that well" {
+  expect shares.gap(deal(tight_week(280), each(0..8))) <= 140
 }
