@@ -5,7 +5,7 @@ import ./planner { deal, revise }
 import ./sample { island_week }
 import ./shares
 import ./sheet { Sheet }
-import ./tour { Aircraft, Leg, LegId, PilotId, Tour }
+import ./tour { Aircraft, Leg, LegId, PilotId, Tour, max_aircraft, max_legs, max_pilots }
 
 // What one pilot might fly over the tour. Each flight, which is one aircraft on one leg, is a bit.
 data Duty { pilot: PilotId, flights: Int = 0, minutes: Int = 0 }
@@ -202,4 +202,28 @@ test "with a crew pinned on three legs, the rest of the sample is shared out aro
 
 test "a heavily loaded week whose pilots can be 128 minutes apart is dealt nearly that well" {
   expect shares.gap(deal(tight_week(280), each(0..8))) <= 140
+}
+
+// The exact search is too slow for these weeks, so each deal is held to the best of the others.
+test "however tight the loads, one deal of a week comes within two minutes of another" {
+  set_time_limit(120s)
+  tour = tight_week(each(0..100))
+  deals = List.filled_by(4, seed => deal(tour, seed)).sorted_by(dealt => model.squares(dealt))
+  for dealt in deals { expect_nearly_fairest(dealt, model.squares(deals[0])) }
+}
+
+test "the largest tour's pilots come within ten minutes of each other" {
+  set_time_limit(120s)
+  var rng = random.new(each(0..8))
+  loop {
+    club = model.random_club(edit rng, max_aircraft, max_pilots)
+    far = Leg { id: LegId(0), from: "A", to: "B", distance: 200 }
+    if club.pilots.any(pilot => pilot.permitted.is_empty()) { continue }
+    if obstacles.obstacle(club, far) is not none { continue }
+
+    legs =
+      List.filled_by(max_legs, at => Leg { ..far, id: LegId(at), distance: rng.between(50, 200) })
+    expect shares.gap(deal(Tour { title: "Grand tour", club, legs }, 0)) <= 10
+    return
+  }
 }
