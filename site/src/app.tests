@@ -100,6 +100,7 @@ test "a load with little to spare stands out" {
 }
 
 test "a pinned crew survives reshuffles and a reload" {
+  set_time_limit(120s)
   tab = open_tab("/")
   crew = tab.texts(css("#leg-2 .livery-1 .name"))
   everyone = tab.texts(css(".seat .name"))

@@ -7,8 +7,13 @@ import random { Rng }
 import ./packing { Cabin, Scales, includes }
 import ./seating { Lineup }
 
-const rounds = 8
-const steps_per_round = 12_000
+// A longer tour has to cool more slowly, so a round has this many steps for each stage.
+const steps_per_stage = 850
+
+// One round can get stuck far from the fairest, so there are as many as these limits allow.
+const max_rounds = 48
+const max_steps = 300_000
+const max_packings = 15_000
 
 // A leg that can be flown. `minutes` is how long each aircraft takes over it.
 pub data Stage { cabins: List<Cabin>, minutes: List<Int> }
@@ -22,6 +27,7 @@ type Search {
   rng: Rng,
   lineups: List<Lineup>,
   totals: List<Int>,
+  workable: List<List<Lineup>>,      // For each stage, the lineups that are known to work.
   verdicts: Map<Int, Bool> = Map(),  // Whether the passengers fit, for each lineup that was tried.
 }
 
@@ -43,16 +49,21 @@ pub fn even_out(
     rng: random.new(seed),
     lineups: copy start,
     totals: List.filled(pilot_count, 0),
+    workable: start.map(lineup => List.filled(1, lineup)),
   }
 
   for at in 0..stages.size { search.count(at, 1) }
 
+  steps = steps_per_stage * stages.size
   var least = search.unevenness()
-  for step in 0..rounds * steps_per_round {
-    search.try_step(temperature(step, longest))
-    if search.unevenness() < least {
-      least = search.unevenness()
-      best = search.lineups
+  for _ in 0..min(max_rounds, max_steps / steps) {
+    if search.verdicts.size > max_packings { break }
+    for step in 0..steps {
+      search.try_step(temperature(F64(step) / F64(steps), longest))
+      if search.unevenness() < least {
+        least = search.unevenness()
+        best = search.lineups
+      }
     }
   }
 
@@ -60,10 +71,7 @@ pub fn even_out(
 }
 
 // Each round starts hot enough to give away the longest flight, and cools to a single minute.
-fn temperature(step: Int, longest: Int) -> F64 {
-  progress = F64(step % steps_per_round) / F64(steps_per_round)
-  F64(longest * longest).pow(1.0 - progress)
-}
+fn temperature(progress: F64, longest: Int) -> F64 { F64(longest * longest).pow(1.0 - progress) }
 
 // The minutes add up to the same whoever flies, so their squares are least when they're most even.
 fn Search.unevenness(self) -> Int { @totals.sum(minutes => minutes * minutes) }
@@ -90,7 +98,15 @@ fn Search.shake(edit self) -> List<Handover> {
       @hand_over(Handover { ..first, aircraft, pilot: @rng.below(@totals.size) })
     })
 
-    // Most often, two pilots trade flights.
+    // Few of those work there, so it's often better to go back to one that did.
+    2..=4 => {
+      known = @rng.below(@workable[first.stage].size)
+      List.filled_by(@lineups[first.stage].size, aircraft => {
+        @hand_over(Handover { ..first, aircraft, pilot: @workable[first.stage][known][aircraft] })
+      })
+    }
+
+    // Two pilots trade flights.
     else => {
       second = @random_handover()
       relieved = @hand_over(Handover { ..first, pilot: @lineups[second.stage][second.aircraft] })
@@ -136,5 +152,6 @@ fn Search.is_workable(edit self, stage: Int) -> Bool {
   if @verdicts.get(code) is some(verdict) { return verdict }
   fits = packing.pack(seating.flown_by(cabins, @lineups[stage]), @scales) is not none
   @verdicts[code] = fits
+  if fits { @workable[stage].push(@lineups[stage]) }
   fits
 }
