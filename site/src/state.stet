@@ -1,6 +1,7 @@
 // The sheet that the page shows, which is kept in the browser, and its history.
 import storage
 import extra/undo
+import widgets/toasts
 import ./planner
 import ./sample
 import ./sheet { Sheet }
@@ -20,35 +21,56 @@ pub live can_redo = @history.can_redo()
 
 pub fn sample_sheet() -> Sheet { planner.deal(sample.island_week, 3) }
 
-// Every change goes through here, as one step that can be undone.
-pub fn change(make_change: fn(edit Sheet)) {
+// Every change goes through here, as one step that can be undone. Returns false if it was refused,
+// in which case she has been told why.
+pub fn change(make_change: fn(edit Sheet)) -> ignorable Bool {
   var next = copy @sheet
   make_change(edit next)
-  if next == @sheet { return }
+  if next == @sheet { return true }
 
   @history.record(@sheet)
-  @saved.set(next)
+  save(next)
+}
+
+// A tab that has slept may not have heard of another's work, and mustn't write over it.
+fn save(next: Sheet) -> ignorable Bool {
+  seen = copy @saved.value
+  was_current = @saved.change(newest => {
+    if newest != seen { return false }
+    newest = next
+    true
+  })
+
+  if not was_current {
+    @history.clear()
+    toasts.show(
+      "That wasn't done, since the tour had changed in another tab. This is the latest.",
+      kind: :warning,
+    )
+  }
+
+  was_current
 }
 
 pub fn go_back() {
   var next = copy @sheet
-  if @history.undo(edit next) { @saved.set(next) }
+  if @history.undo(edit next) { save(next) }
 }
 
 pub fn go_forward() {
   var next = copy @sheet
-  if @history.redo(edit next) { @saved.set(next) }
+  if @history.redo(edit next) { save(next) }
 }
 
 pub fn replace(next: Sheet) { change(it => it = next) }
 
-pub fn revise(make_change: fn(edit Tour)) {
+pub fn revise(make_change: fn(edit Tour)) -> ignorable Bool {
   var next = copy @tour
   make_change(edit next)
   change(it => it = planner.revise(it, next))
 }
 
-pub fn reshuffle() {
+pub fn reshuffle() -> Bool {
   seed = Random.below(1_000_000)
   change(it => planner.reshuffle(edit it, seed))
 }

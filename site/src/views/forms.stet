@@ -9,7 +9,7 @@ import ../words
 // Changes the tour, and says what that did to the sheet, which may be out of sight.
 pub fn revise(news: Str, make_change: fn(edit Tour)) {
   before = copy state.sheet
-  state.revise(make_change)
+  if not state.revise(make_change) { return }
   toasts.show("{news} {words.consequences(before, state.sheet).join(" ")}".trim())
 }
 

@@ -36,7 +36,7 @@ pub view Toolbar() {
 
 fn reshuffle() {
   before = copy state.sheet
-  state.reshuffle()
+  if not state.reshuffle() { return }
   if state.sheet == before {
     toasts.show("The reshuffle came out the same.")
   } else {
