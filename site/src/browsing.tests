@@ -1,13 +1,13 @@
 // Helpers for page tests.
 import json
-import test_tabs { BrowserTab, css, open_tab }
+import test_tabs { BrowserTab, css, open_blank_tab }
 import ./fixtures { weekend_sheet }
 import ./sheet { Sheet }
 
 pub fn open_with(sheet: Sheet) -> BrowserTab {
-  tab = open_tab("/")
+  tab = open_blank_tab()
   tab.store(:local, "crew-sheet", json.encode(sheet))
-  tab.reload()
+  tab.visit("/")
   tab
 }
 
