@@ -30,3 +30,11 @@ test "a card has every leg of the longest tour" {
   tab.click("Di's tour")
   expect tab.count(css("tbody tr")) == 30
 }
+
+test "a card is printed without the crew sheet behind it" {
+  tab = open_weekend()
+  tab.click("Di's tour")
+  tab.set_printing(true)
+  expect tab.texts(css("dialog h2")) == ["Di's tour"]
+  expect tab.texts(css(".legs h2")).is_empty()
+}
