@@ -141,6 +141,25 @@ test "a printout has the crews, the reserve and the draft label, and no controls
   expect tab.is_visible("74 kg to spare") and not tab.is_visible("Reshuffle")
 }
 
+test "a printout has just the sheet or the card, whatever she was in the middle of" {
+  var tour = weekend
+  tour.legs[1].distance = 400
+  tour.legs[1].pins = [usual_crews[1]]
+  tab = open_with(Sheet(tour, [usual_crews, none]))
+  if each(false, true) {
+    tab.click("Ann, riding in Trainer on leg 1")
+    tab.click("Di, flying Trainer on leg 1")
+  }
+
+  is_card = each(false, true)
+  if is_card { tab.click("Di's tour") }
+  tab.set_printing(true)
+
+  expect tab.texts(css("button:not(.seat, .who), .dock, .change")).is_empty()
+  expect tab.texts(css(".seat .name, .why strong")).size == if is_card { 0 } else { 5 }
+  if is_card { expect tab.texts(css("body")) == tab.texts(css("dialog")) }
+}
+
 test "every screen fits a phone" {
   set_time_limit(120s)
   tab = open_tab("/")
