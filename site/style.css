@@ -44,6 +44,9 @@ h2 { font-family: var(--font-heading); font-size: 1.3rem; letter-spacing: 0 }
     font-size: 12px;
     print-color-adjust: exact;
   }
+
+  /* A pilot's card is printed alone. */
+  body:has(.pilot-card) :not(:has(.pilot-card), .pilot-card, .pilot-card *) { display: none }
 }
 
 /* Every sheet of paper says that it's a draft, since they may be handed out one at a time. */

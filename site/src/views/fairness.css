@@ -51,6 +51,6 @@ ul {
 }
 
 @media print {
-  .tip { display: none }
+  .tip, .change { display: none }
   .who { color: inherit; text-decoration: none }
 }

@@ -12,3 +12,7 @@
 .open > :global(svg), .why strong { color: var(--warning) }
 .why { flex: 1 1 14rem }
 button { max-width: 100%; border: 1px solid var(--warning-mark); background: var(--card); white-space: normal }
+
+@media print {
+  button { display: none }
+}

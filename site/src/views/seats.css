@@ -57,3 +57,10 @@
 @container (width < 15.5rem) {
   .seat small { display: none }
 }
+
+/* A swap that's only being tried isn't part of the sheet. */
+@media print {
+  .refused { opacity: 1 }
+  .works::after { content: none }
+  .seat[aria-pressed="true"] { box-shadow: none }
+}
