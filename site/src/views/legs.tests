@@ -57,3 +57,12 @@ test "a leg that doesn't start where the last one ended is pointed out" {
   tab.click("Remove Saltmarsh to Crow's Fell")
   expect tab.texts(css(".route .warning")) == ["The leg before this ends at Saltmarsh."]
 }
+
+test "a fuel stop isn't saved with a distance that she never gave" {
+  tab = open_tab("/")
+  tab.click("Add a fuel stop")
+  tab.type("Stop at", "Moor End")
+  tab.type("From Northwick (nm)", "20")
+  tab.click("Save")
+  expect tab.texts(css("#leg-8 > header > *")) == ["8", "Abbey Sands to Windrush", "Sat · 163 nm"]
+}
