@@ -38,11 +38,11 @@ pub view LegForm(id: LegId, before: Leg?, on.close) {
   </FormDialog>
 }
 
-// Its distances start as halves of the leg, for a stop that's right on the way.
+// Its distances start blank, since a guess that was too short would leave too little fuel.
 pub view FuelStopForm(leg: Leg, on.close) {
   var stop: Name? = none
-  var to_stop = Miles.of(leg.distance / 2)
-  var onward = Miles.of(leg.distance - leg.distance / 2)
+  var to_stop: Miles? = none
+  var onward: Miles? = none
 
   fn save() {
     name: Name = (@stop else return).trim()
@@ -55,6 +55,7 @@ pub view FuelStopForm(leg: Leg, on.close) {
   }
 
   <FormDialog title="New fuel stop" on.save={save()} on.close={on.close()}>
+    <p class="full muted">"{words.route(leg)} is {leg.distance} nm without a stop."</p>
     <label class="full">"Stop at" <input required autofocus value={edit @stop}/></label>
     <label>
       "From {leg.from} (nm)" <input required inputmode="numeric" value={edit @to_stop}/>

@@ -44,6 +44,7 @@ test "a fuel stop mends the sample's open leg" {
   tab = open_tab("/")
   tab.click("Add a fuel stop")
   tab.type("Stop at", "Moor End")
+  tab.type("From Northwick (nm)", "134")
   tab.type("On to Abbey Sands (nm)", "140")
   tab.click("Save")
   expect tab.texts(css("#leg-7 > header > *")) == ["7", "Northwick to Moor End", "Fri · 134 nm"]
