@@ -69,6 +69,14 @@ test "a pinned crew refuses a swap" {
   expect tab.is_disabled("Make the swap")
 }
 
+test "a swap with a pinned crew says if it would be too heavy anyway" {
+  tab = open_weekend()
+  tab.click("Pin the crew of Trainer on leg 1")
+  tab.click("Cy, riding in Tourer on leg 1")
+  tab.click("Ann, riding in Trainer on leg 1")
+  expect tab.has_text(css(".dock"), "Trainer would be 10 kg too heavy")
+}
+
 test "a seat on another leg starts a new swap" {
   tab = open_weekend()
   tab.click("Ann, riding in Trainer on leg 1")
