@@ -2,6 +2,7 @@ import random
 import ./fixtures { ann, bob, cy, di, in_tourer, in_trainer, tourer, usual_crews, weekend_sheet }
 import ./model
 import ./tour { Tour }
+import ./words
 
 fn on_first_leg(mover: PilotId, target: Target) -> Swap { Swap { at: 0, mover, target } }
 
@@ -59,6 +60,21 @@ fn in_order(crews: [Crew]) -> List<Crew> {
   crews.map(crew => Crew { ..crew, passengers: crew.passengers.sorted_by(id => Int(id)) })
 }
 
+// Whatever else is wrong, she's told about the load, and about every rule that stands in the way.
+fn expect_whole_story(club: Club, leg: Leg, effect: Effect) {
+  Effect { aircraft, crew, .. } = effect
+  said = words.effect(club, effect)
+  spare = model.spare(club, aircraft, leg, crew)
+  has_seats = crew.passengers.size < aircraft.seats
+  is_permitted = club.pilots.any(it => it.id == crew.pilot and it.permitted.has(aircraft.id))
+
+  expect said.contains("with {spare} kg to spare") == (spare >= 0 and has_seats)
+  expect said.contains("be {-spare} kg too heavy") == (spare < 0)
+  expect said.contains("has only") == not has_seats
+  expect said.contains("isn't permitted") == not is_permitted
+  expect said.contains("is pinned") == leg.pins.any(pin => pin.aircraft == aircraft.id)
+}
+
 test "in a random club, a swap is refused just when it breaks a rule, and then it says why" {
   var rng = random.new(each(0..100))
   club = model.random_club(edit rng, 3, rng.between(4, 6))
@@ -76,5 +92,6 @@ test "in a random club, a swap is refused just when it breaks a rule, and then i
     keeps_rules = workable.has(in_order(tried)) and leg.pins.all(pin => tried.has(pin))
     expect swap.is_allowed(sheet) == keeps_rules
     expect swap.effects(sheet).all(it => it.fault is none and not it.is_pinned) == keeps_rules
+    for effect in swap.effects(sheet) { expect_whole_story(club, leg, effect) }
   }
 }
