@@ -37,7 +37,8 @@ test "the seats that would work are marked, and the others say why not" {
   tab.click("Cancel")
   tab.click("Cy, flying Tourer on leg 2")
   tab.click("Di, riding in Tourer on leg 2")
-  expect tab.texts(css(".dock .danger")) == ["Di isn't permitted to fly Tourer."]
+  expect tab.texts(css(".dock .danger"))
+    == ["Di isn't permitted to fly Tourer. Tourer can carry it, with 14 kg to spare (now 14)."]
 }
 
 test "a passenger moves to an empty seat, and both crews are pinned as one step" {
@@ -65,7 +66,9 @@ test "a pinned crew refuses a swap" {
   tab.click("Pin the crew of Trainer on leg 1")
   tab.click("Ann, riding in Trainer on leg 1")
   tab.click("Di, flying Trainer on leg 1")
-  expect tab.texts(css(".dock .danger")) == ["The crew of Trainer is pinned. Unpin it first."]
+  expect tab.texts(css(".dock .danger")) == [
+    "Trainer can carry it, with 20 kg to spare (now 20). Its crew is pinned, so unpin it first.",
+  ]
   expect tab.is_disabled("Make the swap")
 }
 

@@ -72,14 +72,25 @@ pub fn swap(club: Club, tried: Swap) -> Text {
   }
 }
 
+// The load is given even if something else stands in the way.
 pub fn effect(club: Club, found: Effect) -> Text {
   Effect { aircraft, crew, spare_before, spare_after, .. } = found
-  if found.is_pinned {
-    return "The crew of {aircraft.name} is pinned. Unpin it first."
+  var said = List<Text>()
+  if found.fault is some(cause) and cause is not :overweight(_) {
+    said.push(fault(club, aircraft, crew, cause))
   }
 
-  if found.fault is some(cause) { return fault(club, aircraft, crew, cause) }
-  "{aircraft.name} can carry it, with {spare_after} kg to spare (now {spare_before})."
+  if spare_after < 0 {
+    said.push(fault(club, aircraft, crew, :overweight(-spare_after)))
+  } else if found.fault is not some(:too_few_seats) {
+    said.push("{aircraft.name} can carry it, with {spare_after} kg to spare (now {spare_before}).")
+  }
+
+  if found.is_pinned {
+    said.push(if found.fault is none { "Its crew is pinned, so unpin it first." } else { "Its crew is pinned." })
+  }
+
+  said.join(" ")
 }
 
 pub fn is_same_name(taken: Str, typed: Text?) -> Bool {
