@@ -36,3 +36,11 @@ test "a fuel stop makes two legs, which both have the pins" {
   expect tour.legs.map(words.day_and_distance) == ["Sat · 50 nm", "Sat · 75 nm"]
   expect tour.legs.all(leg => leg.pins == usual_crews)
 }
+
+test "a newcomer doesn't inherit a permission or a pin that a file left behind" {
+  var tour = weekend
+  tour.club.pilots[3].permitted.push(AircraftId(3))
+  tour.legs[0].pins = [in_trainer(di, [PilotId(1)])]
+  expect new_aircraft_id(tour) != AircraftId(3)
+  expect new_pilot_id(tour) != PilotId(1)
+}
