@@ -2,15 +2,33 @@
 // is removed.
 import ./tour { Aircraft, AircraftId, Crew, Leg, LegId, Miles, Name, Pilot, PilotId, Tour }
 
+// A file that was edited by hand may still mention someone who has gone.
 pub fn new_pilot_id(tour: Tour) -> PilotId {
+  // A new pilot replaces nobody, and is in no pinned crew.
+  claim every pilot in tour.club.pilots { pilot.id != result }
+  claim every leg in tour.legs {
+    every pin in leg.pins { not pin.has(result) }
+  }
+
   PilotId(unused(tour.club.pilots.map(it => Int(it.id))))
 }
 
 pub fn new_aircraft_id(tour: Tour) -> AircraftId {
+  // A new aircraft replaces no other, and comes with no permissions and no pins.
+  claim every aircraft in tour.club.aircraft { aircraft.id != result }
+  claim every pilot in tour.club.pilots { not pilot.permitted.has(result) }
+  claim every leg in tour.legs {
+    every pin in leg.pins { pin.aircraft != result }
+  }
+
   AircraftId(unused(tour.club.aircraft.map(it => Int(it.id))))
 }
 
-pub fn new_leg_id(tour: Tour) -> LegId { LegId(unused(tour.legs.map(it => Int(it.id)))) }
+pub fn new_leg_id(tour: Tour) -> LegId {
+  claim every leg in tour.legs { leg.id != result }
+
+  LegId(unused(tour.legs.map(it => Int(it.id))))
+}
 
 fn unused(ids: [Int]) -> Int {
   var id = 1

@@ -67,9 +67,11 @@ pub fn even_share(sheet: Sheet) -> Int {
   if minutes.is_empty() { 0 } else { (minutes.sum() + minutes.size / 2) / minutes.size }
 }
 
-// Someone who isn't permitted to fly anything is along for the ride, and has no share.
+// Someone who isn't permitted to fly anything on the tour is along for the ride, and has no share.
 spec fn shares_of(sheet: Sheet) -> [Int] {
-  flyers = sheet.tour.club.pilots.filter(pilot => pilot.permitted.size > 0)
+  flyers = sheet.tour.club.pilots.filter(
+    pilot => sheet.tour.club.aircraft.any(aircraft => pilot.permitted.has(aircraft.id))
+  )
   flyers.map(pilot => total_minutes(sheet, pilot.id))
 }
 

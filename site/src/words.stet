@@ -87,7 +87,13 @@ pub fn effect(club: Club, found: Effect) -> Text {
   }
 
   if found.is_pinned {
-    said.push(if found.fault is none { "Its crew is pinned, so unpin it first." } else { "Its crew is pinned." })
+    said.push(
+      if found.fault is none {
+        "Its crew is pinned, so unpin it first."
+      } else {
+        "Its crew is pinned."
+      }
+    )
   }
 
   said.join(" ")
