@@ -10,7 +10,7 @@ pub fn new_pilot_id(tour: Tour) -> PilotId {
     every pin in leg.pins { not pin.has(result) }
   }
 
-  PilotId(unused(tour.club.pilots.map(it => Int(it.id))))
+  PilotId(unused(id => mentions_pilot(tour, PilotId(id))))
 }
 
 pub fn new_aircraft_id(tour: Tour) -> AircraftId {
@@ -21,18 +21,29 @@ pub fn new_aircraft_id(tour: Tour) -> AircraftId {
     every pin in leg.pins { pin.aircraft != result }
   }
 
-  AircraftId(unused(tour.club.aircraft.map(it => Int(it.id))))
+  AircraftId(unused(id => mentions_aircraft(tour, AircraftId(id))))
 }
 
 pub fn new_leg_id(tour: Tour) -> LegId {
   claim every leg in tour.legs { leg.id != result }
 
-  LegId(unused(tour.legs.map(it => Int(it.id))))
+  LegId(unused(id => tour.legs.any(leg => leg.id == LegId(id))))
 }
 
-fn unused(ids: [Int]) -> Int {
+fn mentions_pilot(tour: Tour, id: PilotId) -> Bool {
+  tour.club.pilots.any(pilot => pilot.id == id)
+    or tour.legs.any(leg => leg.pins.any(pin => pin.has(id)))
+}
+
+fn mentions_aircraft(tour: Tour, id: AircraftId) -> Bool {
+  tour.club.aircraft.any(aircraft => aircraft.id == id)
+    or tour.club.pilots.any(pilot => pilot.permitted.has(id))
+    or tour.legs.any(leg => leg.pins.any(pin => pin.aircraft == id))
+}
+
+fn unused(is_used: fn(Int) -> Bool) -> Int {
   var id = 1
-  while ids.has(id) { id += 1 }
+  while is_used(id) { id += 1 }
 
   id
 }

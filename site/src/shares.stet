@@ -79,6 +79,7 @@ fn flyers_minutes(sheet: Sheet) -> List<Int> {
   claim result == shares_of(sheet)
   claim every minutes in result { minutes >= 0 }
 
-  flyers = sheet.tour.club.pilots.filter(pilot => not pilot.permitted.is_empty())
+  club = sheet.tour.club
+  flyers = club.pilots.filter(pilot => club.aircraft.any(it => pilot.permitted.has(it.id)))
   flyers.map(pilot => sheet.minutes(pilot.id))
 }
