@@ -1,5 +1,7 @@
 import test_tabs { css, open_tab }
-import ../browsing { cells, open_weekend, seated, totals }
+import ../browsing { cells, open_weekend, open_with, seated, totals }
+import ../fixtures { usual_crews, weekend }
+import ../sheet { Sheet }
 
 with test_tabs
 
@@ -81,4 +83,13 @@ test "a form closes if another tab changes the tour, so that it can't save stale
   other.click("Pilots")
   other.click("Di may fly Trainer")
   expect not tab.is_visible("Save")
+}
+
+test "unticking a permission and ticking it again doesn't undo her swaps" {
+  tab = open_with(Sheet(weekend, [usual_crews, usual_crews]))
+  tab.click("Pilots")
+  tab.click("Edit Ann")
+  for _ in 0..2 { tab.click(css("dialog label", text: "Tourer")) }
+  tab.click("Save")
+  expect cells(tab, 4) == "0, 90, 0, 120"
 }
