@@ -159,6 +159,25 @@ test "new names for everything, and a new order for the legs, move nobody" {
   expect revise(sheet, tour).seatings == sheet.seatings.reversed()
 }
 
+test "taking permissions away and giving them back, in any order, moves nobody" {
+  set_time_limit(120s)
+  var rng = random.new(each(0..30))
+  var sheet = random_sheet(edit rng)
+  for _ in 0..6 { tinker(edit rng, edit sheet) }
+
+  var tour = copy sheet.tour
+  for before in sheet.tour.club.pilots {
+    var pilot = copy before
+    for id in rng.sample(before.permitted, before.permitted.size) {
+      pilot = edits.with_permission(edits.with_permission(pilot, id, false), id, true)
+    }
+
+    edits.put_pilot(edit tour, pilot)
+  }
+
+  expect revise(sheet, tour).seatings == sheet.seatings
+}
+
 test "any one figure can open a leg, and putting it back fills the leg again" {
   var tour = weekend
   match each(0..9) {
