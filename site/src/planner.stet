@@ -39,11 +39,12 @@ pub fn revise(earlier: Sheet, tour: Tour) -> Sheet {
   Sheet(copy tour, propose(tour, seatings, 0))
 }
 
-// Leaves out names and the legs' order, so that mending a typo doesn't undo a swap made by hand.
+// Leaves out names, and the order of legs and of permissions, so that mending a typo doesn't undo a
+// swap made by hand.
 fn figures_of(tour: Tour) -> (Club, List<Leg>) {
   club = Club {
     aircraft: tour.club.aircraft.map(aircraft => Aircraft { ..aircraft, name: "-" }),
-    pilots: tour.club.pilots.map(pilot => Pilot { ..pilot, name: "-" }),
+    pilots: tour.club.pilots.map(pilot => Pilot { ..pilot, name: "-", permitted: pilot.permitted.sorted_by(id => Int(id)) }),
     reserve: tour.club.reserve,
   }
 
