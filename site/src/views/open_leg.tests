@@ -1,8 +1,8 @@
 import test_tabs { css }
-import ../browsing { open_with, seated }
-import ../fixtures { di, in_trainer, usual_crews, weekend }
+import ../browsing { open_with, seated, totals }
+import ../fixtures { di, in_trainer, outward, usual_crews, weekend }
 import ../sheet { Sheet }
-import ../tour { PilotId }
+import ../tour { Leg, LegId, PilotId }
 
 with test_tabs
 
@@ -37,4 +37,13 @@ test "a leg that a file leaves open for no reason says so, and a reshuffle fills
   expect seated(tab, 1).size == 4
   tab.press("control+z")
   expect seated(tab, 1).is_empty()
+}
+
+test "taking a pin off an open leg says if that has changed other legs' crews" {
+  var tour = weekend
+  tour.legs.push(Leg { ..outward, id: LegId(23), distance: 400, pins: [usual_crews[1]] })
+  tab = open_with(Sheet(tour, [usual_crews, usual_crews, none]))
+  tab.click("Unpin Di and Ann")
+  expect totals(tab) != "0 90 0 120"
+  expect tab.count(css(".toast"), showing: "new crews.") == 1
 }
