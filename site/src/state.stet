@@ -77,7 +77,7 @@ pub fn reshuffle() -> Bool {
 
 pub fn pin(at: Size, crew: Crew) { change(it => it.pin(at, crew)) }
 
-pub fn unpin(at: Size, crew: Crew) {
+pub fn unpin(at: Size, crew: Crew) -> ignorable Bool {
   change(it => {
     before = copy it
     it.unpin(at, crew)

@@ -2,14 +2,18 @@
 import icons { Icon }
 import widgets/dialog
 import widgets/toasts
+import ../sheet { Sheet }
 import ../state
 import ../tour { Tour }
 import ../words
 
-// Changes the tour, and says what that did to the sheet, which may be out of sight.
 pub fn revise(news: Str, make_change: fn(edit Tour)) {
   before = copy state.sheet
-  if not state.revise(make_change) { return }
+  if state.revise(make_change) { announce(news, before) }
+}
+
+// Says what a change has done to the sheet, which may be out of sight.
+pub fn announce(news: Str, before: Sheet) {
   toasts.show("{news} {words.consequences(before, state.sheet).join(" ")}".trim())
 }
 

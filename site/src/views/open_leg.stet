@@ -2,8 +2,9 @@
 import icons { Icon }
 import ../obstacles
 import ../state
-import ../tour { Leg, max_legs }
+import ../tour { Crew, Leg, max_legs }
 import ../words
+import ./forms { announce }
 import ./leg_forms { FuelStopForm }
 
 pub view OpenLeg(at: Size, leg: Leg) {
@@ -35,7 +36,7 @@ pub view OpenLeg(at: Size, leg: Leg) {
       <button on.click={@is_adding_stop = true}><Icon name={icons.fuel}/>"Add a fuel stop"</button>
     }
     for pin in leg.pins {
-      <button on.click={state.unpin(at, pin)}>
+      <button on.click={unpin(at, pin)}>
         <Icon name={icons.pin_off}/>"Unpin {words.names(state.club, pin.everyone())}"
       </button>
     }
@@ -43,4 +44,10 @@ pub view OpenLeg(at: Size, leg: Leg) {
   if @is_adding_stop {
     <FuelStopForm key={leg.id} leg={leg} on.close={@is_adding_stop = false}/>
   }
+}
+
+fn unpin(at: Size, pin: Crew) {
+  before = copy state.sheet
+  news = "Unpinned {words.names(state.club, pin.everyone())}."
+  if state.unpin(at, pin) { announce(news, before) }
 }
