@@ -1,5 +1,7 @@
 import test_tabs { css }
-import ../browsing { open_weekend }
+import ../browsing { open_weekend, open_with }
+import ../fixtures { usual_crews, weekend }
+import ../sheet { Sheet }
 
 with test_tabs
 
@@ -17,4 +19,12 @@ test "a reserve that makes no sense is turned down" {
   tab.press("tab")
   expect tab.is_visible("40 min reserve") and tab.is_disabled("Undo")
   expect tab.value("Fuel reserve on landing") == "40"
+}
+
+test "a click that sets the reserve doesn't pin a crew that she hasn't seen" {
+  tab = open_with(Sheet(weekend, [usual_crews, usual_crews]))
+  tab.type("Fuel reserve on landing", "41")
+  tab.click("Pin the crew of Tourer on leg 1")
+  expect tab.texts(css("#leg-1 .livery-0 .name")) != ["Bob", "Cy"]
+  expect tab.count(css(".pinned")) == 0
 }
