@@ -28,3 +28,14 @@ test "a click that sets the reserve doesn't pin a crew that she hasn't seen" {
   expect tab.texts(css("#leg-1 .livery-0 .name")) != ["Bob", "Cy"]
   expect tab.count(css(".pinned")) == 0
 }
+
+test "whichever Pin she goes on to, it pins the crew that she saw, or nothing if that has gone" {
+  tab = open_with(Sheet(weekend, [usual_crews, usual_crews]))
+  box = "#leg-{each(1, 2)} .livery-{each(0, 1)}"
+  seen = tab.texts(css("{box} .name"))
+  tab.type("Fuel reserve on landing", each("40", "41"))
+  if each(false, true) { tab.tap(css("{box} .pin")) } else { tab.click(css("{box} .pin")) }
+
+  pinned = tab.texts(css(".pinned .name"))
+  expect if tab.texts(css("{box} .name")) == seen { pinned == seen } else { pinned.is_empty() }
+}
