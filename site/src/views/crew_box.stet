@@ -16,7 +16,9 @@ pub view CrewBox(at: Size, leg: Leg, aircraft: Aircraft, crew: Crew, ...article)
     <header>
       <h3>{aircraft.name}</h3>
       <span class="time">"{fuel.minutes(aircraft, leg.distance)} min"</span>
+      // A press that leaves the reserve's field may change the crew. The key then drops its click.
       <button
+        key={crew.everyone()}
         class="pin ghost small"
         aria-label="Pin the crew of {aircraft.name} on leg {at + 1}"
         aria-pressed={@is_pinned}
