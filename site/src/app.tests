@@ -160,6 +160,14 @@ test "a printout has just the sheet or the card, whatever she was in the middle 
   if is_card { expect tab.texts(css("body")) == tab.texts(css("dialog")) }
 }
 
+// A flight in the chart is let off, since its pilot's card has the same figures.
+test "whatever has a tooltip can take the keyboard's focus" {
+  tab = open_weekend()
+  tab.click(Screen.all[each(0..4)].label)
+  expect tab.count(css("[data-tip]")) > 0
+  expect tab.count(css("[data-tip]:not(button, [tabindex='0'], .flight)")) == 0
+}
+
 test "every screen fits a phone" {
   set_time_limit(120s)
   tab = open_tab("/")
