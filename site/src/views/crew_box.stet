@@ -41,7 +41,7 @@ view Load(leg: Leg, aircraft: Aircraft, crew: Crew) {
   sum =
     "Crew {people} kg + leg fuel {for_leg} kg + reserve {reserve} kg, of {aircraft.allowance} kg"
 
-  <div class="gauge" role="img" aria-label={sum} data-tip={sum}>
+  <div class="gauge" role="img" tabindex="0" aria-label={sum} data-tip={sum}>
     <span class="people" style.flex-grow={people}></span>
     <span class="for-leg" style.flex-grow={for_leg}></span>
     <span class="reserve" style.flex-grow={reserve}></span>
