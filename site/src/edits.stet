@@ -51,6 +51,14 @@ fn unused(is_used: fn(Int) -> Bool) -> Int {
 // Each `put` replaces the item that has the same id, or else adds one.
 pub fn put_pilot(edit tour: Tour, pilot: Pilot) {
   claim tour.legs == old tour.legs and tour.club.reserve == old tour.club.reserve
+  claim tour.club.aircraft == old tour.club.aircraft
+
+  // The loads are worked out from the weight that she entered, and nobody else's changes.
+  claim if (old tour.club.pilots).find_where(it => it.id == pilot.id) is some(place) {
+    has_replaced(tour.club.pilots, old tour.club.pilots, place, pilot)
+  } else {
+    tour.club.pilots == old tour.club.pilots + [pilot]
+  }
 
   match tour.club.pilots.find_where(other => other.id == pilot.id) {
     some(at) => tour.club.pilots[at] = pilot
@@ -58,10 +66,21 @@ pub fn put_pilot(edit tour: Tour, pilot: Pilot) {
   }
 }
 
+spec fn has_replaced<T: Equal>(items: [T], before: [T], place: Int, item: T) -> Bool {
+  items.size == before.size and every at, other in before {
+    if at == place { items[at] == item } else { items[at] == other }
+  }
+}
+
 // `flyers` are all the pilots who are permitted to fly it.
 pub fn put_aircraft(edit tour: Tour, aircraft: Aircraft, flyers: [PilotId]) {
   claim tour.legs == old tour.legs and tour.club.reserve == old tour.club.reserve
   claim permits_only(tour.club.pilots, old tour.club.pilots, aircraft.id, flyers)
+  claim if (old tour.club.aircraft).find_where(it => it.id == aircraft.id) is some(place) {
+    has_replaced(tour.club.aircraft, old tour.club.aircraft, place, aircraft)
+  } else {
+    tour.club.aircraft == old tour.club.aircraft + [aircraft]
+  }
 
   match tour.club.aircraft.find_where(other => other.id == aircraft.id) {
     some(at) => tour.club.aircraft[at] = aircraft
@@ -102,6 +121,11 @@ pub fn put_leg(edit tour: Tour, leg: Leg) {
   claim every at, before in old tour.legs { tour.legs[at].pins == before.pins }
   claim every at, before in old tour.legs { before.id == leg.id or tour.legs[at] == before }
   claim tour.club == old tour.club
+  claim if (old tour.legs).find_where(it => it.id == leg.id) is some(place) {
+    has_replaced(tour.legs, old tour.legs, place, Leg { ..leg, pins: (old tour.legs)[place].pins })
+  } else {
+    tour.legs == old tour.legs + [leg]
+  }
 
   match tour.legs.find_where(other => other.id == leg.id) {
     some(at) => tour.legs[at] = Leg { ..leg, pins: copy tour.legs[at].pins }

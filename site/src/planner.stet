@@ -44,7 +44,11 @@ pub fn revise(earlier: Sheet, tour: Tour) -> Sheet {
 fn figures_of(tour: Tour) -> (Club, List<Leg>) {
   club = Club {
     aircraft: tour.club.aircraft.map(aircraft => Aircraft { ..aircraft, name: "-" }),
-    pilots: tour.club.pilots.map(pilot => Pilot { ..pilot, name: "-", permitted: pilot.permitted.sorted_by(id => Int(id)) }),
+    pilots: tour.club.pilots.map(pilot => Pilot {
+      ..pilot,
+      name: "-",
+      permitted: pilot.permitted.sorted_by(id => Int(id)),
+    }),
     reserve: tour.club.reserve,
   }
 

@@ -20,6 +20,9 @@ pub fn stints(sheet: Sheet, person: PilotId) -> List<Stint> {
     stint.minutes == minutes_at(sheet, stint.leg_number - 1, person)
   }
 
+  // Each row of their card names the leg, the aircraft and the crew that the sheet has them in.
+  claim every stint in result { is_on_sheet(stint, sheet) and stint.crew.has(person) }
+
   club = sheet.tour.club
   var found = List<Stint>()
   for at, leg in sheet.tour.legs {
@@ -39,6 +42,16 @@ pub fn stints(sheet: Sheet, person: PilotId) -> List<Stint> {
   }
 
   found
+}
+
+spec fn is_on_sheet(stint: Stint, sheet: Sheet) -> Bool {
+  at = stint.leg_number - 1
+  0 <= at < sheet.tour.legs.size
+    and 0 <= stint.column < sheet.tour.club.aircraft.size
+    and stint.leg == sheet.tour.legs[at]
+    and stint.aircraft == sheet.tour.club.aircraft[stint.column]
+    and sheet.seatings[at] is some(crews)
+    and crews.get(stint.column) == stint.crew
 }
 
 // The minutes between whoever flies the most and whoever flies the least.
