@@ -1,4 +1,4 @@
-import test_tabs { css }
+import test_tabs { css, wait }
 import ../browsing { open_weekend, totals }
 
 with test_tabs
@@ -29,4 +29,14 @@ test "Escape ends a drag" {
   tab.press("escape")
   tab.pointer_up()
   expect tab.count(css(".dragged, .dock")) == 0
+}
+
+test "a finger that rests on someone can drag them, and one that moves at once doesn't" {
+  tab = open_weekend()
+  rests = each(true, false)
+  tab.finger_down(ann, 10.0, 10.0)
+  if rests { wait(1s) }
+  tab.finger_move("Di, flying Trainer on leg 1", 10.0, 10.0)
+  tab.finger_up()
+  expect tab.texts(css(".dock h2")).join("") == if rests { "Leg 1: swap Ann and Di" } else { "" }
 }
