@@ -1,6 +1,8 @@
+import json
 import random
 import ./fixtures { bob, in_tourer, usual_crews, weekend, weekend_sheet }
 import ./model { least_squares, squares, totals }
+import ./obstacles
 import ./sample { island_week }
 import ./tour { LegId, PilotId }
 
@@ -85,4 +87,24 @@ test "a leg that a pinned stranger keeps open doesn't count toward anyone's shar
 
   dealt = deal(tour, 0)
   expect dealt.seatings[2] is none and totals(dealt).sorted() == [30, 40, 60, 80]
+}
+
+test "a file with a few wrong digits is refused, or else can be filled and explained" {
+  set_time_limit(120s)
+  var rng = random.new(each(0..600))
+  var tour = weekend
+  for edit leg in tour.legs { leg.pins = [usual_crews[1]] }
+
+  var file = json.encode(Sheet(tour, [usual_crews, none])).into_bytes()
+  digits = List.filled_by(file.size, at => at).filter(at => file[at].is_digit())
+  for at in rng.sample(digits, rng.between(1, 3)) { file[at] = "0123456789"[rng.below(10)] }
+
+  var opened = json.try_decode<Sheet>(file.utf8_lossy()) else return
+  Tour { club, legs, .. } = copy opened.tour
+  expect opened.seatings[0] is some(crews) and model.every_seating(club, legs[0]).has(crews)
+
+  reshuffle(edit opened, 0)
+  is_impossible = model.every_seating(club, legs[1]).is_empty()
+  expect (opened.seatings[1] is none) == is_impossible
+  expect (obstacles.obstacle(club, legs[1]) is not none) == is_impossible
 }
