@@ -11,6 +11,26 @@ keeps the tour in the browser. It's written in Stet, whose pages are experimenta
     stet prove
     stet release        # writes the site to site/dist
 
+## Questions for the owner
+
+The brief doesn't settle these. Each says what the page does today, and then the alternative.
+
+1. **May a reshuffle be less even than the sheet before it?** It may, usually by a few minutes, and it
+   says so and can be undone. Refusing would make most reshuffles of a good sheet change nothing.
+2. **Should a swap that isn't pinned outlast a change of figures?** Any such change may undo it, and the
+   page says how many legs have new crews. It could instead touch only the legs that no longer fit, and
+   stay uneven until she reshuffles.
+3. **Should a pin give way when its crew stops fitting?** The pin stays, and its whole leg is left open.
+4. **May an aircraft stay on the ground?** All fly every leg, so one that's short of range opens the leg.
+5. **Is there fuel at every landing, and is still air enough?** Both are assumed, so a headwind, taxi and
+   climb would come out of the reserve. An allowance for them would be another figure to enter.
+6. **Are 12 pilots, 5 aircraft and 30 legs enough?** More pilots would need a different search.
+7. **Should a new tour keep the reserve if it doesn't keep the club?** It goes back to 45 minutes.
+8. **Is the browser's storage safe enough?** A browser that crashes can lose the last minute's changes.
+   A form that's half filled in is dropped if another tab changes the tour. A saved tour that can't be
+   read is set aside in the browser, and the page has no way to get it back. For now, saving to a file
+   is the backup. Stet has storage that outlasts a crash, but saved tours would have to be moved to it.
+
 ## Using it
 
 - Enter the **legs**, **aircraft** and **pilots** on their tabs, and set the **fuel reserve** beside
@@ -44,14 +64,16 @@ its leg open. The limits on figures, and that ids differ, are also checked at ru
 - A reshuffle changes no pin and no figure, the reserve included, and never opens a filled leg.
 - Pinning adds just that pin, and unpinning removes just that pin. Neither changes a figure or a seat.
   (If the leg was open, the page then shares the flying out again, as for a changed figure.)
-- Saving a pilot, an aircraft or a leg keeps every pin and the reserve. Removing one keeps the reserve
+- Saving a pilot, an aircraft or a leg stores the figures that it's given, and keeps every pin and the
+  reserve. A new one inherits no pin or permission, even from a file. Removing one keeps the reserve
   and every pin that didn't involve it, and a removed passenger just leaves their pinned crews. A fuel
   stop gives both halves the leg's pins, and changes no other leg and not the reserve. Sharing out again
   afterward changes no pin or figure.
 - Whoever is at the controls earns that aircraft's minutes. Passengers and open legs earn none. A
   pilot's total is the sum over the legs, and their flights in the chart add up to it. Among those who
-  are permitted to fly something, the gap is the most less the least, and the even share is the mean,
-  to the nearest minute.
+  are permitted to fly something on the tour, the gap is the most less the least, and the even share is
+  the mean, to the nearest minute.
+- Each seat that's listed for a pilot's card has the leg, aircraft and crew that the sheet gives them.
 - A swap that's allowed exchanges those two people's seats, or moves that one passenger, and moves
   nobody else on any leg. Each pilot's total changes by the gain that trying it gave. Trying it gives
   the load to spare, before and after, of every aircraft whose crew changes. A swap that's refused
@@ -70,12 +92,16 @@ its leg open. The limits on figures, and that ids differ, are also checked at ru
 - The sharing is even. On the random tours of up to five pilots and three legs, dealt or edited, it's the
   fairest possible. With eight pilots and three aircraft, a fairer sheet often exists. On the sample and
   24 random weeks, the pilots' typical distance from an even share (the root mean square) is less than
-  2 minutes worse than on the fairest sheet. In 40 deals of the sample, the gap is at most 8 minutes,
-  though a rare deal is a little wider. Evenness isn't measured on larger tours.
+  2 minutes worse than on the fairest sheet. In 40 deals of the sample, the gap is at most 8 minutes.
+  On 100 heavily loaded weeks, deals come within 2 minutes of each other by the same measure, though a
+  rare one outside those is several minutes worse. On 8 tours of the largest size, the gap is at most
+  10 minutes.
+- The search doesn't bog down on the largest tour when an aircraft or a pilot is hard to fit. By hand,
+  in Chromium, a deal takes about 0.4 s on the sample, and under a second on the largest tours tried.
 - A deal's passengers sit where they leave the most to spare.
-- A swap is refused only if it breaks a rule, and then says why.
-- New names, or a new order for the legs, move nobody. Reordering the legs and setting the reserve are
-  done in the views, outside the proofs.
+- A swap is refused only if it breaks a rule, and then says why, and still gives the loads.
+- New names, or a new order for the legs or the permissions, move nobody. Reordering the legs, setting
+  the reserve and reading the forms are done in the views, outside the proofs.
 - That each control calls the right function, and all that the page draws, with its saving, undo, files
   and printing. Names of ordinary length stay whole in their seats, at 14 widths from 320 to 1,920
   pixels. Only Chromium is tried.
@@ -96,6 +122,9 @@ its leg open. The limits on figures, and that ids differ, are also checked at ru
   the pin stays and the leg is left open. A pin goes when its leg, aircraft or pilot is removed, and
   the page says so. A passenger who's removed just leaves it. If a file's pins clash, or name a pilot
   or aircraft that isn't on the tour, their leg stays open until they're taken off.
+- A fuel stop's two distances are hers to enter, and aren't checked against the leg that they replace.
+- A tab that has missed another tab's change doesn't save over it. It shows the newer tour, and says
+  that her last step wasn't done.
 - A tour has up to 12 pilots, 5 aircraft and 30 legs, which keeps the search quick. Figures are whole
   numbers.
 
