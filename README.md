@@ -11,26 +11,6 @@ keeps the tour in the browser. It's written in Stet, whose pages are experimenta
     stet prove
     stet release        # writes the site to site/dist
 
-## Questions for the owner
-
-The brief doesn't settle these. Each says what the page does today, and then the alternative.
-
-1. **May a reshuffle be less even than the sheet before it?** It may, usually by a few minutes, and it
-   says so and can be undone. Refusing would make most reshuffles of a good sheet change nothing.
-2. **Should a swap that isn't pinned outlast a change of figures?** Any such change may undo it, and the
-   page says how many legs have new crews. It could instead touch only the legs that no longer fit, and
-   stay uneven until she reshuffles.
-3. **Should a pin give way when its crew stops fitting?** The pin stays, and its whole leg is left open.
-4. **May an aircraft stay on the ground?** All fly every leg, so one that's short of range opens the leg.
-5. **Is there fuel at every landing, and is still air enough?** Both are assumed, so a headwind, taxi and
-   climb would come out of the reserve. An allowance for them would be another figure to enter.
-6. **Are 12 pilots, 5 aircraft and 30 legs enough?** More pilots would need a different search.
-7. **Should a new tour keep the reserve if it doesn't keep the club?** It goes back to 45 minutes.
-8. **Is the browser's storage safe enough?** A browser that crashes can lose the last minute's changes.
-   A form that's half filled in is dropped if another tab changes the tour. A saved tour that can't be
-   read is set aside in the browser, and the page has no way to get it back. For now, saving to a file
-   is the backup. Stet has storage that outlasts a crash, but saved tours would have to be moved to it.
-
 ## Using it
 
 - Enter the **legs**, **aircraft** and **pilots** on their tabs, and set the **fuel reserve** beside
@@ -108,21 +88,32 @@ its leg open. The limits on figures, and that ids differ, are also checked at ru
 
 ## Decisions where the brief is silent
 
-- Every aircraft flies every leg, with one pilot at the controls throughout. Only that pilot earns
-  the minutes, and anyone may ride in anything.
-- Times are for still air. Fuel is avgas at 0.72 kg a liter, and each leg starts with just the fuel
-  shown. Wind, taxi, climb and balance are left to the pilots. Aircraft also have seats and a tank size.
+- Every aircraft flies every leg, so one that's short of range opens the leg. The reason then names
+  every aircraft whose tanks are too small, in the fleet's order, with the liters that it needs and holds.
+- An aircraft has one pilot at the controls for the whole leg. Only that pilot earns the minutes, and
+  anyone may ride in anything.
+- Still air and fuel at every landing are assumed, and the page says so. Each leg starts with just the
+  fuel shown, so a headwind, taxi and climb come out of the reserve. Those and balance are left to the
+  pilots. Fuel is avgas at 0.72 kg a liter. Aircraft also have seats and a tank size.
+- The reserve changes only when she sets it, opens a file, loads the sample, or undoes or redoes one of
+  those. So a new tour keeps it, with or without the aircraft and pilots.
 - "Even" means the least sum of squared minutes, which is sought by simulated annealing. Ties go to
   the sheet that was found first. Passengers sit where they leave the tightest aircraft the most to
-  spare. A reshuffle is a new deal, so it may be a little less even than the last, and says how it did.
-- Changing a figure shares the flying out again, which may undo a swap that isn't pinned. A leg whose
-  pilots stay, and whose crews still fit, keeps its passengers where they were. Changing a name or the
-  order of the legs moves nobody.
-- A pin holds one aircraft's whole crew on one leg, and nobody joins it. If that crew stops fitting,
-  the pin stays and the leg is left open. A pin goes when its leg, aircraft or pilot is removed, and
+  spare. A reshuffle is a new deal, so it may be a little less even than the last. It says how it did,
+  and can be undone.
+- Changing a figure shares the flying out again, which may undo a swap that isn't pinned. The page says
+  how many legs have new crews. A leg whose pilots stay, and whose crews still fit, keeps its passengers
+  where they were. Changing a name or the order of the legs moves nobody.
+- A pin holds one aircraft's whole crew on one leg, and nobody joins it. It never gives way: if that crew
+  stops fitting, the leg is left open. A pin goes when its leg, aircraft or pilot is removed, and
   the page says so. A passenger who's removed just leaves it. If a file's pins clash, or name a pilot
   or aircraft that isn't on the tour, their leg stays open until they're taken off.
+- A pilot's card gives each leg's day, if it has one, and its distance. Where they ride, it says who is
+  at the controls.
 - A fuel stop's two distances are hers to enter, and aren't checked against the leg that they replace.
+- The tour is kept in the browser's storage, and a file is the backup. A browser that crashes can lose
+  the last minute's changes. A saved tour that can't be read is set aside in the browser, and the page
+  has no way to get it back. A form that's half filled in is dropped if another tab changes the tour.
 - A tab that has missed another tab's change doesn't save over it. It shows the newer tour, and says
   that her last step wasn't done.
 - A tour has up to 12 pilots, 5 aircraft and 30 legs, which keeps the search quick. Figures are whole
