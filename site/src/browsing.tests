@@ -25,3 +25,8 @@ pub fn totals(tab: BrowserTab) -> Text {
 pub fn cells(tab: BrowserTab, column: Int) -> Text {
   tab.texts(css("tbody tr > :nth-child({column})")).join(", ")
 }
+
+pub fn enter_reserve(tab: BrowserTab, entry: Str) {
+  tab.type("Fuel reserve on landing", entry)
+  tab.press("enter")
+}
