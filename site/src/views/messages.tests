@@ -1,5 +1,5 @@
-import test_tabs { BoundingBox, BrowserTab, css, open_tab }
-import ../browsing { enter_reserve }
+import test_tabs { BoundingBox, BrowserTab, css, open_tab, wait }
+import ../browsing { enter_reserve, open_weekend }
 
 with test_tabs
 
@@ -25,4 +25,47 @@ test "a swap can be made at once after setting the reserve, on a phone or a tabl
 
   tab.tap("Make the swap")
   expect tab.is_visible("Amara, flying Heron on leg 1")
+}
+
+const windows = [
+  (320, 640), (390, 800), (568, 800), (768, 800), (844, 480), (1024, 768), (1087, 800), (1088, 800),
+  (1280, 800), (1920, 1080),
+]
+
+// Says what's wrong with where the swap and the messages are, in a window of this size.
+fn clashes(tab: BrowserTab, width: Int, height: Int) -> List<Text> {
+  tab.resize(width, height)
+  wait(50ms)
+
+  floating = css(".dock, .toast, #notices")
+  (texts, boxes) = (tab.texts(floating), tab.bounding_boxes(floating))
+  var found = List<Text>()
+  for at, box in boxes {
+    if not is_in_window(box, width, height) { found.push("cut off at {width} px: {texts[at]}") }
+    for other in 0..at {
+      if box.overlaps(boxes[other]) {
+        found.push("overlap at {width} px: {texts[at]} / {texts[other]}")
+      }
+    }
+  }
+
+  found
+}
+
+test "at any width and any stage of a swap, it and every message are clear of each other" {
+  set_time_limit(120s)
+  tab = open_weekend()
+  is_storage_full = each(false, true)
+  tab.set_storage_full(is_storage_full)
+  tab.click("Pin the crew of Trainer on leg 1")
+  for entry in ["41", "42", "43"] { enter_reserve(tab, entry) }
+
+  // The second seat is refused at length, which makes for a tall swap.
+  seats_chosen = each(0..3)
+  for aircraft in 0..seats_chosen { tab.click(css("#leg-1 .livery-{aircraft} .flying")) }
+
+  for (width, height) in windows { expect clashes(tab, width, height).join("\n") == "" }
+
+  expect tab.count(css(".toast")) == 3 and tab.count(css(".dock")) == min(seats_chosen, 1)
+  expect tab.is_visible("Your changes couldn't be saved on this device.") == is_storage_full
 }
