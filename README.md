@@ -110,6 +110,8 @@ its leg open. The limits on figures, and that ids differ, are also checked at ru
   or aircraft that isn't on the tour, their leg stays open until they're taken off.
 - A pilot's card gives each leg's day, if it has one, and its distance. Where they ride, it says who is
   at the controls.
+- Messages go above a swap that's being tried, or beside it in a wide window, and never over it. If the
+  window is too low for them all, they scroll.
 - A fuel stop's two distances are hers to enter, and aren't checked against the leg that they replace.
 - The tour is kept in the browser's storage, and a file is the backup. A browser that crashes can lose
   the last minute's changes. A saved tour that can't be read is set aside in the browser, and the page

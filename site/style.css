@@ -36,6 +36,24 @@ h2 { font-family: var(--font-heading); font-size: 1.3rem; letter-spacing: 0 }
   background: var(--card);
 }
 
+/* Messages stack above a swap. messages.stet sets each height while there's something to measure. */
+:root {
+  --above-swap: calc(1rem + var(--swap-height, 0px));
+  --above-notices: calc(var(--above-swap) + var(--notices-height, -0.5rem) + 0.5rem);
+}
+
+#notices { bottom: var(--above-swap) }
+.toasts { --toasts-inset: auto 1rem var(--above-notices) auto }
+
+/* Toasts scroll if a swap leaves too little room. The widget's own limit is an inline style. */
+body:has(.dock) .toasts { max-height: calc(100dvh - var(--above-notices)) !important; overflow-y: auto }
+
+/* A swap leaves the chart's column free, so toasts stay at the foot of that, and notices keep out. */
+@media (width >= 68rem) {
+  #notices { right: calc(var(--gutter) + 23.5rem) }
+  .toasts { --above-notices: 1rem }
+}
+
 @media print {
   :root {
     --paper: white;

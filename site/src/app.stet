@@ -1,6 +1,5 @@
 import widgets/shortcuts { Command }
 import widgets/tabs
-import widgets/toasts
 import widgets/tooltips
 import ./screens { Screen }
 import ./state
@@ -9,6 +8,7 @@ import ./views/crew_sheet { CrewSheet }
 import ./views/fleet { Fleet }
 import ./views/legs { Legs }
 import ./views/masthead { Masthead }
+import ./views/messages { Messages }
 import ./views/pilots { Pilots }
 import ./views/toolbar { Toolbar }
 
@@ -57,7 +57,7 @@ view Page() {
       "0.72 kg a liter, and each leg starts with just the fuel that's shown. Wind, balance and "
       "runways aren't checked. The sample's aircraft and their figures are invented."
     </footer>
-    <toasts.ToastList/>
+    <Messages/>
     <tooltips.Tooltips/>
   </div>
 }

@@ -69,3 +69,20 @@ test "at any width and any stage of a swap, it and every message are clear of ea
   expect tab.count(css(".toast")) == 3 and tab.count(css(".dock")) == min(seats_chosen, 1)
   expect tab.is_visible("Your changes couldn't be saved on this device.") == is_storage_full
 }
+
+test "on a phone that's on its side, the messages scroll in the room that a swap leaves" {
+  tab = open_weekend()
+  for entry in ["41", "42", "43"] { enter_reserve(tab, entry) }
+  for aircraft in 0..2 { tab.click(css("#leg-1 .livery-{aircraft} .flying")) }
+  tab.resize(568, 320)
+  wait(50ms)
+
+  room = tab.bounding_box(css(".toasts"))
+  expect is_in_window(room, 568, 320) and not room.overlaps(tab.bounding_box(css(".dock")))
+
+  lowest = css(".toast", showing: "41 min")
+  expect not tab.bounding_box(lowest).overlaps(room)
+  tab.scroll_by(css(".toast", showing: "43 min"), 0.0, 500.0)
+  box = tab.bounding_box(lowest)
+  expect room.y <= box.y and box.y + box.height <= room.y + room.height + 1.0
+}
