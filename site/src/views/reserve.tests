@@ -1,5 +1,5 @@
-import test_tabs { css }
-import ../browsing { open_weekend, open_with }
+import test_tabs { BrowserTab, css, open_tab }
+import ../browsing { enter_reserve, open_weekend, open_with }
 import ../fixtures { usual_crews, weekend }
 import ../sheet { Sheet }
 
@@ -19,6 +19,30 @@ test "a reserve that makes no sense is turned down" {
   tab.press("tab")
   expect tab.is_visible("40 min reserve") and tab.is_disabled("Undo")
   expect tab.value("Fuel reserve on landing") == "40"
+}
+
+fn refusal(reserve: Int) -> Text {
+  "Enter a whole number from 0 to 240. The reserve is still {reserve} min."
+}
+
+fn saved(tab: BrowserTab) -> Text {
+  tab.stored(:local, "crew-sheet") else panic("a tour is saved")
+}
+
+test "a refused reserve says what's wanted and which reserve counts, until one is accepted" {
+  set_time_limit(120s)
+  tab = open_tab("/")
+  enter_reserve(tab, "60")
+  before = saved(tab)
+  enter_reserve(tab, each("75 min", "7.5", "241", ""))
+  expect tab.is_visible(refusal(60)) and saved(tab) == before
+
+  enter_reserve(tab, "75")
+  expect tab.is_visible("75 min reserve") and not tab.has_text(css("body"), "Enter a whole number")
+
+  // The only steps to undo are the 75 and the 60.
+  for _ in 0..2 { tab.click("Undo") }
+  expect tab.is_visible("45 min reserve") and tab.is_disabled("Undo")
 }
 
 test "a click that sets the reserve doesn't pin a crew that she hasn't seen" {
