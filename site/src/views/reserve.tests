@@ -1,4 +1,4 @@
-import test_tabs { BrowserTab, css, open_tab }
+import test_tabs { BrowserTab, css, open_tab, wait }
 import ../browsing { enter_reserve, open_weekend, open_with }
 import ../fixtures { usual_crews, weekend }
 import ../sheet { Sheet }
@@ -43,6 +43,49 @@ test "a refused reserve says what's wanted and which reserve counts, until one i
   // The only steps to undo are the 75 and the 60.
   for _ in 0..2 { tab.click("Undo") }
   expect tab.is_visible("45 min reserve") and tab.is_disabled("Undo")
+}
+
+// Each entry, with the reserve that it sets. A field reads other scripts' digits too.
+const entries: List<(Text, Int?)> = [
+  ("0", 0), ("-1", none), ("240", 240), ("241", none), (" 60 ", 60), ("60 min", none), ("+61", 61),
+  ("", none), (" ", none), ("062", 62), ("62.0", none), ("62", 62), ("6 3", none), ("6e1", none),
+  ("٦٤", 64), ("1,00", none), ("６５", 65), ("99999999999999999999", none), ("−0", 0),
+]
+
+test "however an entry is ended, it sets the reserve or she's told the one that's in force" {
+  set_time_limit(120s)
+  tab = open_weekend()
+  ending = each(0..3)
+  var in_force = 40
+  for (entry, accepted) in entries {
+    tab.type("Fuel reserve on landing", entry)
+    match ending {
+      0 => tab.press("enter")
+      1 => tab.press("tab")
+      else => tab.click("Legs")
+    }
+
+    in_force = accepted else in_force
+    wait(1m)
+    expect tab.count(css(".toast, #notices")) == if accepted is none { 1 } else { 0 }
+    expect tab.is_visible(refusal(in_force)) == (accepted is none)
+
+    tab.click("Crew sheet")
+    expect tab.is_visible("{in_force} min reserve")
+  }
+}
+
+test "a refusal doesn't outlast the reserve that it names" {
+  tab = open_weekend()
+  enter_reserve(tab, "60")
+  enter_reserve(tab, "lots")
+  tab.click(each("Crew sheet", "Legs"))
+  expect tab.is_visible(refusal(60))
+
+  if each(false, true) { tab.click("Undo") } else { enter_reserve(open_tab("/"), "40") }
+  expect not tab.has_text(css("body"), "The reserve is still")
+  tab.click("Crew sheet")
+  expect tab.value("Fuel reserve on landing") == "40"
 }
 
 test "a click that sets the reserve doesn't pin a crew that she hasn't seen" {
