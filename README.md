@@ -96,7 +96,9 @@ its leg open. The limits on figures, and that ids differ, are also checked at ru
   fuel shown, so a headwind, taxi and climb come out of the reserve. Those and balance are left to the
   pilots. Fuel is avgas at 0.72 kg a liter. Aircraft also have seats and a tank size.
 - The reserve changes only when she sets it, opens a file, loads the sample, or undoes or redoes one of
-  those. So a new tour keeps it, with or without the aircraft and pilots.
+  those. So a new tour keeps it, with or without the aircraft and pilots. An entry that's refused gets a
+  message with the reserve that's in force. That stays until she dismisses it, a reserve is accepted, or
+  the reserve changes in another way.
 - "Even" means the least sum of squared minutes, which is sought by simulated annealing. Ties go to
   the sheet that was found first. Passengers sit where they leave the tightest aircraft the most to
   spare. A reshuffle is a new deal, so it may be a little less even than the last. It says how it did,

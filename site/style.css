@@ -48,10 +48,12 @@ h2 { font-family: var(--font-heading); font-size: 1.3rem; letter-spacing: 0 }
 /* Toasts scroll if a swap leaves too little room. The widget's own limit is an inline style. */
 body:has(.dock) .toasts { max-height: calc(100dvh - var(--above-notices)) !important; overflow-y: auto }
 
-/* A swap leaves the chart's column free, so toasts stay at the foot of that, and notices keep out. */
+/* A swap leaves the chart's column free, so toasts stay at the foot of that, and notices keep out.
+   But a refusal would hide the reserve's field there. */
 @media (width >= 68rem) {
   #notices { right: calc(var(--gutter) + 23.5rem) }
-  .toasts { --above-notices: 1rem }
+  .toasts:has([data-kind="error"]) { margin-right: calc(var(--gutter) + 22.5rem) }
+  .toasts:not(:has([data-kind="error"])) { --above-notices: 1rem }
 }
 
 @media print {

@@ -58,7 +58,7 @@ test "at any width and any stage of a swap, it and every message are clear of ea
   is_storage_full = each(false, true)
   tab.set_storage_full(is_storage_full)
   tab.click("Pin the crew of Trainer on leg 1")
-  for entry in ["41", "42", "43"] { enter_reserve(tab, entry) }
+  for entry in ["41", "42", each("43", "lots")] { enter_reserve(tab, entry) }
 
   // The second seat is refused at length, which makes for a tall swap.
   seats_chosen = each(0..3)

@@ -88,6 +88,24 @@ test "a refusal doesn't outlast the reserve that it names" {
   expect tab.value("Fuel reserve on landing") == "40"
 }
 
+test "a refusal leaves the field in sight, leads back to it, and isn't printed" {
+  set_time_limit(120s)
+  tab = open_tab("/")
+  tab.resize(1280, 760)
+  enter_reserve(tab, "lots")
+  expect not tab.bounding_box(css(".toast")).overlaps(tab.bounding_box(css(".reserve-field")))
+
+  tab.set_printing(true)
+  expect not tab.is_visible(refusal(45))
+  tab.set_printing(false)
+
+  for label in ["Legs", "Try again"] { tab.click(label) }
+  expect tab.is_focused("Fuel reserve on landing") and not tab.is_visible(refusal(45))
+
+  enter_reserve(tab, "lots")
+  expect tab.is_visible(refusal(45))
+}
+
 test "a click that sets the reserve doesn't pin a crew that she hasn't seen" {
   tab = open_with(Sheet(weekend, [usual_crews, usual_crews]))
   tab.type("Fuel reserve on landing", "41")
