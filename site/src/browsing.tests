@@ -30,3 +30,15 @@ pub fn enter_reserve(tab: BrowserTab, entry: Str) {
   tab.type("Fuel reserve on landing", entry)
   tab.press("enter")
 }
+
+// Chooses from the Tour menu.
+pub fn pick(tab: BrowserTab, item: Str) {
+  tab.click("Tour")
+  tab.click(item)
+}
+
+pub fn open_file(tab: BrowserTab, contents: [u8]) {
+  pick(tab, "Open a file…")
+  tab.add_file("tour.json", "application/json", contents)
+  tab.drop_files(css(".drop-zone"), ["tour.json"])
+}

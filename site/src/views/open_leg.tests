@@ -1,8 +1,10 @@
-import test_tabs { css }
-import ../browsing { open_with, seated, totals }
-import ../fixtures { di, in_trainer, outward, usual_crews, weekend }
+import json
+import test_tabs { css, open_tab }
+import ../browsing { open_file, open_with, seated, totals }
+import ../fixtures { ann, cy, di, in_trainer, outward, usual_crews, weekend }
+import ../sample { island_week }
 import ../sheet { Sheet }
-import ../tour { Leg, LegId, PilotId }
+import ../tour { Crew, Leg, LegId, PilotId }
 
 with test_tabs
 
@@ -46,4 +48,29 @@ test "taking a pin off an open leg says if that has changed other legs' crews" {
   tab.click("Unpin Di and Ann")
   expect totals(tab) != "0 90 0 120"
   expect tab.count(css(".toast"), showing: "new crews.") == 1
+}
+
+// If two rows shared a key, `stet test` would print a note about it here.
+test "either crew can be unpinned, if a file pins one aircraft twice" {
+  set_time_limit(120s)
+  var tour = island_week
+  pipit = tour.club.aircraft[2].id
+  tour.legs[0].pins = [2, 3].map(at => Crew { aircraft: pipit, pilot: tour.club.pilots[at].id })
+  tab = open_tab("/")
+  open_file(tab, json.encode(Sheet(copy tour, tour.legs.map(_ => none))).bytes)
+  expect tab.texts(css("#leg-1 button")) == ["Unpin Carys", "Unpin Dev"]
+
+  (unpinned, kept) = each(("Dev", "Carys"), ("Carys", "Dev"))
+  tab.click("Unpin {unpinned}")
+  expect seated(tab, 1).size == 8 and tab.texts(css("#leg-1 .livery-2.pinned .name")) == [kept]
+}
+
+test "an Unpin button keeps to its crew when another pin on that aircraft goes" {
+  var tour = weekend
+  tour.legs[0].pins = [ann, cy, di].map(pilot => in_trainer(pilot, []))
+  tab = open_with(Sheet(tour, [none, usual_crews]))
+  tab.focus("Unpin Cy")
+  open_tab("/").click("Unpin Ann")
+  tab.press("enter")
+  expect tab.texts(css("#leg-1 .pinned .name")) == ["Di"]
 }

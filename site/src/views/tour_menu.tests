@@ -1,19 +1,8 @@
-import test_tabs { BrowserTab, css, open_tab }
-import ../browsing { open_weekend, totals }
+import test_tabs { css, open_tab }
+import ../browsing { open_file, open_weekend, pick, totals }
 import ../fixtures { weekend_sheet }
 
 with test_tabs
-
-fn pick(tab: BrowserTab, item: Str) {
-  tab.click("Tour")
-  tab.click(item)
-}
-
-fn open_file(tab: BrowserTab, contents: [u8]) {
-  pick(tab, "Open a file…")
-  tab.add_file("tour.json", "application/json", contents)
-  tab.drop_files(css(".drop-zone"), ["tour.json"])
-}
 
 test "renaming the tour leaves its crews alone" {
   tab = open_weekend()
