@@ -42,3 +42,7 @@ pub fn open_file(tab: BrowserTab, contents: [u8]) {
   tab.add_file("tour.json", "application/json", contents)
   tab.drop_files(css(".drop-zone"), ["tour.json"])
 }
+
+pub fn saved_sheet(tab: BrowserTab) -> Sheet {
+  json.try_decode<Sheet>(tab.stored(:local, "crew-sheet") else "") else panic("no sheet is saved")
+}

@@ -1,10 +1,11 @@
 import json
+import random
 import test_tabs { css, open_tab }
-import ../browsing { open_file, open_with, seated, totals }
+import ../browsing { open_file, open_with, saved_sheet, seated, totals }
 import ../fixtures { ann, cy, di, in_trainer, outward, usual_crews, weekend }
 import ../sample { island_week }
 import ../sheet { Sheet }
-import ../tour { Crew, Leg, LegId, PilotId }
+import ../tour { AircraftId, Crew, Leg, LegId, PilotId, Tour }
 
 with test_tabs
 
@@ -73,4 +74,33 @@ test "an Unpin button keeps to its crew when another pin on that aircraft goes" 
   open_tab("/").click("Unpin Ann")
   tab.press("enter")
   expect tab.texts(css("#leg-1 .pinned .name")) == ["Di"]
+}
+
+test "whatever a file pins, each crew has one button, which takes off just that crew" {
+  set_time_limit(120s)
+  var rng = random.new(each(0..20))
+  crews = [
+    (in_trainer(di, []), "Unpin Di"),
+    (in_trainer(di, [ann]), "Unpin Di and Ann"),
+    (in_trainer(ann, [di]), "Unpin Ann and Di"),
+    (usual_crews[0], "Unpin Bob and Cy"),
+    (Crew { aircraft: AircraftId(99), pilot: cy }, "Unpin Cy"),
+  ]
+  var pinned = List.filled_by(6, _ => crews[rng.below(crews.size)])
+
+  // The leg is out of range, so it stays open until the last pin has gone.
+  leg = Leg { ..outward, distance: 400, pins: pinned.map(it => it.0) }
+  tab = open_with(Sheet(Tour { ..weekend, legs: [leg] }, [none]))
+  other = open_tab("/")
+  while rng.choice(pinned) is some((crew, label)) {
+    expect crews.all(it => tab.count(css("button", text: it.1)) == Int(pinned.has(it)))
+
+    focused = pinned[rng.below(pinned.size)].1
+    tab.focus(focused)
+    other.click(label)
+    if focused != label { expect tab.is_focused(focused) }
+
+    pinned.retain(it => it.0 != crew)
+    expect saved_sheet(tab).tour.legs[0].pins == pinned.map(it => it.0)
+  }
 }

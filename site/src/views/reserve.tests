@@ -1,5 +1,5 @@
 import test_tabs { BrowserTab, css, open_tab, wait }
-import ../browsing { enter_reserve, open_weekend, open_with }
+import ../browsing { enter_reserve, open_weekend, open_with, saved_sheet }
 import ../fixtures { usual_crews, weekend }
 import ../sheet { Sheet }
 
@@ -25,17 +25,13 @@ fn refusal(reserve: Int) -> Text {
   "Enter a whole number from 0 to 240. The reserve is still {reserve} min."
 }
 
-fn saved(tab: BrowserTab) -> Text {
-  tab.stored(:local, "crew-sheet") else panic("a tour is saved")
-}
-
 test "a refused reserve says what's wanted and which reserve counts, until one is accepted" {
   set_time_limit(120s)
   tab = open_tab("/")
   enter_reserve(tab, "60")
-  before = saved(tab)
+  before = saved_sheet(tab)
   enter_reserve(tab, each("75 min", "7.5", "241", ""))
-  expect tab.is_visible(refusal(60)) and saved(tab) == before
+  expect tab.is_visible(refusal(60)) and saved_sheet(tab) == before
 
   enter_reserve(tab, "75")
   expect tab.is_visible("75 min reserve") and not tab.has_text(css("body"), "Enter a whole number")
