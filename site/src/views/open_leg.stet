@@ -35,7 +35,8 @@ pub view OpenLeg(at: Size, leg: Leg) {
     if @longest is not none and state.tour.legs.size < max_legs {
       <button on.click={@is_adding_stop = true}><Icon name={icons.fuel}/>"Add a fuel stop"</button>
     }
-    for pin in leg.pins {
+    // A file may pin an aircraft twice, even with the same crew.
+    for pin in Set.of(leg.pins) key (pin.aircraft, pin.everyone()) {
       <button on.click={unpin(at, pin)}>
         <Icon name={icons.pin_off}/>"Unpin {words.names(state.club, pin.everyone())}"
       </button>
