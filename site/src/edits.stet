@@ -1,6 +1,19 @@
 // Changes to a tour's figures. A pin is only touched if its leg, its aircraft or one of its people
 // is removed.
-import ./tour { Aircraft, AircraftId, Crew, Leg, LegId, Miles, Name, Pilot, PilotId, Tour }
+import ./tour { Aircraft, AircraftId, Club, Crew, Leg, LegId, Miles, Name, Pilot, PilotId, Tour }
+
+pub fn new_tour(title: Name, club: Club, keeps_club: Bool) -> Tour {
+  // The reserve that she set carries over, even if nothing else does.
+  claim result.club.reserve == club.reserve
+  claim result.title == title and result.legs.is_empty()
+  claim if keeps_club {
+    result.club == club
+  } else {
+    result.club.aircraft.is_empty() and result.club.pilots.is_empty()
+  }
+
+  Tour { title, club: if keeps_club { club } else { Club { reserve: club.reserve } } }
+}
 
 // A file that was edited by hand may still mention someone who has gone.
 pub fn new_pilot_id(tour: Tour) -> PilotId {

@@ -5,10 +5,11 @@ import json
 import uploads
 import widgets/dialog
 import widgets/menus { Menu, MenuItem }
+import ../edits
 import ../planner
 import ../sheet { Sheet }
 import ../state
-import ../tour { Club, Name, Tour }
+import ../tour { Name }
 import ./forms { FormDialog }
 
 type Asking = rename | start | open
@@ -64,8 +65,8 @@ view NewTourForm(on.close) {
   var keeps_club = true
 
   fn save() {
-    club = if @keeps_club { state.club } else { Club {} }
-    state.replace(planner.deal(Tour { title: (@title else return).trim(), club }, 0))
+    started = edits.new_tour((@title else return).trim(), state.club, @keeps_club)
+    state.replace(planner.deal(started, 0))
     on.close()
   }
 

@@ -1,5 +1,5 @@
 import test_tabs { css, open_tab }
-import ../browsing { open_file, open_weekend, pick, totals }
+import ../browsing { enter_reserve, open_file, open_weekend, pick, saved_sheet, totals }
 import ../fixtures { weekend_sheet }
 
 with test_tabs
@@ -24,6 +24,33 @@ test "a new tour says what it still needs" {
 
   tab.click("Add legs")
   expect tab.is_visible("There are no legs yet. Where does the tour go first?")
+}
+
+test "a new tour keeps the reserve, but the sample and a file bring their own" {
+  set_time_limit(120s)
+  tab = open_tab("/")
+  enter_reserve(tab, "60")
+  pick(tab, "Start a new tour…")
+  tab.type("Title", "Next year")
+  keeps_club = each(false, true)
+  if not keeps_club { tab.click("Keep the aircraft and pilots") }
+  tab.click("Save")
+
+  started = copy saved_sheet(tab).tour
+  expect started.club.reserve == 60 and started.legs.is_empty()
+  expect (started.club.aircraft.size, started.club.pilots.size)
+    == if keeps_club { (3, 8) } else { (0, 0) }
+
+  for label in ["Undo", "Redo"] {
+    tab.click(label)
+    expect saved_sheet(tab).tour.club.reserve == 60
+  }
+
+  pick(tab, "Load the sample…")
+  tab.click("Load it")
+  expect tab.value("Fuel reserve on landing") == "45"
+  open_file(tab, json.encode(weekend_sheet()).bytes)
+  expect tab.value("Fuel reserve on landing") == "40"
 }
 
 test "a saved file opens in another browser, with its pins" {
