@@ -13,7 +13,7 @@ pub type Obstacle =
   | too_few_seats
   | nobody_permitted(Aircraft)
   | too_few_permitted
-  | out_of_range(Aircraft)
+  | out_of_range(List<Aircraft>)
   | too_heavy(kilograms: Int)  // How far over the worst aircraft is, with the best seating.
   | incoherent_pins
   | faulty_pin(Aircraft, Crew, Fault)
@@ -21,6 +21,12 @@ pub type Obstacle =
 
 // Pins are blamed only if the leg could be flown without them. It's none if the leg can be flown.
 pub fn obstacle(club: Club, leg: Leg) -> Obstacle? {
+  // Once she has replaced those that are named, no other aircraft turns out to be short of range.
+  claim if result is some(:out_of_range(named)) {
+    not named.is_empty()
+      and named == club.aircraft.filter(it => fuel.liters(it, leg.distance, club.reserve) > it.tank)
+  }
+
   if can_be_flown(club, leg) { return none }
 
   unpinned = Leg { ..leg, pins: [] }
@@ -56,14 +62,13 @@ fn blame_figures(club: Club, leg: Leg) -> Obstacle {
   if club.pilots.size < club.aircraft.size { return :too_few_pilots }
   if club.pilots.size > club.seats() { return :too_few_seats }
 
+  short_of_range = club.aircraft.filter(it => fuel.liters(it, leg.distance, club.reserve) > it.tank)
   for aircraft in club.aircraft {
     if not club.pilots.any(pilot => pilot.permitted.has(aircraft.id)) {
       return :nobody_permitted(aircraft)
     }
 
-    if fuel.liters(aircraft, leg.distance, club.reserve) > aircraft.tank {
-      return :out_of_range(aircraft)
-    }
+    if short_of_range.has(aircraft) { return :out_of_range(short_of_range) }
   }
 
   // If there's no seating even when weight doesn't matter, only the permissions are left to blame.

@@ -39,6 +39,24 @@ test "a leg that's beyond an aircraft's tanks" {
     == "Trainer needs 94 L with the reserve, and its tanks hold 80 L."
 }
 
+test "an aircraft whose tanks are just big enough isn't named" {
+  // The Tourer takes 260 minutes over 520 nm, and with the reserve that's exactly its 150 L.
+  expect reason(small_club, Leg { ..outward, distance: 520 })
+    == "Trainer needs 129 L with the reserve, and its tanks hold 80 L."
+}
+
+test "the first aircraft with a problem decides whether range or permission is the reason" {
+  var club = small_club
+  club.pilots = club.pilots.map(it => Pilot { ..it, permitted: [tourer.id] })
+  leg = Leg { ..outward, distance: 540 }
+  expect reason(club, leg)
+    == "Tourer needs 155 L with the reserve, and its tanks hold 150 L. "
+      + "Trainer needs 134 L with the reserve, and its tanks hold 80 L."
+
+  club.aircraft = [trainer, tourer]
+  expect reason(club, leg) == "Nobody is permitted to fly Trainer."
+}
+
 test "a leg whose fuel leaves too little for the people" {
   // The Tourer has room for 174 kg and the Trainer for 150. Ann and Cy fill the Trainer exactly,
   // until 121 nm puts another kilogram of fuel in it.
@@ -107,8 +125,8 @@ fn is_true(found: Obstacle, club: Club, leg: Leg) -> Bool {
       club.aircraft.has(aircraft) and club.pilots.all(it => not it.permitted.has(aircraft.id))
     :too_few_permitted =>
       club.aircraft.size <= club.pilots.size <= seats and model.every_crewing(club).is_empty()
-    :out_of_range(aircraft) =>
-      club.aircraft.has(aircraft) and model.liters(club, aircraft, leg) > aircraft.tank
+    :out_of_range(named) => not named.is_empty()
+      and named == club.aircraft.filter(it => model.liters(club, it, leg) > it.tank)
     :too_heavy(kilograms) => {
       spares = model.every_crewing(club).filter_map(crews => model.least_spare(club, leg, crews))
       kilograms > 0 and spares.max() == -kilograms
@@ -150,10 +168,13 @@ test "a random leg has a reason just when it's impossible, and the reason is tru
   found = obstacle(club, leg)
   expect (found is none) == is_possible(club, leg)
   if found is some(cause) { expect is_true(cause, club, leg) }
-  if found is some(:out_of_range(it)) {
-    needed = model.liters(club, it, leg)
-    expect reason(club, leg)
-      == "{it.name} needs {needed} L with the reserve, and its tanks hold {it.tank} L."
+  if found is some(:out_of_range(named)) {
+    sentences = named.map(it => {
+      needed = model.liters(club, it, leg)
+      "{it.name} needs {needed} L with the reserve, and its tanks hold {it.tank} L."
+    })
+
+    expect reason(club, leg) == sentences.join(" ")
   }
 }
 
@@ -177,7 +198,7 @@ test "the random legs meet every kind of reason" {
   phrases = [
     "can be flown", "aircraft and only", "pilots and only", "Nobody is", "aren't enough",
     "tanks hold", "best seating", "isn't permitted", "has only", "would be", "leaves no way",
-    "pinned twice",
+    "pinned twice", "L. Aircraft",
   ]
 
   rare = phrases.filter(phrase => reasons.count(text => text.contains(phrase)) < 5)

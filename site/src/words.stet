@@ -41,10 +41,7 @@ pub fn obstacle(club: Club, leg: Leg, found: Obstacle) -> Text {
     :too_few_seats => "The tour has {pilots} and only {club.seats().with_noun("seat", "seats")}."
     :nobody_permitted(aircraft) => "Nobody is permitted to fly {aircraft.name}."
     :too_few_permitted => "There aren't enough permitted pilots to fly every aircraft at once."
-    :out_of_range(aircraft) => {
-      liters = fuel.liters(aircraft, leg.distance, club.reserve)
-      "{aircraft.name} needs {liters} L with the reserve, and its tanks hold {aircraft.tank} L."
-    }
+    :out_of_range(fleet) => fleet.map(aircraft => shortfall(club, leg, aircraft)).join(" ")
     :too_heavy(kilograms) => "With fuel and reserve aboard, even the best seating leaves an aircraft {kilograms} kg too heavy."
     :incoherent_pins =>
       "A pilot or an aircraft is pinned twice, or is pinned but isn't on the tour."
@@ -52,6 +49,11 @@ pub fn obstacle(club: Club, leg: Leg, found: Obstacle) -> Text {
       "A pinned crew can't go: {fault(club, aircraft, crew, cause)}"
     :pins_in_the_way => "What's pinned leaves no way to seat and fly everyone else."
   }
+}
+
+fn shortfall(club: Club, leg: Leg, aircraft: Aircraft) -> Text {
+  liters = fuel.liters(aircraft, leg.distance, club.reserve)
+  "{aircraft.name} needs {liters} L with the reserve, and its tanks hold {aircraft.tank} L."
 }
 
 pub fn day_and_distance(leg: Leg) -> Text {

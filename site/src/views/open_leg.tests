@@ -1,7 +1,7 @@
 import json
 import random
 import test_tabs { css, open_tab }
-import ../browsing { open_file, open_with, saved_sheet, seated, totals }
+import ../browsing { enter_reserve, open_file, open_with, saved_sheet, seated, totals }
 import ../fixtures { ann, cy, di, in_trainer, outward, usual_crews, weekend }
 import ../sample { island_week }
 import ../sheet { Sheet }
@@ -30,6 +30,32 @@ test "a leg that's too heavy offers a distance, and says that its pins weren't c
   expect tab.texts(css("#leg-1 .why p")) == [
     "With fuel and reserve aboard, even the best seating leaves an aircraft 10 kg too heavy.",
     "A leg of up to 120 nm would work, leaving its pins aside.",
+  ]
+}
+
+test "a leg that's out of range names each aircraft whose tanks are too small, and no other" {
+  set_time_limit(120s)
+  tab = open_tab("/")
+  for label in ["Legs", "Edit Northwick to Abbey Sands"] { tab.click(label) }
+  tab.type("Distance (nm)", "480")
+  for label in ["Save", "Crew sheet"] { tab.click(label) }
+  expect tab.texts(css("#leg-7 .why p")) == [
+    "Kestrel needs 156 L with the reserve, and its tanks hold 150 L. "
+      + "Pipit needs 126 L with the reserve, and its tanks hold 72 L.",
+    "A leg of up to 245 nm would work.",
+  ]
+}
+
+test "each leg names its own aircraft, when the reserve puts them out of range" {
+  set_time_limit(120s)
+  tab = open_tab("/")
+  enter_reserve(tab, "240")
+  expect tab.texts(css("#leg-1 .why p"))
+    == ["Pipit needs 107 L with the reserve, and its tanks hold 72 L."]
+  expect tab.texts(css("#leg-2 .why p")) == [
+    "Heron needs 195 L with the reserve, and its tanks hold 190 L. "
+      + "Kestrel needs 160 L with the reserve, and its tanks hold 150 L. "
+      + "Pipit needs 117 L with the reserve, and its tanks hold 72 L.",
   ]
 }
 
