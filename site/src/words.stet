@@ -24,6 +24,15 @@ pub fn listed(items: [Text]) -> Text {
   if items.size == 1 { last } else { "{items[..items.size - 1].join(", ")} and {last}" }
 }
 
+// Who this person is aboard with.
+pub fn company(club: Club, crew: Crew, person: PilotId) -> Text {
+  passengers = names(club, crew.passengers.filter(other => other != person))
+  if crew.pilot == person { return if passengers.is_empty() { "Solo" } else { passengers } }
+
+  flyer = "{name(club, crew.pilot)} at the controls"
+  if passengers.is_empty() { flyer } else { "{flyer}, along with {passengers}" }
+}
+
 pub fn fault(club: Club, aircraft: Aircraft, crew: Crew, found: Fault) -> Text {
   match found {
     :not_permitted => "{name(club, crew.pilot)} isn't permitted to fly {aircraft.name}."
@@ -57,7 +66,7 @@ fn shortfall(club: Club, leg: Leg, aircraft: Aircraft) -> Text {
 }
 
 pub fn day_and_distance(leg: Leg) -> Text {
-  if leg.day.is_empty() { "{leg.distance} nm" } else { "{leg.day} · {leg.distance} nm" }
+  if leg.day.is_blank() { "{leg.distance} nm" } else { "{leg.day} · {leg.distance} nm" }
 }
 
 pub fn signed(number: Int) -> Text {

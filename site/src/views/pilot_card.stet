@@ -13,6 +13,7 @@ import ../words
 data Row {
   leg: Int,
   route: Text,
+  day_and_distance: Text,
   seat: Text,
   company: Text,
   minutes: Int?,
@@ -35,12 +36,12 @@ const columns = [
 fn row_for(club: Club, person: PilotId, stint: Stint) -> Row {
   Stint { leg, aircraft, crew, .. } = stint
   is_flying = crew.pilot == person
-  others = crew.everyone().filter(other => other != person)
   Row {
     leg: stint.leg_number,
     route: "{stint.leg_number}. {words.route(leg)}",
+    day_and_distance: words.day_and_distance(leg),
     seat: "{if is_flying { "Flying" } else { "Riding in" }} {aircraft.name}",
-    company: if others.is_empty() { "Solo" } else { words.names(club, others) },
+    company: words.company(club, crew, person),
     minutes: if is_flying { stint.minutes } else { none },
     liters: fuel.liters(aircraft, leg.distance, club.reserve),
     spare: rules.load_to_spare(club, aircraft, leg.distance, crew),
@@ -74,11 +75,15 @@ pub view PilotCard(pilot: Pilot, on.close) {
           >
             {@table.cell_text(row, field)}
           </span>
+          if field == "route" { <small class="muted">{row.day_and_distance}</small> }
         }
       </data_table.Table>
       for at, leg in state.tour.legs {
         if state.sheet.seating_of(leg.id) is none {
-          <p class="warning">"Leg {at + 1}, {words.route(leg)}, is still open."</p>
+          <p>
+            <span class="warning">"Leg {at + 1}, {words.route(leg)}, is still open."</span>
+            <small class="muted">{words.day_and_distance(leg)}</small>
+          </p>
         }
       }
       <p>

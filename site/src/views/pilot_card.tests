@@ -1,7 +1,10 @@
+import random
 import test_tabs { css, open_tab }
 import ../browsing { cells, open_weekend, open_with }
-import ../fixtures { outward, weekend }
+import ../fixtures { outward, weekend, weekend_sheet }
+import ../model
 import ../planner
+import ../sheet { Sheet }
 import ../tour { Leg, LegId, Tour }
 
 with test_tabs
@@ -10,9 +13,9 @@ test "a pilot's card has their seat and figures for each leg" {
   tab = open_weekend()
   tab.click("Di's tour")
   expect tab.texts(css("dialog hgroup p")) == ["80 min at the controls · Weekend"]
-  expect cells(tab, 1) == "1. Home to Away, 2. Away to Home"
+  expect cells(tab, 1) == "1. Home to Away Sat · 120 nm, 2. Away to Home Sun · 60 nm"
   expect cells(tab, 2) == "Flying Trainer, Riding in Tourer"
-  expect cells(tab, 3) == "Ann, Cy and Bob"
+  expect cells(tab, 3) == "Ann, Cy at the controls, along with Bob"
   expect cells(tab, 4) == "80, "
   expect cells(tab, 5) == "40, 35" and cells(tab, 6) == "20, 14"
   expect tab.is_visible("This is a draft for your own checks.")
@@ -22,6 +25,72 @@ test "a card names the legs that are open" {
   tab = open_tab("/")
   tab.click("Hiro's tour")
   expect tab.is_visible("Leg 7, Northwick to Abbey Sands, is still open.")
+  expect tab.texts(css("dialog p small")) == ["Fri · 268 nm"]
+}
+
+test "a card gives each leg's day, if it has one, its distance and who's at the controls" {
+  set_time_limit(120s)
+  tab = open_tab("/")
+  tab.click("Amara's tour")
+  expect tab.texts(css("tbody tr"))[..2].join("\n") == """
+    1. Larkfield to Saltmarsh Mon · 96 nm Riding in Heron Fergus at the controls, along with Elspeth and Greta 57 33
+    2. Saltmarsh to Crow's Fell Mon · 142 nm Flying Pipit Carys 93 49 28
+    """
+
+  for label in ["Close", "Legs", "Edit Larkfield to Saltmarsh"] { tab.click(label) }
+  tab.type("Day (optional)", "")
+  for label in ["Save", "Crew sheet", "Amara's tour"] { tab.click(label) }
+  expect tab.texts(css("tbody small"))[..2].join(", ") == "96 nm, Mon · 142 nm"
+}
+
+test "none of that is cut off, on a phone, a tablet or paper" {
+  var tour = weekend
+  tour.legs[0].day =
+    "Saturday 14 August, once the early fog has lifted from the far side of the field"
+  tour.legs[1].day = " "
+  tab = open_with(Sheet(copy tour, weekend_sheet().seatings))
+  (width, is_printing) = each((320, false), (768, false), (690, true))
+  tab.resize(width, 800)
+  tab.click("Di's tour")
+  tab.set_printing(is_printing)
+
+  expect tab.texts(css("tbody small")) == ["{tour.legs[0].day} · 120 nm", "60 nm"]
+  expect tab.is_visible("Cy at the controls, along with Bob")
+  expect not tab.overflows_horizontally(css("dialog, tbody small"))
+  expect tab.bounding_boxes(css("tbody td")).all(box => box.x + box.width <= F64(width))
+}
+
+test "every figure on a card is true of a random sheet" {
+  set_time_limit(120s)
+  var rng = random.new(each(0..12))
+  club = model.random_club(edit rng, 3, 5)
+  legs = List.filled_by(4, at => model.random_leg(edit rng, club, at))
+  dealt = planner.deal(Tour { title: "Random", club, legs }, 0)
+  person = club.pilots[rng.below(5)]
+  tab = open_with(dealt)
+  tab.click("{person.name}'s tour")
+
+  var flown = 0
+  for at, leg in legs {
+    crews = dealt.seatings[at] else continue
+    column = crews.find_where(it => it.has(person.id)) else panic("everyone has a seat")
+    (aircraft, crew) = (club.aircraft[column], crews[column])
+    is_flying = crew.pilot == person.id
+    flown += 1
+
+    [route, seat, company, minutes, liters, spare] =
+      tab.texts(css("tbody tr:nth-child({flown}) > *")) else panic("a row has six cells")
+    expect route == "{at + 1}. A to B {leg.distance} nm" and seat.ends_with(aircraft.name)
+    expect club.pilots.all(it => company.contains(it.name) == (crew.has(it.id) and it != person))
+    expect club.pilots.all(
+      it => company.contains("{it.name} at the controls") == (it.id == crew.pilot and it != person)
+    )
+    expect minutes == if is_flying { "{model.minutes(aircraft, leg)}" } else { "" }
+    expect liters == "{model.liters(club, aircraft, leg)}"
+    expect spare == "{model.spare(club, aircraft, leg, crew)}"
+  }
+
+  expect tab.count(css("dialog small")) == 4 and tab.count(css("tbody small")) == flown
 }
 
 test "a card has every leg of the longest tour" {
