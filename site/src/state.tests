@@ -1,6 +1,6 @@
 import json
-import test_tabs { BrowserTab, css }
-import ./browsing { open_weekend }
+import test_tabs { BrowserTab, css, open_blank_tab }
+import ./browsing { open_weekend, seated }
 import ./fixtures { usual_crews, weekend }
 
 with test_tabs
@@ -70,4 +70,29 @@ test "while the browser can't save, changes still build on each other, and are s
   tab.click("Pin the crew of Tourer on leg 2")
   tab.reload()
   expect tab.count(css(".pinned")) == 3
+}
+
+// An earlier version of the page saved this, so don't bring it up to date.
+const earlier_save = [
+  `{"tour":{"title":"Weekend","club":{"aircraft":[`,
+  `{"id":1,"name":"Tourer","seats":4,"speed":120,"hourly_burn":30,"tank":150,"allowance":300},`,
+  `{"id":2,"name":"Trainer","seats":2,"speed":90,"hourly_burn":20,"tank":80,"allowance":179}],`,
+  `"pilots":[{"id":11,"name":"Ann","weight":60,"permitted":[1,2]},`,
+  `{"id":12,"name":"Bob","weight":100,"permitted":[1]},`,
+  `{"id":13,"name":"Cy","weight":90,"permitted":[1,2]},`,
+  `{"id":14,"name":"Di","weight":70,"permitted":[2]}],"reserve":40},`,
+  `"legs":[{"id":21,"day":"Sat","from":"Home","to":"Away","distance":120,`,
+  `"pins":[{"aircraft":2,"pilot":14,"passengers":[11]}]},`,
+  `{"id":22,"day":"Sun","from":"Away","to":"Home","distance":60,"pins":[]}]},"seatings":[`,
+  `[{"aircraft":1,"pilot":12,"passengers":[13]},{"aircraft":2,"pilot":14,"passengers":[11]}],`,
+  `[{"aircraft":1,"pilot":13,"passengers":[12,14]},{"aircraft":2,"pilot":11,"passengers":[]}]]}`,
+].join("")
+
+test "a tour that an earlier version saved opens with the same crews, pins and reserve" {
+  tab = open_blank_tab()
+  tab.store(:local, "crew-sheet", earlier_save)
+  tab.visit("/")
+  expect seated(tab, 1) + seated(tab, 2) == ["Bob", "Cy", "Di", "Ann", "Cy", "Bob", "Di", "Ann"]
+  expect tab.texts(css(".flying .name")) == ["Bob", "Di", "Cy", "Ann"]
+  expect tab.texts(css(".pinned .name")) == ["Di", "Ann"] and tab.is_visible("40 min reserve")
 }
