@@ -86,3 +86,21 @@ test "on a phone that's on its side, the messages scroll in the room that a swap
   box = tab.bounding_box(lowest)
   expect room.y <= box.y and box.y + box.height <= room.y + room.height + 1.0
 }
+
+test "messages follow a swap to another leg and back from another screen, and drop when it ends" {
+  tab = open_weekend()
+  tab.resize(390, 800)
+  enter_reserve(tab, "lots")
+  at_rest = tab.bounding_box(css(".toast"))
+
+  for seat in ["#leg-1 .livery-0", "#leg-2 .livery-0", "#leg-2 .livery-1"] {
+    tab.click(css("{seat} .flying"))
+    expect clashes(tab, 390, 800).is_empty()
+  }
+
+  for label in ["Legs", "Crew sheet"] { tab.click(label) }
+  expect clashes(tab, 390, 800).is_empty()
+
+  tab.click("Cancel")
+  expect tab.bounding_box(css(".toast")) == at_rest
+}
