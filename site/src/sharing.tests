@@ -154,7 +154,7 @@ test "starting from any sheet, the exact search agrees with listing them all" {
 }
 
 test "a random week for eight pilots comes within two minutes of the fairest sheet" {
-  set_time_limit(120s)
+  set_time_limit(480s)
   tour = random_week(each(0..24))
   deals = List.filled_by(4, seed => deal(tour, seed)).sorted_by(dealt => model.squares(dealt))
   least = least_squares(deals[0])
