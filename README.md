@@ -49,6 +49,8 @@ its leg open. The limits on figures, and that ids differ, are also checked at ru
   and every pin that didn't involve it, and a removed passenger just leaves their pinned crews. A fuel
   stop gives both halves the leg's pins, and changes no other leg and not the reserve. Sharing out again
   afterward changes no pin or figure.
+- A new tour has the reserve of the one before, no legs, and either all its aircraft and pilots or none.
+- If a leg's reason is range, it lists just the aircraft whose tanks are too small, in the fleet's order.
 - Whoever is at the controls earns that aircraft's minutes. Passengers and open legs earn none. A
   pilot's total is the sum over the legs, and their flights in the chart add up to it. Among those who
   are permitted to fly something on the tour, the gap is the most less the least, and the even share is
@@ -68,7 +70,7 @@ its leg open. The limits on figures, and that ids differ, are also checked at ru
 - A leg is left open only if it's impossible. That's tried on fresh deals, after reshuffles, and after
   each step of 60 random runs of edits.
 - The reason for an open leg is true, with its kilograms, liters and longest distance, on 3,000 random
-  legs.
+  legs. So are the distances, minutes, fuel, loads and people on a pilot's card, on 12 random tours.
 - The sharing is even. On the random tours of up to five pilots and three legs, dealt or edited, it's the
   fairest possible. With eight pilots and three aircraft, a fairer sheet often exists. On the sample and
   24 random weeks, the pilots' typical distance from an even share (the root mean square) is less than
@@ -84,7 +86,8 @@ its leg open. The limits on figures, and that ids differ, are also checked at ru
   the reserve and reading the forms are done in the views, outside the proofs.
 - That each control calls the right function, and all that the page draws, with its saving, undo, files
   and printing. Names of ordinary length stay whole in their seats, at 14 widths from 320 to 1,920
-  pixels. Only Chromium is tried.
+  pixels. Messages and a swap that's being tried stay clear of each other, at 10 sizes in that range.
+  Only Chromium is tried.
 
 ## Decisions where the brief is silent
 
