@@ -27,7 +27,9 @@ pub fn listed(items: [Text]) -> Text {
 // Who this person is aboard with.
 pub fn company(club: Club, crew: Crew, person: PilotId) -> Text {
   passengers = names(club, crew.passengers.filter(other => other != person))
-  if crew.pilot == person { return if passengers.is_empty() { "Solo" } else { passengers } }
+  if crew.pilot == person {
+    return if passengers.is_empty() { "Solo" } else { passengers }
+  }
 
   flyer = "{name(club, crew.pilot)} at the controls"
   if passengers.is_empty() { flyer } else { "{flyer}, along with {passengers}" }
