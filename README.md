@@ -20,8 +20,40 @@ keeps the tour in the browser. It's written in Stet, whose pages are experimenta
 - **Pin** the crews to keep, and **Reshuffle** to deal the rest afresh. Every change can be undone,
   until the page is reloaded or another tab changes the tour.
 - A leg that can't be flown is **left open** with the reason. The sample's Friday needs a fuel stop.
+- On landing, **mark the leg as flown** and give each aircraft's real minutes. The legs to come then
+  even things out. A flown leg's minutes can be corrected, and it can be unmarked.
 - Print the sheet, or choose a name in the chart for that pilot's own card. The **Tour** menu starts
   a new tour, and saves or opens a file.
+
+## Flown legs
+
+These must always hold:
+
+- A flown leg's crews and figures change only when she corrects or unmarks it, undoes, redoes, or
+  replaces the whole tour.
+- A pilot's total is their real minutes on flown legs plus their planned minutes on the rest.
+- Legs to come keep every rule under today's figures, and each flown leg's plan keeps them under its
+  own, even from a file.
+
+And this is how they work:
+
+- Any leg that isn't open can be marked, in any order, with the crews that are on the sheet. Real minutes
+  are whole numbers from 1 to 4,000, and are never refused on account of fuel.
+- A flown leg keeps the weights, planned minutes, fuel, reserve and load to spare that it had when it was
+  marked. It has no swap, pinning or fuel stop, its distance can't be changed, and it can't be removed.
+  It can be moved, its day and airfields can be mended, and it shows a pilot's or an aircraft's new name.
+- Marking, correcting and unmarking each share out the legs to come as a changed figure does, say how
+  many have new crews, and are one step to undo. An unmarked leg is an ordinary one under today's
+  figures, with whichever of its pins today's rules would have kept.
+- A pilot or an aircraft that's removed stays on its flown legs, and doesn't count toward the limits.
+  Such a pilot stays in the chart, with their card, for as long as a flown leg seats them, and doesn't
+  count toward the even share or the gap.
+- One that's added isn't on the legs already flown, and never inherits a record, even by having the same
+  name. So on a flown leg, "everyone" means those who were on the tour when it was marked.
+- Flown legs stand out wherever they show, and not by color alone. Each gives its real and planned
+  minutes, and its own reserve if that isn't today's. Once anything is flown, the chart and the cards
+  split each total into flown and to come.
+- Records are saved in the browser and in files. An older save has nothing flown, and nor has a new tour.
 
 ## The rules
 
