@@ -1,6 +1,6 @@
 // A small club with round figures, so that tests can work out their answers by hand.
 import ./sheet { Sheet }
-import ./tour { Aircraft, AircraftId, Club, Crew, Leg, LegId, Pilot, PilotId, Tour }
+import ./tour { Aircraft, AircraftId, Club, Crew, Leg, LegId, Pilot, PilotId, Record, Tour }
 
 // On 120 nm, it takes 60 minutes and needs 50 L with the reserve. That's 36 kg, which leaves 264.
 pub const tourer = Aircraft {
@@ -63,4 +63,13 @@ pub const weekend = Tour { title: "Weekend", club: small_club, legs: [outward, h
 pub fn weekend_sheet() -> Sheet {
   homeward_crews: List<Crew> = [in_tourer(cy, [bob, di]), in_trainer(ann, [])]
   Sheet(weekend, [usual_crews, homeward_crews])
+}
+
+// Bob's 60 minutes on the outward leg really took 65, and Di's 80 took 95.
+pub const outward_record = Record { club: small_club, crews: usual_crews, minutes: [65, 95] }
+
+// Bob has flown 65 minutes and Di 95. Ann has 40 to come, and Cy 30.
+pub fn half_flown_sheet() -> Sheet {
+  legs: List<Leg> = [Leg { ..outward, record: outward_record }, homeward]
+  Sheet(Tour { ..weekend, legs }, weekend_sheet().seatings)
 }

@@ -79,6 +79,12 @@ pub fn is_sound(club: Club, leg: Leg, crews: [Crew]) -> Bool {
   is_safe(club, leg.distance, crews) and leg.pins.all(pin => crews.has(pin))
 }
 
+// A flown leg's plan has to keep the same rules, under its own figures. Real minutes have no rule.
+pub fn has_sound_record(leg: Leg) -> Bool {
+  record = leg.record else return true
+  is_sound(record.club, leg, record.crews)
+}
+
 pub fn is_safe(club: Club, distance: Miles, crews: [Crew]) -> Bool {
   can_all_go(club, distance, crews) and seats_everyone_once(club, crews)
 }

@@ -2,17 +2,19 @@
 import json { Json }
 import ./counting
 import ./fuel
-import ./rules { is_sound }
-import ./tour { Club, Crew, Leg, LegId, PilotId, Tour }
+import ./rules { has_sound_record, is_sound }
+import ./tour { Club, Crew, Leg, LegId, PilotId, Record, Tour }
 
 // The crews of one leg, in the order of the aircraft, or none if the leg is open.
 pub type Seating = List<Crew>?
 
+// A flown leg has no seating here, so nothing that changes seats can reach the crews in its record.
 pub type Sheet { pub readonly tour: Tour, pub readonly seatings: List<Seating> }
   claim @seatings.size == @tour.legs.size
   claim every at in 0..@seatings.size {
-    if @seatings[at] is some(crews) { is_sound(@tour.club, @tour.legs[at], crews) }
+    if @seatings[at] is some(crews) { can_seat(@tour.club, @tour.legs[at], crews) }
   }
+  claim every leg in @tour.legs { has_sound_record(leg) }
 
 pub Sheet is Json
 
@@ -20,6 +22,7 @@ pub Sheet is Json
 // as clever as it likes, and needs no proof of its own.
 pub fn Sheet.new(take tour: Tour, proposals: [Seating]) -> Sheet {
   require proposals.size == tour.legs.size
+  require tour.legs.all(leg => has_sound_record(leg))
   claim result.tour == tour
   claim every at, proposal in proposals {
     result.seatings[at] == vetted(tour.club, tour.legs[at], proposal)
@@ -31,19 +34,23 @@ pub fn Sheet.new(take tour: Tour, proposals: [Seating]) -> Sheet {
 
 fn vetted(club: Club, leg: Leg, proposal: Seating) -> Seating {
   crews = try proposal
-  if is_sound(club, leg, crews) { crews } else { none }
+  if can_seat(club, leg, crews) { crews } else { none }
 }
 
-// Changes the crews of one leg, unless that would break a rule.
+fn can_seat(club: Club, leg: Leg, crews: [Crew]) -> Bool {
+  not leg.is_flown() and is_sound(club, leg, crews)
+}
+
+// Changes the crews of one leg, unless it's been flown or that would break a rule.
 pub fn Sheet.seat(edit self, at: Size, crews: List<Crew>) -> Bool {
   require at < @seatings.size
-  claim result == is_sound(@tour.club, @tour.legs[at], crews)
+  claim result == (not @tour.legs[at].is_flown() and is_sound(@tour.club, @tour.legs[at], crews))
   claim @tour == old @tour
   claim every other, before in old @seatings {
     if result and other == at { @seatings[other] == crews } else { @seatings[other] == before }
   }
 
-  if not is_sound(@tour.club, @tour.legs[at], crews) { return false }
+  if not can_seat(@tour.club, @tour.legs[at], crews) { return false }
   @seatings[at] = crews
   true
 }
@@ -99,11 +106,18 @@ spec fn differs_only_in_pins(tour: Tour, before: Tour, at: Size) -> Bool {
     }
 }
 
-pub fn Sheet.seating_of(self, id: LegId) -> Seating {
-  @seatings[try @tour.legs.find_where(leg => leg.id == id)]
+// The crews that flew a leg, or else those that are to fly it. It's none only if the leg is open.
+pub fn Sheet.crews_at(self, at: Size) -> Seating {
+  require at < @seatings.size
+
+  if @tour.legs[at].record is some(record) { record.crews } else { @seatings[at] }
 }
 
-// A pilot's minutes at the controls on one leg, if it has these crews.
+pub fn Sheet.seating_of(self, id: LegId) -> Seating {
+  @crews_at(try @tour.legs.find_where(leg => leg.id == id))
+}
+
+// A pilot's planned minutes at the controls on one leg, if it has these crews.
 pub fn minutes_on_leg(club: Club, leg: Leg, seating: Seating, person: PilotId) -> Int {
   claim result >= 0
 
@@ -118,6 +132,10 @@ pub fn minutes_on_leg(club: Club, leg: Leg, seating: Seating, person: PilotId) -
 pub fn Sheet.minutes(self, person: PilotId) -> Int {
   claim result == total_minutes(self, person)
 
+  @tour.minutes_flown(person) + @minutes_to_come(person)
+}
+
+pub fn Sheet.minutes_to_come(self, person: PilotId) -> Int {
   List
     .filled_by(
       @seatings.size,
@@ -132,10 +150,12 @@ pub spec fn total_minutes(sheet: Sheet, person: PilotId) -> Int {
 
 pub spec fn minutes_at(sheet: Sheet, at: Int, person: PilotId) -> Int {
   if not 0 <= at < sheet.seatings.size { return 0 }
-  minutes_on_leg(sheet.tour.club, sheet.tour.legs[at], sheet.seatings[at], person)
+  leg = sheet.tour.legs[at]
+  if leg.is_flown() { return leg.minutes_flown(person) }
+  minutes_on_leg(sheet.tour.club, leg, sheet.seatings[at], person)
 }
 
-// Whoever is at the controls earns that aircraft's time over the leg, once.
+// On a leg to come, whoever is at the controls earns that aircraft's planned time, once.
 pub proof fn flying_earns_its_minutes(sheet: Sheet, at: Size, crews: List<Crew>, column: Size) {
   require at < sheet.seatings.size and sheet.seatings[at] == crews and column < crews.size
 
@@ -155,22 +175,33 @@ pub proof fn flying_earns_its_minutes(sheet: Sheet, at: Size, crews: List<Crew>,
   )
 }
 
+// On a flown leg, they earn the minutes that it really took.
+pub proof fn flying_earned_its_real_minutes(sheet: Sheet, at: Size, record: Record, column: Size) {
+  require at < sheet.seatings.size and sheet.tour.legs[at].record == record
+  require column < record.crews.size
+  claim minutes_at(sheet, at, record.crews[column].pilot) == record.minutes[column]
+
+  keeps_every_rule(sheet, at, record.crews)
+  counting.flies_only_one(record.club, record.crews, column)
+}
+
 // A passenger earns nothing, and nor does anyone on an open leg.
 pub proof fn nothing_else_earns_minutes(sheet: Sheet, at: Size, person: PilotId) {
   require at < sheet.seatings.size
-  require if sheet.seatings[at] is some(crews) {
+  require if sheet.crews_at(at) is some(crews) {
     every crew in crews { crew.pilot != person }
   }
 
   claim minutes_at(sheet, at, person) == 0
 }
 
-// What the type's claim comes to, in the organizer's terms, for any leg that isn't open.
+// What the type's claim comes to, in the organizer's terms, for any leg that isn't open. A flown
+// leg answers to its own figures, and any other to today's.
 pub proof fn keeps_every_rule(sheet: Sheet, at: Size, crews: List<Crew>) {
-  require at < sheet.seatings.size and sheet.seatings[at] == crews
+  require at < sheet.seatings.size and sheet.crews_at(at) == crews
 
-  spec club = sheet.tour.club
   spec leg = sheet.tour.legs[at]
+  spec club = if leg.record is some(record) { record.club } else { sheet.tour.club }
 
   // Everyone has exactly one seat, and everyone aboard is in the club, and so has been weighed.
   claim every pilot in club.pilots {

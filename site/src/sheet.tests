@@ -1,4 +1,6 @@
-import ./fixtures { ann, bob, cy, di, in_tourer, in_trainer, usual_crews, weekend, weekend_sheet }
+import ./fixtures {
+  ann, bob, cy, di, half_flown_sheet, in_tourer, in_trainer, usual_crews, weekend, weekend_sheet,
+}
 
 const too_heavy: List<Crew> = [in_tourer(cy, [ann]), in_trainer(di, [bob])]
 const ann_flying: List<Crew> = [in_tourer(bob, [cy]), in_trainer(ann, [di])]
@@ -30,4 +32,52 @@ test "a saved sheet reads back, unless it has been changed to break a rule" {
   expect json.try_decode<Sheet>(saved) == weekend_sheet()
   expect json.try_decode<Sheet>(saved.replace(`"weight":70`, `"weight":91`)) is none
   expect json.try_decode<Sheet>(saved.replace(`"id":22`, `"id":21`)) is none
+}
+
+test "a total is the real minutes of flown legs, and the planned minutes of the rest" {
+  sheet = half_flown_sheet()
+  expect [ann, bob, cy, di].map(id => sheet.tour.minutes_flown(id)) == [0, 65, 0, 95]
+  expect [ann, bob, cy, di].map(id => sheet.minutes_to_come(id)) == [40, 0, 30, 0]
+  expect [ann, bob, cy, di].map(id => sheet.minutes(id)) == [40, 65, 30, 95]
+}
+
+test "a flown leg isn't open, and its crews can't be reseated or pinned" {
+  var sheet = half_flown_sheet()
+  expect not sheet.seat(0, ann_flying)
+  sheet.pin(0, usual_crews[1])
+  expect sheet == half_flown_sheet() and sheet.crews_at(0) == usual_crews
+}
+
+test "a saved record reads back, even if today's figures would open its leg" {
+  var tour = copy half_flown_sheet().tour
+  tour.club.reserve = 240
+  sheet = Sheet(tour, [none, none])
+  expect json.try_decode<Sheet>(json.encode(sheet)) == sheet and sheet.crews_at(0) == usual_crews
+}
+
+// Today's club comes before the legs in the file, and is left alone.
+test "a saved record is refused if it breaks a rule under its own figures" {
+  (right, wrong) = each(
+    (`"weight":70`, `"weight":91`),
+    (`"reserve":40`, `"reserve":200`),
+    (`"permitted":[2]`, `"permitted":[1]`),
+    (`"seats":2`, `"seats":1`),
+    (`"passengers":[13]`, `"passengers":[]`),
+    (`"passengers":[13]`, `"passengers":[13,11]`),
+    (`"passengers":[13]`, `"passengers":[99]`),
+    (`"distance":120`, `"distance":400`),
+    (`"pins":[]`, `"pins":[{"aircraft":2,"pilot":11,"passengers":[14]}]`),
+    (`[65,95]`, `[65]`),
+    (`[65,95]`, `[65,0]`),
+    (`[65,95]`, `[65,4001]`),
+    (
+      `"seatings":[null`,
+      `"seatings":[[{"aircraft":1,"pilot":12,"passengers":[13]},{"aircraft":2,"pilot":14,"passengers":[11]}]`,
+    ),
+  )
+  saved = json.encode(half_flown_sheet())
+  (today, some(rest)) = saved.cut_text(`"legs":`) else panic("it has legs")
+  (before, some(after)) = rest.cut_text(right) else panic("{right} is in the file")
+  expect json.try_decode<Sheet>("{today}\"legs\":{before}{right}{after}") == half_flown_sheet()
+  expect json.try_decode<Sheet>("{today}\"legs\":{before}{wrong}{after}") is none
 }

@@ -1,5 +1,5 @@
-// What the organizer enters: the club's aircraft and pilots, the legs, and the crews she has
-// pinned.
+// What the organizer enters: the club's aircraft and pilots, the legs, the crews she has pinned,
+// and the records of the legs that have been flown.
 import json { Json }
 
 // The search for a seating is exhaustive, and these limits keep it quick.
@@ -19,6 +19,7 @@ pub type Allowance = Int where 1 <= it <= 2000, "Enter a whole number from 1 to 
 pub type Weight = Int where 20 <= it <= 300, "Enter a whole number from 20 to 300."
 pub type Miles = Int where 1 <= it <= 2000, "Enter a whole number from 1 to 2,000."
 pub type Reserve = Int where 0 <= it <= 240, "Enter a whole number from 0 to 240."
+pub type Minutes = Int where 1 <= it <= 4000, "Enter a whole number from 1 to 4,000."
 
 pub data Aircraft {
   key id: AircraftId,
@@ -43,7 +44,13 @@ pub data Leg {
   to: Name,
   distance: Miles,  // These are nautical miles.
   pins: List<Crew> = [],
+  record: Record? = none,  // It has one once it's been flown.
 }
+
+// A flown leg has its own copy of the club, as that was when the leg was marked. The crews, and the
+// minutes that they really took, are in the order of that club's aircraft.
+pub data Record { club: Club, crews: List<Crew>, minutes: List<Minutes> }
+  where minutes.size == crews.size
 
 // The figures that are the same on every leg. The reserve is in minutes of flying.
 pub data Club { aircraft: List<Aircraft> = [], pilots: List<Pilot> = [], reserve: Reserve = 45 }
@@ -69,6 +76,26 @@ pub fn Club.seats(self) -> Int { @aircraft.sum(aircraft => Int(aircraft.seats)) 
 
 pub fn Leg.pin_for(self, aircraft: AircraftId) -> Crew? {
   @pins.first_where(pin => pin.aircraft == aircraft)
+}
+
+pub fn Leg.is_flown(self) -> Bool { @record is not none }
+
+// The figures that a leg goes by, which are today's unless it's been flown.
+pub fn Tour.club_for(self, leg: Leg) -> Club {
+  if leg.record is some(record) { record.club } else { @club }
+}
+
+// A pilot's real minutes at the controls on this leg, which are 0 until it's been flown.
+pub fn Leg.minutes_flown(self, person: PilotId) -> Int {
+  claim result >= 0
+
+  record = @record else return 0
+  column = record.crews.find_where(crew => crew.pilot == person) else return 0
+  record.minutes[column]
+}
+
+pub fn Tour.minutes_flown(self, person: PilotId) -> Int {
+  @legs.sum(leg => leg.minutes_flown(person))
 }
 
 pub fn Club.pilot(self, id: PilotId) -> Pilot? { @pilots.first_where(pilot => pilot.id == id) }
