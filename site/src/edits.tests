@@ -1,4 +1,7 @@
-import ./fixtures { ann, bob, di, in_trainer, outward, tourer, trainer, usual_crews, weekend }
+import ./fixtures {
+  ann, bob, di, half_flown_sheet, in_trainer, outward, outward_record, tourer, trainer, usual_crews,
+  weekend,
+}
 import ./words
 
 fn all_pinned() -> Tour {
@@ -43,4 +46,57 @@ test "a newcomer doesn't inherit a permission or a pin that a file left behind" 
   tour.legs[0].pins = [in_trainer(di, [PilotId(1)])]
   expect new_aircraft_id(tour) != AircraftId(3)
   expect new_pilot_id(tour) != PilotId(1)
+}
+
+fn half_flown() -> Tour {
+  var tour = copy half_flown_sheet().tour
+  tour.legs[0].pins = usual_crews
+  tour
+}
+
+test "no change of figures alters a flown leg, splits it or removes it" {
+  var tour = half_flown()
+  match each(0..7) {
+    0 => put_pilot(edit tour, Pilot { id: di, name: "Di", weight: 200, permitted: [] })
+    1 => put_aircraft(edit tour, Aircraft { ..trainer, speed: 30, tank: 1 }, [])
+    2 => put_leg(edit tour, Leg { ..outward, distance: 500 })
+    3 => remove_leg(edit tour, outward.id)
+    4 => remove_pilot(edit tour, di)
+    5 => remove_aircraft(edit tour, trainer.id)
+    else => add_fuel_stop(edit tour, outward.id, "Halfway", 50, 75)
+  }
+
+  expect tour.legs == half_flown().legs
+}
+
+test "a flown leg's day and airfields can be mended" {
+  var tour = half_flown()
+  put_leg(edit tour, Leg { ..outward, day: "Fri", from: "Base", to: "Coast" })
+  expect words.route(tour.legs[0]) == "Base to Coast" and tour.legs[0].day == "Fri"
+  expect tour.legs[0].record == outward_record
+}
+
+test "a record takes new names but not new figures, and keeps them when their owners go" {
+  var tour = half_flown()
+  put_pilot(edit tour, Pilot { id: di, name: "Diana", weight: 75, permitted: [] })
+  remove_pilot(edit tour, di)
+  put_aircraft(edit tour, Aircraft { ..trainer, name: "Cub", speed: 70 }, [])
+  remove_aircraft(edit tour, trainer.id)
+
+  var expected = outward_record
+  expected.club.pilots[3].name = "Diana"
+  expected.club.aircraft[1].name = "Cub"
+  expect tour.legs[0].record == expected
+}
+
+test "a newcomer doesn't get the id of someone who is only on a flown leg" {
+  var tour = copy half_flown_sheet().tour
+  remove_aircraft(edit tour, tourer.id)
+  expect new_aircraft_id(tour) == AircraftId(3)
+
+  var record = outward_record
+  record.club.pilots[0].id = PilotId(1)
+  record.crews[1].passengers = [PilotId(1)]
+  tour.legs[0].record = record
+  expect new_pilot_id(tour) == PilotId(2)
 }
