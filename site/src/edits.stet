@@ -58,16 +58,16 @@ pub fn new_leg_id(tour: Tour) -> LegId {
 }
 
 fn mentions_pilot(tour: Tour, id: PilotId) -> Bool {
-  tour.club.pilots.any(pilot => pilot.id == id)
+  tour.club.has_pilot(id)
     or tour.legs.any(leg => leg.pins.any(pin => pin.has(id)))
-    or tour.legs.any(leg => leg.record is some(it) and it.club.pilots.any(pilot => pilot.id == id))
+    or tour.legs.any(leg => leg.record is some(it) and it.club.has_pilot(id))
 }
 
 fn mentions_aircraft(tour: Tour, id: AircraftId) -> Bool {
-  tour.club.aircraft.any(aircraft => aircraft.id == id)
+  tour.club.has_aircraft(id)
     or tour.club.pilots.any(pilot => pilot.permitted.has(id))
     or tour.legs.any(leg => leg.pins.any(pin => pin.aircraft == id))
-    or tour.legs.any(leg => leg.record is some(it) and it.club.aircraft.any(one => one.id == id))
+    or tour.legs.any(leg => leg.record is some(it) and it.club.has_aircraft(id))
 }
 
 fn unused(is_used: fn(Int) -> Bool) -> Int {

@@ -99,3 +99,7 @@ pub fn Tour.minutes_flown(self, person: PilotId) -> Int {
 }
 
 pub fn Club.pilot(self, id: PilotId) -> Pilot? { @pilots.first_where(pilot => pilot.id == id) }
+
+pub fn Club.has_pilot(self, id: PilotId) -> Bool { @pilots.any(pilot => pilot.id == id) }
+
+pub fn Club.has_aircraft(self, id: AircraftId) -> Bool { @aircraft.any(it => it.id == id) }
