@@ -139,9 +139,23 @@ pub fn earnings(club: Club, leg: Leg, crews: [Crew]) -> List<Int> {
   })
 }
 
+// The real minutes that each of today's pilots has flown.
+pub fn flown(tour: Tour) -> List<Int> {
+  tour.club.pilots.map(pilot => {
+    var sum = 0
+    for record in tour.legs.filter_map(leg => leg.record) {
+      for at, crew in record.crews {
+        if crew.pilot == pilot.id { sum += record.minutes[at] }
+      }
+    }
+
+    sum
+  })
+}
+
 // Each pilot's minutes over the whole tour.
 pub fn totals(sheet: Sheet) -> List<Int> {
-  var sums = List.filled(sheet.tour.club.pilots.size, 0)
+  var sums = flown(sheet.tour)
   for at, leg in sheet.tour.legs {
     crews = sheet.seatings[at] else continue
     for pilot, earned in earnings(sheet.tour.club, leg, crews) { sums[pilot] += earned }
@@ -153,11 +167,11 @@ pub fn totals(sheet: Sheet) -> List<Int> {
 // The less this is, the more even the sheet.
 pub fn squares(sheet: Sheet) -> Int { totals(sheet).sum(total => total * total) }
 
-// Tries every combination of the legs' lineups.
+// Tries every combination of lineups for the legs to come.
 pub fn least_squares(tour: Tour) -> Int? {
   Tour { club, legs, .. } = tour
-  var outcomes: List<List<Int>> = [List.filled(club.pilots.size, 0)]
-  for leg in legs {
+  var outcomes: List<List<Int>> = [flown(tour)]
+  for leg in legs.filter(it => it.record is none) {
     gains = Set.of(every_seating(club, leg).map(crews => earnings(club, leg, crews)))
 
     if gains.size == 0 { continue }

@@ -5,7 +5,7 @@ import ./rules
 import ./seating { Lineup, cabins_for, crews_for, flown_by, lineup_of }
 import ./sharing { Stage }
 import ./sheet { Seating, Sheet }
-import ./tour { Aircraft, Club, Leg, Pilot, Tour }
+import ./tour { Aircraft, Club, Leg, Pilot, Record, Tour }
 
 // Fills in a sheet from nothing. Each seed gives its own.
 pub fn deal(tour: Tour, seed: Int) -> Sheet {
@@ -16,7 +16,7 @@ pub fn deal(tour: Tour, seed: Int) -> Sheet {
 
 // Deals every crew that isn't pinned afresh.
 pub fn reshuffle(edit sheet: Sheet, seed: Int) {
-  // No pin is lost and no figure changes, least of all the reserve.
+  // No pin is lost, and no record or figure changes, least of all the reserve.
   claim sheet.tour == old sheet.tour
 
   // A leg that was filled is still filled, and has all its pinned crews.
@@ -42,18 +42,27 @@ pub fn revise(earlier: Sheet, tour: Tour) -> Sheet {
 // Leaves out names, and the order of legs and of permissions, so that mending a typo doesn't undo a
 // swap made by hand.
 fn figures_of(tour: Tour) -> (Club, List<Leg>) {
-  club = Club {
-    aircraft: tour.club.aircraft.map(aircraft => Aircraft { ..aircraft, name: "-" }),
-    pilots: tour.club.pilots.map(pilot => Pilot {
+  legs = tour.legs.map(leg => Leg {
+    ..leg,
+    day: "",
+    from: "-",
+    to: "-",
+    record: leg.record.map(record => Record { ..record, club: nameless(record.club) }),
+  })
+
+  (nameless(tour.club), legs.sorted_by(leg => Int(leg.id)))
+}
+
+fn nameless(club: Club) -> Club {
+  Club {
+    aircraft: club.aircraft.map(aircraft => Aircraft { ..aircraft, name: "-" }),
+    pilots: club.pilots.map(pilot => Pilot {
       ..pilot,
       name: "-",
       permitted: pilot.permitted.sorted_by(id => Int(id)),
     }),
-    reserve: tour.club.reserve,
+    reserve: club.reserve,
   }
-
-  legs = tour.legs.map(leg => Leg { ..leg, day: "", from: "-", to: "-" })
-  (club, legs.sorted_by(leg => Int(leg.id)))
 }
 
 fn propose(tour: Tour, earlier: [Seating], seed: Int) -> List<Seating> {
@@ -61,15 +70,16 @@ fn propose(tour: Tour, earlier: [Seating], seed: Int) -> List<Seating> {
   scales = seating.scales_for(club)
   var seatings = List.filled_by(legs.size, at => any_seating(club, legs[at], earlier[at], scales))
 
-  flown = List.filled_by(legs.size, at => at).filter(at => seatings[at] is not none)
-  stages = flown.map(at => stage_for(club, legs[at]))
+  filled = List.filled_by(legs.size, at => at).filter(at => seatings[at] is not none)
+  stages = filled.map(at => stage_for(club, legs[at]))
   start = seatings.filter_map(found => found.map(crews => lineup_of(club, crews)))
-  lineups = sharing.even_out(stages, scales, club.pilots.size, start, seed)
+  flown = club.pilots.map(pilot => tour.minutes_flown(pilot.id))
+  lineups = sharing.even_out(stages, scales, flown, start, seed)
 
   for stage, lineup in lineups {
     if lineup == start[stage] { continue }
-    seatings[flown[stage]] =
-      crews_for(club, legs[flown[stage]], flown_by(stages[stage].cabins, lineup), scales)
+    seatings[filled[stage]] =
+      crews_for(club, legs[filled[stage]], flown_by(stages[stage].cabins, lineup), scales)
   }
 
   seatings
@@ -77,7 +87,7 @@ fn propose(tour: Tour, earlier: [Seating], seed: Int) -> List<Seating> {
 
 // Prefers the earlier crews, then their pilots with other passengers, and then anything that works.
 fn any_seating(club: Club, leg: Leg, earlier: Seating, scales: Scales) -> Seating {
-  if not seating.has_coherent_pins(club, leg) { return none }
+  if leg.is_flown() or not seating.has_coherent_pins(club, leg) { return none }
 
   cabins = cabins_for(club, leg)
   if earlier is some(crews) {

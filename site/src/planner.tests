@@ -1,6 +1,7 @@
 import json
 import random
-import ./fixtures { bob, in_tourer, usual_crews, weekend, weekend_sheet }
+import ./fixtures { ann, bob, cy, half_flown_sheet, in_tourer, usual_crews, weekend, weekend_sheet }
+import ./edits
 import ./model { least_squares, squares, totals }
 import ./obstacles
 import ./sample { island_week }
@@ -107,4 +108,12 @@ test "a file with a few wrong digits is refused, or else can be filled and expla
   is_impossible = model.every_seating(club, legs[1]).is_empty()
   expect (opened.seatings[1] is none) == is_impossible
   expect (obstacles.obstacle(club, legs[1]) is not none) == is_impossible
+}
+
+test "a new name that reaches a record moves nobody either" {
+  unfair = Sheet(copy half_flown_sheet().tour, [none, usual_crews])
+  var tour = copy unfair.tour
+  edits.put_pilot(edit tour, Pilot { ..tour.club.pilots[0], name: "Anne" })
+  edits.put_aircraft(edit tour, Aircraft { ..tour.club.aircraft[0], name: "Big" }, [ann, bob, cy])
+  expect tour.legs != unfair.tour.legs and revise(unfair, tour).seatings == unfair.seatings
 }

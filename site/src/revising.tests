@@ -1,12 +1,14 @@
 // Makes random runs of the changes that the page offers, and compares each sheet with brute force.
+import json
 import random { Rng }
 import ./edits
 import ./fixtures { weekend }
 import ./model
 import ./planner { deal, reshuffle, revise }
+import ./records
 import ./sheet { Sheet }
 import ./swaps { Swap }
-import ./tour { Club, Leg, Tour }
+import ./tour { Club, Leg, LegId, Minutes, Record, Tour }
 
 type Change =
   | add_pilot
@@ -59,7 +61,8 @@ fn make(change: Change, edit rng: Rng, edit tour: Tour) {
     :nudge_aircraft => if aircraft is not none { nudge_aircraft(edit rng, edit tour.club) }
     :change_pins => if leg is not none {
       pins = copy model.random_leg(edit rng, tour.club, 0).pins
-      tour.legs[rng.below(tour.legs.size)].pins = pins
+      at = rng.below(tour.legs.size)
+      if not tour.legs[at].is_flown() { tour.legs[at].pins = pins }
     }
   }
 }
@@ -111,6 +114,7 @@ fn tinker(edit rng: Rng, edit sheet: Sheet) {
 
 fn expect_best(sheet: Sheet) {
   for at, leg in sheet.tour.legs {
+    if leg.is_flown() { continue }
     expect (sheet.seatings[at] is none) == model.every_seating(sheet.tour.club, leg).is_empty()
   }
 
@@ -132,6 +136,56 @@ test "after each change of figures, only impossible legs are open and the sheet 
 
     sheet = revise(sheet, tour)
     expect_best(sheet)
+  }
+}
+
+// What she was shown when she marked each leg, which nothing but a correction may change.
+type Logbook = Map<LegId, (Int, Record)>
+
+// Marks a random leg, or if that's flown, corrects or unmarks it.
+fn land(edit rng: Rng, sheet: Sheet, edit logbook: Logbook) -> Tour {
+  if sheet.seatings.is_empty() { return sheet.tour }
+  at = rng.below(sheet.seatings.size)
+  leg = sheet.tour.legs[at]
+  crews = sheet.crews_at(at) else return sheet.tour
+  minutes: List<Minutes> = crews.map(_ => rng.between(1, if rng.chance(0.1) { 4000 } else { 200 }))
+
+  if not logbook.has(leg.id) {
+    logbook[leg.id] = (leg.distance, Record { club: sheet.tour.club, crews, minutes })
+    records.marked(sheet, at, minutes)
+  } else if rng.chance(0.5) {
+    logbook[leg.id].1.minutes = minutes
+    records.corrected(sheet.tour, at, minutes)
+  } else {
+    _ = logbook.swap_remove(leg.id)
+    records.unmarked(sheet.tour, at)
+  }
+}
+
+test "through any run of changes, flown legs stay as marked and the rest are the fairest" {
+  set_time_limit(240s)
+  var rng = random.new(each(0..60))
+  var sheet = random_sheet(edit rng)
+  var logbook: Logbook = Map()
+  var changes: List<Change> = Change.all
+  rng.shuffle(edit changes)
+
+  for change in changes {
+    tinker(edit rng, edit sheet)
+    var tour = copy sheet.tour
+    if rng.chance(0.5) { tour = land(edit rng, sheet, edit logbook) }
+    if tour == sheet.tour or rng.chance(0.5) { make(change, edit rng, edit tour) }
+    if tour == sheet.tour { reshuffle(edit sheet, 2) } else { sheet = revise(sheet, tour) }
+
+    expect_best(sheet)
+    expect sheet.tour.club.pilots.map(it => sheet.minutes(it.id)) == model.totals(sheet)
+    expect json.try_decode<Sheet>(json.encode(sheet)) == sheet
+    expect sheet.tour.legs.count(leg => leg.is_flown()) == logbook.size
+    for id, (distance, record) in logbook {
+      expect sheet.tour.legs.any(
+        leg => leg.id == id and leg.distance == distance and leg.record == record
+      )
+    }
   }
 }
 

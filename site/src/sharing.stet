@@ -31,12 +31,12 @@ type Search {
   verdicts: Map<Int, Bool> = Map(),  // Whether the passengers fit, for each lineup that was tried.
 }
 
-// `start` has a workable lineup for each stage. So does the result, which is the same as `start`
-// unless something fairer was found.
+// `flown` has the minutes that each pilot has already. `start` has a workable lineup for each
+// stage. So does the result, which is the same as `start` unless something fairer was found.
 pub fn even_out(
   stages: [Stage],
   scales: Scales,
-  pilot_count: Size,
+  flown: [Int],
   start: [Lineup],
   seed: Int,
 ) -> List<Lineup> {
@@ -48,7 +48,7 @@ pub fn even_out(
     scales,
     rng: random.new(seed),
     lineups: copy start,
-    totals: List.filled(pilot_count, 0),
+    totals: copy flown,
     workable: start.map(lineup => List.filled(1, lineup)),
   }
 

@@ -2,6 +2,7 @@
 import ./model
 import ./obstacles
 import ./planner { deal, revise }
+import ./records
 import ./sample { island_week }
 import ./shares
 import ./sheet { Sheet }
@@ -18,12 +19,14 @@ type Exact { tour: Tour, lineups: List<Set<List<PilotId>>>, least: Int }
 fn least_squares(sheet: Sheet) -> Int {
   Tour { club, legs, .. } = sheet.tour
   crewings = model.every_crewing(club)
-  lineups = legs.map(
-    leg => Set.of(model.fit_for(club, leg, crewings).map(crews => crews.map(crew => crew.pilot)))
-  )
+  lineups = legs.map(leg => {
+    if leg.record is not none { return Set<List<PilotId>>() }
+    Set.of(model.fit_for(club, leg, crewings).map(crews => crews.map(crew => crew.pilot)))
+  })
 
   var search = Exact { tour: sheet.tour, lineups, least: model.squares(sheet) }
-  choices = club.pilots.map(pilot => search.duties(pilot.id))
+  flown = model.flown(sheet.tour)
+  choices = List.filled_by(flown.size, at => search.duties(club.pilots[at].id, flown[at]))
   search.hand_out(choices, [], model.totals(sheet).sum())
   search.least
 }
@@ -32,8 +35,8 @@ fn Exact.flight(self, leg: Int, column: Int) -> Int {
   1 << (leg * @tour.club.aircraft.size + column)
 }
 
-fn Exact.duties(self, pilot: PilotId) -> List<Duty> {
-  var found: List<Duty> = [Duty { pilot }]
+fn Exact.duties(self, pilot: PilotId, flown: Int) -> List<Duty> {
+  var found: List<Duty> = [Duty { pilot, minutes: flown }]
   for at, leg in @tour.legs {
     earlier = copy found
     is_needed = @lineups[at].size > 0 and @lineups[at].all(lineup => lineup.has(pilot))
@@ -198,6 +201,20 @@ test "with a crew pinned on three legs, the rest of the sample is shared out aro
   revised = revise(sheet, tour)
   expect revised.seatings[..3].all(seating => seating is not none)
   expect_nearly_fairest(revised, least_squares(revised))
+}
+
+test "as the sample is flown, running long and short, the rest stays near the fairest sheet" {
+  set_time_limit(120s)
+  var rng = random.new(each(0..8))
+  var sheet = deal(island_week, 3)
+  for at in rng.sample([0, 1, 2, 3, 4, 5, 7, 8], 8) {
+    planned = island_week.club.aircraft.map(it => model.minutes(it, island_week.legs[at]))
+    sheet =
+      revise(sheet, records.marked(sheet, at, planned.map(it => it * rng.between(60, 160) / 100)))
+    expect_nearly_fairest(sheet, least_squares(sheet))
+  }
+
+  expect sheet.tour.legs.count(leg => leg.is_flown()) == 8
 }
 
 test "a heavily loaded week whose pilots can be 128 minutes apart is dealt nearly that well" {
