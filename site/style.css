@@ -21,6 +21,7 @@ h2 { font-family: var(--font-heading); font-size: 1.3rem; letter-spacing: 0 }
 .livery-2 { --livery: light-dark(#27734d, #78cc9f) }
 .livery-3 { --livery: light-dark(#7a4bab, #c4a2ec) }
 .livery-4 { --livery: light-dark(#856500, #dec260) }
+.livery-5 { --livery: light-dark(#59616b, #aab2bc) }
 
 /* A screen on which the tour's figures are entered. */
 .setup {

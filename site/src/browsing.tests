@@ -46,3 +46,11 @@ pub fn open_file(tab: BrowserTab, contents: [u8]) {
 pub fn saved_sheet(tab: BrowserTab) -> Sheet {
   json.try_decode<Sheet>(tab.stored(:local, "crew-sheet") else "") else panic("no sheet is saved")
 }
+
+// Fills in the form that marks or corrects a leg. Each entry is an aircraft's name and its minutes.
+pub fn enter_minutes(tab: BrowserTab, button: Str, entries: [(Str, Int)]) {
+  tab.click(button)
+  for (aircraft, minutes) in entries { tab.type("{aircraft} (min)", "{minutes}") }
+
+  tab.click("Save")
+}

@@ -117,6 +117,8 @@ pub fn Sheet.seating_of(self, id: LegId) -> Seating {
   @crews_at(try @tour.legs.find_where(leg => leg.id == id))
 }
 
+pub fn Sheet.open_legs(self) -> Int { @tour.legs.count(leg => @seating_of(leg.id) is none) }
+
 // A pilot's planned minutes at the controls on one leg, if it has these crews.
 pub fn minutes_on_leg(club: Club, leg: Leg, seating: Seating, person: PilotId) -> Int {
   claim result >= 0

@@ -5,7 +5,7 @@ import widgets/toasts
 import ./planner
 import ./sample
 import ./sheet { Sheet }
-import ./tour { Crew, Tour }
+import ./tour { AircraftId, Crew, Tour, max_aircraft }
 
 var history = undo.History<Sheet>.new()
 
@@ -20,6 +20,11 @@ pub live can_undo = @history.can_undo()
 pub live can_redo = @history.can_redo()
 
 pub fn sample_sheet() -> Sheet { planner.deal(sample.island_week, 3) }
+
+// The number of an aircraft's color. Those that are only on flown legs share the last one.
+pub fn livery(id: AircraftId) -> Int {
+  @club.aircraft.find_where(aircraft => aircraft.id == id) else max_aircraft
+}
 
 // Every change goes through here, as one step that can be undone. Returns false if it was refused,
 // in which case she has been told why.

@@ -80,6 +80,8 @@ pub fn Leg.pin_for(self, aircraft: AircraftId) -> Crew? {
 
 pub fn Leg.is_flown(self) -> Bool { @record is not none }
 
+pub fn Tour.has_begun(self) -> Bool { @legs.any(leg => leg.is_flown()) }
+
 // The figures that a leg goes by, which are today's unless it's been flown.
 pub fn Tour.club_for(self, leg: Leg) -> Club {
   if leg.record is some(record) { record.club } else { @club }

@@ -71,6 +71,12 @@ pub fn day_and_distance(leg: Leg) -> Text {
   if leg.day.is_blank() { "{leg.distance} nm" } else { "{leg.day} · {leg.distance} nm" }
 }
 
+// It's none unless the leg was flown with a reserve that isn't today's.
+pub fn own_reserve(today: Club, leg: Leg) -> Text? {
+  reserve = (try leg.record).club.reserve
+  if reserve == today.reserve { none } else { "Its reserve was {reserve} min." }
+}
+
 pub fn signed(number: Int) -> Text {
   if number < 0 { "−{-number}" } else { "+{number}" }
 }
@@ -116,22 +122,26 @@ pub fn is_same_name(taken: Str, typed: Text?) -> Bool {
   unicode.name_key(taken) == unicode.name_key((typed else return false).trim())
 }
 
+// How many legs have crews that they didn't have before.
+pub fn recrewed(before: Sheet, after: Sheet) -> Int {
+  after.tour.legs.count(leg => {
+    after.seating_of(leg.id) is not none and after.seating_of(leg.id) != before.seating_of(leg.id)
+  })
+}
+
 // A sentence for each thing that a change of figures did to the sheet.
 pub fn consequences(before: Sheet, after: Sheet) -> List<Text> {
   pins_lost = before.tour.legs.sum(leg => leg.pins.size) - after.tour.legs.sum(leg => leg.pins.size)
-  recrewed = after.tour.legs.count(leg => {
-    after.seating_of(leg.id) is not none and after.seating_of(leg.id) != before.seating_of(leg.id)
-  })
-
-  open = after.seatings.count(seating => seating is none)
+  changed = recrewed(before, after)
+  open = after.open_legs()
 
   var said = List<Text>()
   if pins_lost > 0 {
     said.push("That took away {pins_lost.with_noun("pinned crew", "pinned crews")}.")
   }
 
-  if recrewed > 0 {
-    said.push("{recrewed.with_noun("leg has", "legs have")} new crews.")
+  if changed > 0 {
+    said.push("{changed.with_noun("leg has", "legs have")} new crews.")
   }
 
   if open > 0 { said.push("{open.with_noun("leg is", "legs are")} open.") }

@@ -8,6 +8,10 @@
   background: var(--card);
 }
 
+.flown { border: 3px double var(--muted-foreground); background: none }
+.flown header { flex-wrap: wrap; gap: 0 0.5rem }
+.flown .time strong { color: var(--foreground) }
+
 .pinned { border-color: var(--livery); box-shadow: 0 0 0 1px var(--livery) }
 .pin { margin-inline: auto -0.35rem; color: var(--muted-foreground); font-weight: 400 }
 .pin :global(svg) { rotate: 40deg; transition: rotate 150ms }

@@ -3,8 +3,8 @@ import icons { Icon }
 import ../fuel
 import ../rules
 import ../state
-import ../tour { Aircraft, Crew, Leg }
-import ./seats { Seats }
+import ../tour { Aircraft, Club, Crew, Leg }
+import ./seats { FlownSeats, Seats }
 
 // With fewer kilograms than this to spare, the figure stands out.
 const tight_margin = 10
@@ -29,15 +29,29 @@ pub view CrewBox(at: Size, leg: Leg, aircraft: Aircraft, crew: Crew, ...article)
       </button>
     </header>
     <Seats at={at} aircraft={aircraft} crew={crew}/>
-    <Load leg={leg} aircraft={aircraft} crew={crew}/>
+    <Load club={state.club} leg={leg} aircraft={aircraft} crew={crew}/>
   </article>
 }
 
-view Load(leg: Leg, aircraft: Aircraft, crew: Crew) {
-  people = rules.crew_weight(state.club, crew)
+// `club` has the figures that the leg was flown with, and `minutes` are the real ones.
+pub view FlownBox(club: Club, leg: Leg, aircraft: Aircraft, crew: Crew, minutes: Int, ...article) {
+  <article class="box flown" ...>
+    <header>
+      <h3>{aircraft.name}</h3>
+      <span class="time">
+        <strong>"{minutes} min flown"</strong>", {fuel.minutes(aircraft, leg.distance)} planned"
+      </span>
+    </header>
+    <FlownSeats club={club} aircraft={aircraft} crew={crew}/>
+    <Load club={club} leg={leg} aircraft={aircraft} crew={crew}/>
+  </article>
+}
+
+view Load(club: Club, leg: Leg, aircraft: Aircraft, crew: Crew) {
+  people = rules.crew_weight(club, crew)
   for_leg = fuel.weight(aircraft, leg.distance, 0)
-  reserve = fuel.weight(aircraft, leg.distance, state.club.reserve) - for_leg
-  spare = rules.load_to_spare(state.club, aircraft, leg.distance, crew)
+  reserve = fuel.weight(aircraft, leg.distance, club.reserve) - for_leg
+  spare = rules.load_to_spare(club, aircraft, leg.distance, crew)
   sum =
     "Crew {people} kg + leg fuel {for_leg} kg + reserve {reserve} kg, of {aircraft.allowance} kg"
 
@@ -49,7 +63,7 @@ view Load(leg: Leg, aircraft: Aircraft, crew: Crew) {
   </div>
   <footer>
     <span class="fuel">
-      "{fuel.liters(aircraft, leg.distance, state.club.reserve)} L with reserve"
+      "{fuel.liters(aircraft, leg.distance, club.reserve)} L with reserve"
     </span>
     <strong class="spare" class.warning={spare < tight_margin}>"{spare} kg to spare"</strong>
   </footer>

@@ -9,8 +9,19 @@
 .legs { display: grid; gap: 1.5rem; min-width: 0 }
 .legs:has(:global(.dock)) { padding-bottom: 8rem }
 .guide { display: flex; flex-wrap: wrap; justify-content: space-between; gap: 0.3rem 1rem }
-section { break-inside: avoid; scroll-margin: 7rem; outline: none }
-header { display: flex; flex-wrap: wrap; align-items: center; gap: 0 0.6rem; margin-bottom: 0.5rem }
+.setup + .sheet { margin-top: 1.5rem }
+
+section {
+  display: flex;
+  flex-wrap: wrap;
+  gap: 0.5rem 1rem;
+  break-inside: avoid;
+  scroll-margin: 7rem;
+  outline: none;
+}
+
+.boxes, section > :global(.open) { width: 100% }
+header { display: flex; flex: 1 1 auto; flex-wrap: wrap; align-items: center; gap: 0 0.6rem }
 h2 { font-size: 1.2rem; overflow-wrap: anywhere }
 
 .leg-number {

@@ -1,10 +1,12 @@
+import icons { Icon }
 import ../screens
 import ../sheet { Seating }
 import ../state
 import ../tour { Leg }
 import ../words
-import ./crew_box { CrewBox, Legend }
+import ./crew_box { CrewBox, FlownBox, Legend }
 import ./fairness { Fairness }
+import ./landing { Landing }
 import ./open_leg { OpenLeg }
 import ./reserve { ReserveField }
 import ./seat_drag { DraggedName }
@@ -13,9 +15,7 @@ import ./swap_dock { SwapDock }
 pub view CrewSheet() {
   live missing = screens.still_empty(state.tour)
 
-  if @missing.is_empty() {
-    <FilledSheet/>
-  } else {
+  if not @missing.is_empty() {
     <div class="setup empty">
       <h2>"Nothing to share out yet"</h2>
       <p>"The sheet fills itself in once the tour has legs, aircraft and pilots."</p>
@@ -26,6 +26,8 @@ pub view CrewSheet() {
       </div>
     </div>
   }
+  // Flown legs still show after every pilot or aircraft has gone home.
+  if @missing.is_empty() or state.tour.has_begun() { <FilledSheet/> }
 }
 
 view FilledSheet() {
@@ -37,8 +39,8 @@ view FilledSheet() {
         <Legend/>
       </div>
       for at, leg in state.tour.legs {
-        // allow(old-index): only the fuel stop's form waits, and it goes by the leg's id.
-        <LegRow at={at} leg={leg} seating={state.sheet.seatings.get(at) else none}/>
+        // allow(old-index): only forms wait, and they close if the sheet changes.
+        <LegRow at={at} leg={leg} seating={state.sheet.seating_of(leg.id)}/>
       }
     </div>
     <DraggedName/>
@@ -51,8 +53,26 @@ view LegRow(at: Size, leg: Leg, seating: Seating) {
       <span class="leg-number">{at + 1}</span>
       <h2>{words.route(leg)}</h2>
       <span class="muted">{words.day_and_distance(leg)}</span>
+      if leg.is_flown() {
+        <span class="badge success"><Icon name={icons.circle_check}/>"Flown"</span>
+      }
+      if words.own_reserve(state.club, leg) is some(note) { <span class="own-reserve">{note}</span> }
     </header>
-    if seating is some(crews) {
+    if seating is some(crews) and not crews.is_empty() { <Landing at={at} leg={leg} crews={crews}/> }
+    if leg.record is some(record) {
+      <div class="boxes">
+        for column, crew in record.crews {
+          <FlownBox
+            club={record.club}
+            leg={leg}
+            aircraft={record.club.aircraft[column]}
+            crew={crew}
+            minutes={record.minutes[column]}
+            class="livery-{state.livery(crew.aircraft)}"
+          />
+        }
+      </div>
+    } else if seating is some(crews) {
       <div class="boxes">
         for column, crew in crews {
           aircraft = state.club.aircraft.get(column) else continue

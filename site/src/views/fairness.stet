@@ -9,7 +9,7 @@ import ./pilot_card { PilotCard }
 pub view Fairness() {
   live even_share = shares.even_share(state.sheet)
   live most = state.club.pilots.map(pilot => state.sheet.minutes(pilot.id)).max() else 0
-  live open_legs = state.sheet.seatings.count(seating => seating is none)
+  live open_legs = state.sheet.open_legs()
 
   <aside aria-label="Minutes at the controls">
     <h2>"Who gets to fly?"</h2>

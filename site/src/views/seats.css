@@ -53,9 +53,10 @@
   text-align: center;
 }
 
-/* In a narrow cabin, the names need the room more than the weights do. */
+/* In a narrow cabin, the names need the room more than the weights do. A flown leg's weights stay,
+   since she can't look them up anywhere else. */
 @container (width < 15.5rem) {
-  .seat small { display: none }
+  button.seat small { display: none }
 }
 
 /* A swap that's only being tried isn't part of the sheet. */

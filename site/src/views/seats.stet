@@ -1,9 +1,9 @@
-// The cabin of one aircraft, with the pilot in the front left seat. Each seat is a button, for
-// swaps.
+// The cabin of one aircraft, with the pilot in the front left seat. Until the leg is flown, each
+// seat is a button, for swaps.
 import icons { Icon }
 import ../state
 import ../swaps { Target }
-import ../tour { Aircraft, Crew }
+import ../tour { Aircraft, Club, Crew }
 import ../trying { Held }
 import ./seat_drag
 
@@ -36,6 +36,24 @@ pub view Seats(at: Size, aircraft: Aircraft, crew: Crew) {
         "Empty"
       </Seat>
     }
+  </div>
+}
+
+pub view FlownSeats(club: Club, aircraft: Aircraft, crew: Crew) {
+  people = crew.everyone().filter_map(id => club.pilot(id))
+
+  <div class="cabin">
+    for person in people {
+      is_flying = person.id == crew.pilot
+      <div class="seat" class.flying={is_flying}>
+        if is_flying {
+          <Icon name={icons.plane} role="img" aria-label="At the controls"/>
+        }
+        <span class="name">{person.name}</span>
+        <small>"{person.weight} kg"</small>
+      </div>
+    }
+    for _ in people.size..aircraft.seats { <div class="seat vacant">"Empty"</div> }
   </div>
 }
 
