@@ -1,4 +1,3 @@
-import icons { Icon }
 import ../screens
 import ../sheet { Seating }
 import ../state
@@ -6,7 +5,7 @@ import ../tour { Leg }
 import ../words
 import ./crew_box { CrewBox, FlownBox, Legend }
 import ./fairness { Fairness }
-import ./landing { Landing }
+import ./landing { FlownBadge, Landing }
 import ./open_leg { OpenLeg }
 import ./reserve { ReserveField }
 import ./seat_drag { DraggedName }
@@ -53,9 +52,7 @@ view LegRow(at: Size, leg: Leg, seating: Seating) {
       <span class="leg-number">{at + 1}</span>
       <h2>{words.route(leg)}</h2>
       <span class="muted">{words.day_and_distance(leg)}</span>
-      if leg.is_flown() {
-        <span class="badge success"><Icon name={icons.circle_check}/>"Flown"</span>
-      }
+      if leg.is_flown() { <FlownBadge/> }
       if words.own_reserve(state.club, leg) is some(note) { <span class="own-reserve">{note}</span> }
     </header>
     if seating is some(crews) and not crews.is_empty() { <Landing at={at} leg={leg} crews={crews}/> }

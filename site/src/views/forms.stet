@@ -30,14 +30,16 @@ pub view ListHeader(title: Str, add_label: Str, count: Int, limit: Int, on.add, 
   </header>
 }
 
-pub view RowButtons(name: Str, on.open, on.remove) {
+pub view RowButtons(name: Str, can_remove: Bool = true, on.open, on.remove) {
   <div class="row-buttons">
     <button class="ghost icon" aria-label="Edit {name}" data-tip="Edit" on.click={on.open()}>
       <Icon name={icons.pencil}/>
     </button>
-    <button class="ghost icon" aria-label="Remove {name}" data-tip="Remove" on.click={on.remove()}>
-      <Icon name={icons.trash_2}/>
-    </button>
+    if can_remove {
+      <button class="ghost icon" aria-label="Remove {name}" data-tip="Remove" on.click={on.remove()}>
+        <Icon name={icons.trash_2}/>
+      </button>
+    }
   </div>
 }
 

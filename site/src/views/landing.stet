@@ -7,6 +7,10 @@ import ../tour { Crew, Leg, Minutes, Tour }
 import ../words
 import ./forms { FormDialog, announce }
 
+pub view FlownBadge() {
+  <span class="badge success"><Icon name={icons.circle_check}/>"Flown"</span>
+}
+
 pub view Landing(at: Size, leg: Leg, crews: List<Crew>) {
   var is_entering = false
   label = if leg.is_flown() { "Correct the minutes" } else { "Mark as flown" }

@@ -10,6 +10,7 @@ pub view LegForm(id: LegId, before: Leg?, on.close) {
   var to: Name? = before?.to
   var distance: Miles? = before?.distance
   var day: Text = before?.day else ""
+  is_flown = before is some(leg) and leg.is_flown()
 
   fn save() {
     leg = Leg {
@@ -33,8 +34,9 @@ pub view LegForm(id: LegId, before: Leg?, on.close) {
     <label>
       "To" <input required autofocus={not state.tour.legs.is_empty()} value={edit @to}/>
     </label>
-    <label>"Distance (nm)" <input required inputmode="numeric" value={edit @distance}/></label>
+    <label>"Distance (nm)" <input required disabled={is_flown} inputmode="numeric" value={edit @distance}/></label>
     <label>"Day (optional)" <input value={edit @day}/></label>
+    if is_flown { <p class="full muted">"This leg has been flown, so its distance can't be changed."</p> }
   </FormDialog>
 }
 

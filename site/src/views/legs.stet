@@ -4,6 +4,7 @@ import ../state
 import ../tour { Leg, LegId, max_legs }
 import ../words
 import ./forms { ListHeader, RowButtons, revise }
+import ./landing { FlownBadge }
 import ./leg_forms { LegForm }
 
 pub view Legs() {
@@ -24,6 +25,7 @@ pub view Legs() {
       } else {
         "{@distance.with_commas()} nm in all. Drag a leg to change the order."
       }
+      if state.tour.has_begun() { " A flown leg can't be removed unless it's unmarked." }
     </ListHeader>
     <Sortable
       items={@legs}
@@ -42,7 +44,13 @@ pub view Legs() {
             }
           </div>
           if state.sheet.seating_of(leg.id) is none { <span class="badge warning">"Open"</span> }
-          <RowButtons name={words.route(leg)} on.open={@editing = leg.id} on.remove={remove(leg)}/>
+          if leg.is_flown() { <FlownBadge/> }
+          <RowButtons
+            name={words.route(leg)}
+            can_remove={not leg.is_flown()}
+            on.open={@editing = leg.id}
+            on.remove={remove(leg)}
+          />
         </div>
       }
     </Sortable>

@@ -1,5 +1,6 @@
 import test_tabs { css, open_tab }
-import ../browsing { open_weekend, seated, totals }
+import ../browsing { open_weekend, open_with, saved_sheet, seated, totals }
+import ../fixtures { half_flown_sheet, outward_record }
 
 with test_tabs
 
@@ -66,4 +67,30 @@ test "a fuel stop isn't saved with a distance that she never gave" {
   tab.type("From Northwick (nm)", "20")
   tab.click("Save")
   expect tab.texts(css("#leg-8 > header > *")) == ["8", "Abbey Sands to Windrush", "Sat · 163 nm"]
+}
+
+test "a flown leg is labeled in the list, where it can't be removed or given a new distance" {
+  tab = open_with(half_flown_sheet())
+  tab.click("Legs")
+  expect tab.texts(css("li:first-child .badge")) == ["Flown"] and tab.count(css(".badge")) == 1
+  expect tab.is_visible("Remove Away to Home") and not tab.is_visible("Remove Home to Away")
+
+  tab.click("Edit Home to Away")
+  expect tab.is_disabled("Distance (nm)")
+  tab.type("From", "Base")
+  tab.type("Day (optional)", "Fri")
+  for label in ["Save", "Crew sheet"] { tab.click(label) }
+  expect tab.texts(css("#leg-1 > header > *")) == ["1", "Base to Away", "Fri · 120 nm", "Flown"]
+  expect saved_sheet(tab).tour.legs[0].record == outward_record and totals(tab) == "40 65 30 95"
+}
+
+test "a record moves with its leg" {
+  tab = open_with(half_flown_sheet())
+  tab.click("Legs")
+  tab.press_in(css(".setup li:first-child > button"), "space")
+  tab.press("down")
+  tab.press("space")
+  expect saved_sheet(tab).tour.legs == half_flown_sheet().tour.legs.reversed()
+  tab.click("Crew sheet")
+  expect tab.is_visible("Unmark, leg 2") and totals(tab) == "40 65 30 95"
 }

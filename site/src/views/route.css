@@ -11,6 +11,7 @@ nav {
 .hop { display: grid; flex-basis: 4.75rem; flex-shrink: 0; grid-template-columns: 100%; gap: 0; min-width: 0; color: #8fb9dc }
 .hop:hover { background: none; color: white }
 .is-open { color: var(--beacon) }
+.is-flown { color: #8fe0b4 }
 
 .arc {
   display: grid;
@@ -23,7 +24,8 @@ nav {
 
 .arc :global(svg) { width: 1.05rem; height: 1.05rem; margin-top: -0.56rem; fill: currentColor; rotate: 45deg }
 .is-open .arc { border-style: dashed }
-.is-open :global(svg) { margin-top: 0.3rem; fill: none; rotate: none }
+.is-flown .arc { border-width: 3px }
+.is-open :global(svg), .is-flown :global(svg) { margin-top: 0.3rem; fill: none; rotate: none }
 
 .place {
   flex: none;

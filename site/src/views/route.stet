@@ -1,4 +1,5 @@
-// The tour as a row of hops, which are wider for longer legs. An open leg's hop is dashed.
+// The tour as a row of hops, which are wider for longer legs. An open leg's hop is dashed, and a
+// flown leg's is thick, with a tick.
 import icons { Icon }
 import ../screens
 import ../state
@@ -11,17 +12,23 @@ pub view Route() {
   <nav aria-label="Route">
     for leg in state.tour.legs {
       is_open = state.sheet.seating_of(leg.id) is none
-      label = "{words.route(leg)}, {leg.distance} nm{if is_open { ", left open" } else { "" }}"
+      (status, icon) = if is_open {
+        (", left open", icons.triangle_alert)
+      } else if leg.is_flown() {
+        (", flown", icons.circle_check)
+      } else {
+        ("", icons.plane)
+      }
+
       <button
         class="hop plain"
         class.is-open={is_open}
+        class.is-flown={leg.is_flown()}
         style.flex-grow={leg.distance}
-        aria-label={label}
+        aria-label="{words.route(leg)}, {leg.distance} nm{status}"
         on.click={go_to_leg(leg.id)}
       >
-        <span class="arc">
-          <Icon name={if is_open { icons.triangle_alert } else { icons.plane }}/>
-        </span>
+        <span class="arc"><Icon name={icon}/></span>
         <span class="place">{leg.from}</span>
       </button>
     }
