@@ -77,6 +77,10 @@ pub fn own_reserve(today: Club, leg: Leg) -> Text? {
   if reserve == today.reserve { none } else { "Its reserve was {reserve} min." }
 }
 
+pub fn flown_and_to_come(sheet: Sheet, person: PilotId) -> Text {
+  "{sheet.tour.minutes_flown(person)} flown, {sheet.minutes_to_come(person)} to come"
+}
+
 pub fn signed(number: Int) -> Text {
   if number < 0 { "−{-number}" } else { "+{number}" }
 }

@@ -24,6 +24,8 @@ ul {
 .share { display: grid; grid-column: 1 / -1; grid-template-columns: subgrid; align-items: center; margin: 0 }
 .who { justify-content: start; text-align: start; white-space: normal; overflow-wrap: anywhere }
 .total { font-size: 0.8rem; text-align: end; white-space: nowrap }
+.has-left { font-size: 0.75rem; font-weight: 700; white-space: nowrap }
+.split-total { grid-column: 2 / -1; color: var(--muted-foreground); font-size: 0.75rem }
 .bar { position: relative; display: flex; min-width: 0; height: 1.35rem }
 .bar i { position: absolute; inset-block: -0.25rem; border-left: 1.5px solid var(--foreground) }
 
@@ -36,6 +38,13 @@ ul {
   font-size: 0.7rem;
   line-height: 1.35rem;
   text-align: center;
+}
+
+.flown {
+  background: repeating-linear-gradient(135deg, color-mix(in srgb, var(--livery) 40%, var(--card)) 0 2px, var(--card) 2px 5px);
+  box-shadow: inset 0 0 0 1.5px var(--livery);
+  color: var(--foreground);
+  font-weight: 700;
 }
 
 .change {

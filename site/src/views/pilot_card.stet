@@ -7,8 +7,9 @@ import ../fuel
 import ../rules
 import ../shares { Stint }
 import ../state
-import ../tour { Club, Pilot, PilotId, max_legs }
+import ../tour { Pilot, PilotId, max_legs }
 import ../words
+import ./landing { FlownBadge }
 
 data Row {
   leg: Int,
@@ -20,6 +21,9 @@ data Row {
   liters: Int,
   spare: Int,
   livery: Int,
+  is_flown: Bool,
+  planned: Int,
+  own_reserve: Text?,
 }
 
 Row is fields.Fields
@@ -33,8 +37,9 @@ const columns = [
   column("spare", "Spare (kg)", sortable: false),
 ]
 
-fn row_for(club: Club, person: PilotId, stint: Stint) -> Row {
+fn row_for(person: PilotId, stint: Stint) -> Row {
   Stint { leg, aircraft, crew, .. } = stint
+  club = state.tour.club_for(leg)
   is_flying = crew.pilot == person
   Row {
     leg: stint.leg_number,
@@ -45,13 +50,16 @@ fn row_for(club: Club, person: PilotId, stint: Stint) -> Row {
     minutes: if is_flying { stint.minutes } else { none },
     liters: fuel.liters(aircraft, leg.distance, club.reserve),
     spare: rules.load_to_spare(club, aircraft, leg.distance, crew),
-    livery: stint.column,
+    livery: state.livery(aircraft.id),
+    is_flown: leg.is_flown(),
+    planned: fuel.minutes(aircraft, leg.distance),
+    own_reserve: words.own_reserve(state.club, leg),
   }
 }
 
 pub view PilotCard(pilot: Pilot, on.close) {
-  live rows =
-    shares.stints(state.sheet, pilot.id).map(stint => row_for(state.club, pilot.id, stint))
+  live rows = shares.stints(state.sheet, pilot.id).map(stint => row_for(pilot.id, stint))
+  live has_left = not state.club.has_pilot(pilot.id)
   live table =
     data_table.table(@rows, row => "{row.leg}", columns, data_table.Query { page_size: max_legs })
 
@@ -61,6 +69,12 @@ pub view PilotCard(pilot: Pilot, on.close) {
         <hgroup>
           <h2>"{pilot.name}'s tour"</h2>
           <p>"{state.sheet.minutes(pilot.id)} min at the controls · {state.tour.title}"</p>
+          if state.tour.has_begun() {
+            <p>
+              {words.flown_and_to_come(state.sheet, pilot.id)}
+              if @has_left { " · " <strong>"Has left"</strong> }
+            </p>
+          }
         </hgroup>
         <button class="end" on.click={Window.print()}>
           <Icon name={icons.printer}/>"Print this card"
@@ -75,11 +89,18 @@ pub view PilotCard(pilot: Pilot, on.close) {
           >
             {@table.cell_text(row, field)}
           </span>
-          if field == "route" { <small class="muted">{row.day_and_distance}</small> }
+          if field == "route" {
+            <small class="muted">{row.day_and_distance}</small>
+            if row.is_flown { <FlownBadge/> }
+            if row.own_reserve is some(note) { <small class="own-reserve">{note}</small> }
+          }
+          if field == "minutes" and row.is_flown and row.minutes is not none {
+            <small class="muted">"{row.planned} planned"</small>
+          }
         }
       </data_table.Table>
       for at, leg in state.tour.legs {
-        if state.sheet.seating_of(leg.id) is none {
+        if state.sheet.seating_of(leg.id) is none and not @has_left {
           <p>
             <span class="warning">"Leg {at + 1}, {words.route(leg)}, is still open."</span>
             <small class="muted">{words.day_and_distance(leg)}</small>
@@ -88,7 +109,11 @@ pub view PilotCard(pilot: Pilot, on.close) {
       }
       <p>
         <strong>"This is a draft for your own checks."</strong>
-        " The fuel is for still air, with a reserve of {state.club.reserve} min."
+        " The fuel is for still air, with a reserve of {state.club.reserve} min"
+        if @rows.any(row => row.own_reserve is not none) {
+          ", except where a flown leg gives its own"
+        }
+        "."
       </p>
     </div>
   </dialog.Dialog>

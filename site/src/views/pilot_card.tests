@@ -1,7 +1,7 @@
 import random
 import test_tabs { css, open_tab }
-import ../browsing { cells, open_weekend, open_with }
-import ../fixtures { outward, weekend, weekend_sheet }
+import ../browsing { cells, enter_reserve, open_weekend, open_with }
+import ../fixtures { half_flown_sheet, outward, weekend, weekend_sheet }
 import ../model
 import ../planner
 import ../sheet { Sheet }
@@ -106,4 +106,42 @@ test "a card is printed without the crew sheet behind it" {
   tab.set_printing(true)
   expect tab.texts(css("dialog h2")) == ["Di's tour"]
   expect tab.texts(css(".legs h2")).is_empty()
+}
+
+test "a card gives a flown leg's real minutes and own figures, and splits the total" {
+  tab = open_with(half_flown_sheet())
+  tab.click("Di's tour")
+  expect tab.texts(css("dialog hgroup p"))
+    == ["95 min at the controls · Weekend", "95 flown, 0 to come"]
+  expect cells(tab, 1) == "1. Home to Away Sat · 120 nm Flown, 2. Away to Home Sun · 60 nm"
+  expect cells(tab, 4) == "95 80 planned, "
+  expect tab.has_text(css("dialog"), "with a reserve of 40 min.")
+
+  tab.click("Close")
+  enter_reserve(tab, "10")
+  tab.click("Di's tour")
+  expect tab.texts(css("tbody tr"))[0]
+    == "1. Home to Away Sat · 120 nm Flown Its reserve was 40 min. Flying Trainer Ann 95 80 planned 40 20"
+  expect tab.has_text(
+    css("dialog"),
+    "with a reserve of 10 min, except where a flown leg gives its own.",
+  )
+}
+
+test "the card of someone who has left has just their flown legs, on a phone and on paper" {
+  tab = open_with(half_flown_sheet())
+  enter_reserve(tab, "240")
+  for label in ["Pilots", "Remove Di", "Remove Ann", "Crew sheet"] { tab.click(label) }
+  (width, is_printing) = each((320, false), (768, false), (690, true))
+  tab.resize(width, 800)
+  tab.press_in("Di's tour (has left)", "enter")
+  tab.set_printing(is_printing)
+
+  expect tab.texts(css("dialog hgroup p"))[1] == "95 flown, 0 to come · Has left"
+  expect tab.count(css("tbody tr")) == 1 and tab.has_text(css("tbody"), "Ann")
+  expect tab.texts(css("dialog .badge, dialog .own-reserve"))
+    == ["Flown", "Its reserve was 40 min."]
+  expect tab.count(css("dialog .warning")) == 0
+    and tab.is_visible("This is a draft for your own checks.")
+  expect tab.bounding_boxes(css("tbody td")).all(box => box.x + box.width <= F64(width))
 }
