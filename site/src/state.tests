@@ -22,7 +22,7 @@ test "a pin in a tab that has slept doesn't erase what was saved meanwhile" {
   expect tab.texts(css("h1")) == ["Newer"]
 }
 
-type Step = pin | unpin | reshuffle | undo | redo | reserve | remove | form | sample
+type Step = pin | unpin | reshuffle | undo | redo | reserve | remove | form | sample | mark
 
 fn perform(tab: BrowserTab, step: Step) {
   match step {
@@ -41,6 +41,7 @@ fn perform(tab: BrowserTab, step: Step) {
       tab.type("Distance (nm)", "90")
       tab.click("Save")
     }
+    :mark => for label in ["Mark as flown, leg 1", "Save"] { tab.click(label) }
     :sample => for label in ["Tour", "Load the sample…", "Load it"] { tab.click(label) }
   }
 }
@@ -95,4 +96,5 @@ test "a tour that an earlier version saved opens with the same crews, pins and r
   expect seated(tab, 1) + seated(tab, 2) == ["Bob", "Cy", "Di", "Ann", "Cy", "Bob", "Di", "Ann"]
   expect tab.texts(css(".flying .name")) == ["Bob", "Di", "Cy", "Ann"]
   expect tab.texts(css(".pinned .name")) == ["Di", "Ann"] and tab.is_visible("40 min reserve")
+  expect tab.is_visible("Mark as flown, leg 1") and tab.is_visible("Mark as flown, leg 2")
 }

@@ -1,0 +1,198 @@
+// A tour that's under way, as the organizer sees it: the cases that she gave for flown legs.
+import test_tabs { BrowserTab, css, open_tab }
+import ./browsing {
+  cells, enter_minutes, enter_reserve, open_file, open_with, pick, saved_sheet, seated, totals,
+}
+import ./fixtures { tourer }
+import ./planner
+import ./tour { Aircraft, Club, Leg, LegId, Pilot, PilotId, Tour }
+
+with test_tabs
+
+// Takes steps such as "Legs; Add a leg; To=Coast", where `field=text` types and the rest click.
+fn perform(tab: BrowserTab, steps: Str) {
+  for step in steps.split_text("; ") {
+    (label, typed) = step.cut('=')
+    if typed is some(text) { tab.type(label, text) } else { tab.click(label) }
+  }
+}
+
+fn after_first_leg() -> BrowserTab {
+  tab = open_tab("/")
+  enter_minutes(tab, "Mark as flown, leg 1", [("Heron", 52), ("Kestrel", 60), ("Pipit", 75)])
+  tab
+}
+
+fn first_leg(tab: BrowserTab) -> Text { tab.texts(css("#leg-1 .box")).join("\n") }
+
+const as_flown = """
+  Heron 52 min flown, 45 planned Fergus 97 kg Amara 68 kg Elspeth 74 kg Greta 71 kg 57 L with reserve 33 kg to spare
+  Kestrel 60 min flown, 54 planned Hiro 79 kg Bernard 104 kg Carys 63 kg Empty 50 L with reserve 28 kg to spare
+  Pipit 75 min flown, 63 planned Dev 86 kg Empty 38 L with reserve 81 kg to spare
+  """
+
+// The minutes that each pilot in the chart has flown.
+fn flown(tab: BrowserTab) -> Text {
+  tab.texts(css(".split-total")).map(split => split.cut(' ').0).join(" ")
+}
+
+fn even_share(tab: BrowserTab) -> Text { tab.texts(css("aside dd"))[0] }
+
+test "a flown leg is the same after a reshuffle, new distances, a reload and a file" {
+  set_time_limit(240s)
+  before = seated(open_tab("/", browser: "untouched"), 1)
+  tab = after_first_leg()
+  expect first_leg(tab) == as_flown and seated(tab, 1) == before
+  expect tab.texts(css("#leg-1 .flying .name")) == ["Fergus", "Hiro", "Dev"]
+  expect flown(tab) == "0 0 0 75 0 52 0 60" and even_share(tab) == "204 min"
+
+  for steps in [
+    "Reshuffle",
+    "Legs; Edit Windrush to Larkfield; Distance (nm)=125; Save; Crew sheet",
+    "Add a fuel stop; Stop at=Moor; From Northwick (nm)=134; On to Abbey Sands (nm)=140; Save",
+  ] {
+    perform(tab, steps)
+    expect first_leg(tab) == as_flown
+  }
+
+  tab.reload()
+  expect first_leg(tab) == as_flown
+  pick(tab, "Save to a file")
+  other = open_tab("/", browser: "phone")
+  open_file(other, tab.downloads()[0].body)
+  expect first_leg(other) == as_flown and saved_sheet(other) == saved_sheet(tab)
+}
+
+test "an open leg can't be marked, and real minutes are refused only if they're out of range" {
+  set_time_limit(120s)
+  tab = after_first_leg()
+  expect tab.is_visible("Mark as flown, leg 6") and not tab.is_visible("Mark as flown, leg 7")
+  before = saved_sheet(tab)
+
+  tab.click("Mark as flown, leg 2")
+  for entry in ["0", "4001", "67.5", ""] {
+    tab.type("Heron (min)", "67")
+    expect tab.count(css("dialog [role=alert]")) == 0
+    tab.type("Heron (min)", entry)
+    tab.press("enter")
+    expect tab.is_visible("Enter a whole number from 1 to 4,000 for Heron.")
+    expect tab.is_disabled("Save") and saved_sheet(tab) == before
+  }
+
+  perform(tab, "Heron (min)=300; Save")
+  expect tab.texts(css("#leg-2 .time"))[0] == "300 min flown, 67 planned"
+  tab.click("Undo")
+  expect saved_sheet(tab) == before
+  tab.click("Undo")
+  expect tab.is_disabled("Undo")
+}
+
+test "a reserve that opens every other leg leaves a flown one as it was" {
+  set_time_limit(120s)
+  tab = after_first_leg()
+  enter_reserve(tab, "240")
+  expect tab.count(css(".why")) == 8 and first_leg(tab) == as_flown
+  expect tab.texts(css("#leg-1 .own-reserve")) == ["Its reserve was 45 min."]
+  expect totals(tab) == "0 0 0 75 0 52 0 60"
+  expect tab.texts(css("aside dd")) == ["23 min", "75 min apart"]
+
+  tab.click("Fergus's tour")
+  expect tab.texts(css("dialog .own-reserve")) == ["Its reserve was 45 min."]
+  perform(tab, "Close; Correct the minutes, leg 1; Heron (min)=50; Save")
+  expect first_leg(tab) == as_flown.replace("52 min", "50 min")
+}
+
+test "a flown leg takes a new name, but new weights and permissions only once it's unmarked" {
+  set_time_limit(120s)
+  tab = after_first_leg()
+  perform(tab, "Pilots; Edit Amara; Name=Amy; Weight with bag (kg)=110; Save")
+  perform(tab, "Fergus may fly Heron; Crew sheet")
+  expect first_leg(tab) == as_flown.replace("Amara", "Amy")
+
+  tab.click("Unmark, leg 1")
+  expect seated(tab, 1).size == 8 and first_leg(tab).contains("Amy 110 kg")
+  expect tab.count(css("#leg-1 [aria-label^='Fergus, riding in']")) == 1
+  tab.click("Undo")
+  expect first_leg(tab) == as_flown.replace("Amara", "Amy")
+}
+
+test "a pilot who goes home keeps their flown leg, and a namesake who joins doesn't get it" {
+  set_time_limit(120s)
+  tab = after_first_leg()
+  perform(tab, "Pilots; Remove Hiro; Crew sheet")
+  expect first_leg(tab) == as_flown and even_share(tab) == "224 min"
+  expect tab.texts(css(".share:has(.has-left) :is(.who, .total)")) == ["Hiro", "60 min"]
+
+  perform(tab, "Pilots; Add a pilot; Name=Hiro; Weight with bag (kg)=60")
+  for name in ["Heron", "Kestrel", "Pipit"] { tab.click(css("dialog label", text: name)) }
+  perform(tab, "Save; Crew sheet")
+  expect first_leg(tab) == as_flown and even_share(tab) == "196 min"
+  expect flown(tab) == "0 0 0 75 0 52 0 0 60"
+
+  tab.click("Hiro's tour")
+  expect tab.texts(css("tbody tr")).map(row => row.cut('.').0).join(" ") == "2 3 4 5 6 8 9"
+}
+
+test "an aircraft that goes home keeps its flown leg until that's unmarked" {
+  set_time_limit(120s)
+  tab = after_first_leg()
+  perform(tab, "Aircraft; Remove Pipit; Crew sheet")
+  expect first_leg(tab) == as_flown and totals(tab) == "0 0 0 75 0 52 0 60"
+  expect tab.count(css(".why")) == 8
+
+  tab.click("Unmark, leg 1")
+  expect tab.count(css(".why")) == 9 and totals(tab) == "0 0 0 0 0 0 0 0"
+}
+
+// Its legs take 60, 40, 30 and 20 minutes. Ann is pinned at the controls of the first.
+fn two_seater_tour() -> BrowserTab {
+  club = Club {
+    aircraft: [Aircraft { ..tourer, seats: 2, tank: 100 }],
+    pilots: [
+      Pilot { id: PilotId(1), name: "Ann", weight: 70, permitted: [tourer.id] },
+      Pilot { id: PilotId(2), name: "Bo", weight: 80, permitted: [tourer.id] },
+    ],
+    reserve: 45,
+  }
+
+  distances = [120, 80, 60, 40]
+  legs = List.filled_by(4, at => Leg { id: LegId(at), from: "A", to: "B", distance: distances[at] })
+  tab = open_with(planner.deal(Tour { title: "Two", club, legs }, 0))
+  if seated(tab, 1)[0] == "Bo" {
+    perform(tab, "Bo, flying Tourer on leg 1; Ann, riding in Tourer on leg 1; Make the swap")
+  }
+
+  perform(tab, "Pin the crew of Tourer on leg 1; Reshuffle")
+  tab
+}
+
+fn flyers(tab: BrowserTab) -> Text { tab.texts(css(".flying .name")).join(" ") }
+
+test "the legs to come make up for one that ran long or short" {
+  tab = two_seater_tour()
+  expect flyers(tab) == "Ann Bo Bo Ann" and totals(tab) == "80 70"
+  enter_minutes(tab, "Mark as flown, leg 1", [("Tourer", 90)])
+  expect flyers(tab) == "Ann Bo Bo Bo" and totals(tab) == "90 90"
+  enter_minutes(tab, "Correct the minutes, leg 1", [("Tourer", 25)])
+  expect flyers(tab) == "Ann Bo Ann Bo" and totals(tab) == "55 60"
+  expect tab.is_visible("Corrected leg 1. 1 leg has new crews.")
+  expect tab.texts(css(".split-total")) == ["25 flown, 30 to come", "0 flown, 60 to come"]
+
+  perform(tab, "Ann, flying Tourer on leg 3; Bo, riding in Tourer on leg 3")
+  expect tab.texts(css(".dock .gain"))
+    == ["Bo gains 30 min, for 90 in all.", "Ann loses 30 min, for 25 in all."]
+  perform(tab, "Cancel; Unmark, leg 1")
+  expect tab.texts(css("#leg-1 .pinned .name")) == ["Ann", "Bo"] and totals(tab) == "80 70"
+  expect tab.is_visible("Unmarked leg 1. 2 legs have new crews.")
+}
+
+test "a tour that's all flown has nothing to reshuffle, and a new one starts from no minutes" {
+  tab = two_seater_tour()
+  for leg in each([1, 2, 3, 4], [3, 1, 4, 2]) { enter_minutes(tab, "Mark as flown, leg {leg}", []) }
+  expect tab.texts(css(".split-total")) == ["80 flown, 0 to come", "70 flown, 0 to come"]
+  tab.click("Reshuffle")
+  expect flyers(tab) == "Ann Bo Bo Ann" and tab.is_visible("The reshuffle came out the same.")
+
+  perform(tab, "Tour; Start a new tour…; Title=Next; Save; Pilots")
+  expect cells(tab, 4) == "0, 0"
+}
