@@ -55,7 +55,10 @@ view LegRow(at: Size, leg: Leg, seating: Seating) {
       if leg.is_flown() { <FlownBadge/> }
       if words.own_reserve(state.club, leg) is some(note) { <span class="own-reserve">{note}</span> }
     </header>
-    if seating is some(crews) and not crews.is_empty() { <Landing at={at} leg={leg} crews={crews}/> }
+    // Once everyone and everything has gone home, a leg to come has nothing to record.
+    if seating is some(crews) and (leg.is_flown() or not crews.is_empty()) {
+      <Landing at={at} leg={leg} crews={crews}/>
+    }
     if leg.record is some(record) {
       <div class="boxes">
         for column, crew in record.crews {

@@ -4,7 +4,7 @@ import ../browsing { enter_minutes, enter_reserve, open_weekend, open_with, save
 import ../fixtures { half_flown_sheet, tourer, usual_crews, weekend }
 import ../planner
 import ../sheet { Sheet }
-import ../tour { Aircraft, AircraftId }
+import ../tour { Aircraft, AircraftId, Club, Record }
 
 with test_tabs
 
@@ -135,4 +135,12 @@ test "a flown leg's weights and minutes show in full, on any screen and on paper
     expect tab.is_visible("Flown") and tab.is_visible("65 min flown, 60 planned")
     expect not tab.overflows_horizontally(css("html, .box, .seat"))
   }
+}
+
+test "a file's flown leg that has nobody on it can still be unmarked" {
+  var tour = weekend
+  tour.legs[0].record = Record { club: Club {}, crews: [], minutes: [] }
+  tab = open_with(Sheet(tour, [none, usual_crews]))
+  tab.click("Unmark, leg 1")
+  expect seated(tab, 1).size == 4
 }
