@@ -1,11 +1,13 @@
 import random
 import test_tabs { css, open_tab }
-import ./browsing { open_weekend, open_with, seated, totals }
-import ./fixtures { bob, di, in_trainer, outward, usual_crews, weekend }
+import ./browsing { enter_minutes, open_weekend, open_with, seated, totals }
+import ./fixtures { bob, di, half_flown_sheet, in_trainer, outward, usual_crews, weekend }
+import ./edits
 import ./model
 import ./planner
+import ./records
 import ./sheet { Sheet }
-import ./tour { Leg, LegId, Tour, max_aircraft, max_legs, max_pilots }
+import ./tour { Aircraft, Leg, LegId, Pilot, Tour, max_aircraft, max_legs, max_pilots }
 
 with test_tabs
 
@@ -178,6 +180,23 @@ test "every screen fits a phone" {
   }
 }
 
+test "a tour that's under way fits a phone, and prints as a draft with no controls" {
+  set_time_limit(120s)
+  tab = open_with(half_flown_sheet())
+  tab.resize(320, 640)
+  for label in ["Pilots", "Remove Di", "Legs", "Crew sheet", "Correct the minutes, leg 1"] {
+    tab.click(label)
+    expect not tab.overflows_horizontally(css("html, dialog"))
+  }
+
+  tab.click("Cancel")
+  tab.set_printing(true)
+  expect tab.texts(css("button:not(.seat, .who)")).is_empty()
+  for text in ["Draft for each pilot's own checks", "Flown", "Has left", "95 flown, 0 to come"] {
+    expect tab.is_visible(text)
+  }
+}
+
 test "the largest tour is reshuffled and drawn" {
   set_time_limit(120s)
   var rng = random.new(each(0..3))
@@ -189,6 +208,58 @@ test "the largest tour is reshuffled and drawn" {
   tab.click("Reshuffle")
   open = dealt.seatings.count(seating => seating is none)
   expect tab.count(css(".why")) == open and tab.count(css(".seat .name")) == (30 - open) * 12
+}
+
+// Every pilot and aircraft is replaced after each leg, and only the last leg is still to come.
+fn tour_of_strangers() -> Sheet {
+  legs = List.filled_by(max_legs, at => Leg { ..outward, id: LegId(at) })
+  var tour = Tour { title: "Strangers", legs }
+  for at in 0..max_legs {
+    for aircraft in copy tour.club.aircraft { edits.remove_aircraft(edit tour, aircraft.id) }
+    for pilot in copy tour.club.pilots { edits.remove_pilot(edit tour, pilot.id) }
+    for _ in 0..max_pilots {
+      id = edits.new_pilot_id(tour)
+      edits.put_pilot(edit tour, Pilot { id, name: "Pilot {Int(id)}", weight: 60, permitted: [] })
+    }
+
+    for _ in 0..max_aircraft {
+      id = edits.new_aircraft_id(tour)
+      flyers = tour.club.pilots.map(it => it.id)
+      edits.put_aircraft(
+        edit tour,
+        Aircraft { ..weekend.club.aircraft[0], id, name: "Plane {Int(id)}" },
+        flyers,
+      )
+    }
+
+    if at == max_legs - 1 { break }
+    crews = planner.deal(Tour { ..tour, legs: [outward] }, 0).seatings[0]
+    tour =
+      records.marked(Sheet(tour, List.filled(max_legs, crews)), at, List.filled(max_aircraft, 4000))
+  }
+
+  planner.deal(tour, 0)
+}
+
+test "those who have gone don't count toward the limits, and all fit on the page" {
+  set_time_limit(240s)
+  tab = open_with(tour_of_strangers())
+  enter_minutes(tab, "Mark as flown, leg 30", [])
+  expect tab.count(css(".box.flown")) == 30 * 5 and tab.count(css(".share")) == 30 * 12
+  expect tab.count(css(".has-left")) == 29 * 12
+  expect tab.texts(css("aside dd")) == ["25 min", "60 min apart"]
+
+  for label in ["Pilots", "Remove Pilot 360"] { tab.click(label) }
+  expect not tab.is_disabled("Add a pilot")
+  for label in ["Aircraft", "Remove Plane 150"] { tab.click(label) }
+  expect not tab.is_disabled("Add an aircraft")
+}
+
+test "clicking and typing at random never breaks a tour that's under way" {
+  set_time_limit(120s)
+  tab = open_with(half_flown_sheet())
+  tab.click(Screen.all[each(0..4)].label)
+  tab.run_random_steps(40)
 }
 
 test "clicking and typing at random never breaks the page" {
