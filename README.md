@@ -57,7 +57,8 @@ And this is how they work:
 
 ## The rules
 
-**Proved,** of every leg that isn't open (`keeps_every_rule` in [sheet.stet](site/src/sheet.stet)):
+**Proved,** of every leg that isn't open (`keeps_every_rule` in [sheet.stet](site/src/sheet.stet)). A leg
+to come goes by today's club and figures, and a flown leg's plan by those that it was marked with:
 
 - Everyone has exactly one seat, and everyone aboard is in the club.
 - Each aircraft has one crew, which names it, and no more people than seats.
@@ -69,24 +70,33 @@ And this is how they work:
 These hold because crews are **checked at run time,** every time that they're written on the sheet or
 read from a file. The proofs show that the check passes just the crews that keep these rules, and that
 no code gets round it. The search that proposes the crews isn't proved, and a bad proposal would leave
-its leg open. The limits on figures, and that ids differ, are also checked at run time.
+its leg open. Every record is checked in the same way, and a file with a bad one is refused. The limits
+on figures, and that ids differ, are also checked at run time.
 
 **Also proved,** of the functions that the page calls, whenever they return:
 
-- A reshuffle changes no pin and no figure, the reserve included, and never opens a filled leg.
+- A reshuffle changes no pin, no record and no figure, the reserve included, and never opens a filled leg.
 - Pinning adds just that pin, and unpinning removes just that pin. Neither changes a figure or a seat.
   (If the leg was open, the page then shares the flying out again, as for a changed figure.)
 - Saving a pilot, an aircraft or a leg stores the figures that it's given, and keeps every pin and the
-  reserve. A new one inherits no pin or permission, even from a file. Removing one keeps the reserve
-  and every pin that didn't involve it, and a removed passenger just leaves their pinned crews. A fuel
-  stop gives both halves the leg's pins, and changes no other leg and not the reserve. Sharing out again
-  afterward changes no pin or figure.
+  reserve. A new one inherits no pin, permission or flown leg, even from a file. Removing one keeps the
+  reserve and every pin that didn't involve it, and a removed passenger just leaves their pinned crews. A
+  fuel stop gives both halves the leg's pins, and changes no other leg and not the reserve. Sharing out
+  again afterward changes no pin, record or figure.
+- Flown legs are the exception: none of those edits removes or splits one, or changes anything on it but
+  its day and its names. No swap changes a record either, and nor does pinning or unpinning.
+- Marking records the crews on the sheet, today's figures and the minutes that it's given, and leaves an
+  open leg alone. A correction changes just the minutes. Unmarking drops the record and the pins whose
+  pilot or aircraft has gone, and takes any passenger who has gone out of the rest. None of the three
+  changes the club, or another leg's figures, pins or record.
 - A new tour has the reserve of the one before, no legs, and either all its aircraft and pilots or none.
 - If a leg's reason is range, it lists just the aircraft whose tanks are too small, in the fleet's order.
-- Whoever is at the controls earns that aircraft's minutes. Passengers and open legs earn none. A
-  pilot's total is the sum over the legs, and their flights in the chart add up to it. Among those who
-  are permitted to fly something on the tour, the gap is the most less the least, and the even share is
-  the mean, to the nearest minute.
+- Whoever is at the controls earns that aircraft's minutes, which are the real ones on a flown leg and
+  the planned ones on the rest. Passengers and open legs earn none. A pilot's total is the sum over the
+  legs, and their flights in the chart add up to it. Among those who are still on the tour and are
+  permitted to fly something on it, the gap is the most less the least, and the even share is the mean,
+  to the nearest minute.
+- Those who are listed as having left are just those who are on a flown leg and no longer on the tour.
 - Each seat that's listed for a pilot's card has the leg, aircraft and crew that the sheet gives them.
 - A swap that's allowed exchanges those two people's seats, or moves that one passenger, and moves
   nobody else on any leg. Each pilot's total changes by the gain that trying it gave. Trying it gives
@@ -110,6 +120,10 @@ its leg open. The limits on figures, and that ids differ, are also checked at ru
   On 100 heavily loaded weeks, deals come within 2 minutes of each other by the same measure, though a
   rare one outside those is several minutes worse. On 8 tours of the largest size, the gap is at most
   10 minutes.
+- The legs to come make up for those that were flown. In 60 more runs of edits, with marking, correcting
+  and unmarking among them, each sheet is the fairest possible and each record stays as it was marked.
+  As the sample is flown in 8 random ways, each sheet is within those 2 minutes of the fairest.
+- A new name reaches the records, and stays there after its owner has gone.
 - The search doesn't bog down on the largest tour when an aircraft or a pilot is hard to fit. By hand,
   in Chromium, a deal takes about 0.4 s on the sample, and under a second on the largest tours tried.
 - A deal's passengers sit where they leave the most to spare.
@@ -145,6 +159,14 @@ its leg open. The limits on figures, and that ids differ, are also checked at ru
   stops fitting, the leg is left open. A pin goes when its leg, aircraft or pilot is removed, and
   the page says so. A passenger who's removed just leaves it. If a file's pins clash, or name a pilot
   or aircraft that isn't on the tour, their leg stays open until they're taken off.
+- A flown leg's pins are out of sight, and stay as they were until it's unmarked. That's when any that
+  have lost their pilot or aircraft go, and the page says so. Its crews stay if they still fit and there's
+  no fairer way.
+- Someone who loses every permission keeps the minutes that they've flown, but like anyone who may fly
+  nothing, doesn't count toward the even share or the gap. Someone who has left stays in the chart even if
+  they only rode, and their card has just their flown legs.
+- An aircraft has one color on every leg, and one that's been removed is gray. Flown legs still show if
+  every pilot or aircraft has been removed.
 - A pilot's card gives each leg's day, if it has one, and its distance. Where they ride, it says who is
   at the controls.
 - Messages go above a swap that's being tried, or beside it in a wide window, and never over it. If the
@@ -160,7 +182,8 @@ its leg open. The limits on figures, and that ids differ, are also checked at ru
 
 ## The code
 
-It's all in site/src, with each file's tests beside it. The random runs of edits are in revising.tests.
+It's all in site/src, with each file's tests beside it. The random runs of edits are in revising.tests,
+and the owner's cases for flown legs are in touring.tests.
 
 | Files | What they do |
 |-|-|
@@ -168,6 +191,7 @@ It's all in site/src, with each file's tests beside it. The random runs of edits
 | counting | Lemmas for the proofs about seats and minutes |
 | packing, seating, sharing, planner | The search that fills the sheet |
 | obstacles, swaps, shares, edits, words | Reasons, swaps, totals, changes and their wording |
+| records | Marking, correcting and unmarking a flown leg |
 | state, trying, screens | What the page remembers |
 | app, views/ | What it draws |
 
