@@ -62,9 +62,7 @@ view Load(club: Club, leg: Leg, aircraft: Aircraft, crew: Crew) {
     <span style.flex-grow={spare}></span>
   </div>
   <footer>
-    <span class="fuel">
-      "{fuel.liters(aircraft, leg.distance, club.reserve)} L with reserve"
-    </span>
+    <span class="fuel">"{fuel.liters(aircraft, leg.distance, club.reserve)} L with reserve"</span>
     <strong class="spare" class.warning={spare < tight_margin}>"{spare} kg to spare"</strong>
   </footer>
 }

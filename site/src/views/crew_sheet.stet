@@ -25,6 +25,7 @@ pub view CrewSheet() {
       </div>
     </div>
   }
+
   // Flown legs still show after every pilot or aircraft has gone home.
   if @missing.is_empty() or state.tour.has_begun() { <FilledSheet/> }
 }
@@ -53,7 +54,9 @@ view LegRow(at: Size, leg: Leg, seating: Seating) {
       <h2>{words.route(leg)}</h2>
       <span class="muted">{words.day_and_distance(leg)}</span>
       if leg.is_flown() { <FlownBadge/> }
-      if words.own_reserve(state.club, leg) is some(note) { <span class="own-reserve">{note}</span> }
+      if words.own_reserve(state.club, leg) is some(note) {
+        <span class="own-reserve">{note}</span>
+      }
     </header>
     // Once everyone and everything has gone home, a leg to come has nothing to record.
     if seating is some(crews) and (leg.is_flown() or not crews.is_empty()) {

@@ -36,7 +36,12 @@ pub view RowButtons(name: Str, can_remove: Bool = true, on.open, on.remove) {
       <Icon name={icons.pencil}/>
     </button>
     if can_remove {
-      <button class="ghost icon" aria-label="Remove {name}" data-tip="Remove" on.click={on.remove()}>
+      <button
+        class="ghost icon"
+        aria-label="Remove {name}"
+        data-tip="Remove"
+        on.click={on.remove()}
+      >
         <Icon name={icons.trash_2}/>
       </button>
     }

@@ -34,9 +34,14 @@ pub view LegForm(id: LegId, before: Leg?, on.close) {
     <label>
       "To" <input required autofocus={not state.tour.legs.is_empty()} value={edit @to}/>
     </label>
-    <label>"Distance (nm)" <input required disabled={is_flown} inputmode="numeric" value={edit @distance}/></label>
+    <label>
+      "Distance (nm)"
+      <input required disabled={is_flown} inputmode="numeric" value={edit @distance}/>
+    </label>
     <label>"Day (optional)" <input value={edit @day}/></label>
-    if is_flown { <p class="full muted">"This leg has been flown, so its distance can't be changed."</p> }
+    if is_flown {
+      <p class="full muted">"This leg has been flown, so its distance can't be changed."</p>
+    }
   </FormDialog>
 }
 
