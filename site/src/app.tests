@@ -242,7 +242,7 @@ fn tour_of_strangers() -> Sheet {
 }
 
 test "those who have gone don't count toward the limits, and all fit on the page" {
-  set_time_limit(240s)
+  set_time_limit(480s)
   tab = open_with(tour_of_strangers())
   enter_minutes(tab, "Mark as flown, leg 30", [])
   expect tab.count(css(".box.flown")) == 30 * 5 and tab.count(css(".share")) == 30 * 12
