@@ -55,6 +55,30 @@ And this is how they work:
   split each total into flown and to come.
 - Records are saved in the browser and in files. An older save has nothing flown, and nor has a new tour.
 
+## Standard fills
+
+These must always hold:
+
+- An aircraft's load to spare counts all the fuel that it takes off with.
+- No aircraft takes off with less than the leg and the whole reserve need, whatever its fill.
+- On a tour with no standard fill, every answer is as it was before there were any.
+
+And this is how they work:
+
+- An aircraft's standard fill may be blank, as it is on new aircraft, in the sample and in older saves.
+  Otherwise it's a whole number from 1 to its usable fuel. Anything else is refused, in the form or in
+  a file, and so is lowering the usable fuel below the fill.
+- An aircraft that has one takes off with just that many liters, and its boxes and the pilots' cards
+  say that they're the standard fill. The load to spare, the load bar, deals, swaps and the reasons
+  for open legs all go by its weight. Minutes don't change.
+- **A leg that needs more than the fill, with the reserve, is left open.** The owner didn't say what
+  happens then, and the page neither eats into the reserve nor adds fuel that the club wouldn't. The reason
+  gives the liters needed and the fill, and the tanks too if they're also too small. She can raise or
+  clear the fill, or add a fuel stop.
+- Setting, changing or clearing it shares out the legs to come as any changed figure does, and is one
+  step to undo. A flown leg keeps the fuel that it was marked with.
+- It's saved in the browser and in files, and goes with the aircraft into a new tour.
+
 ## The rules
 
 **Proved,** of every leg that isn't open (`keeps_every_rule` in [sheet.stet](site/src/sheet.stet)). A leg
