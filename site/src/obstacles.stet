@@ -13,8 +13,8 @@ pub type Obstacle =
   | too_few_seats
   | nobody_permitted(Aircraft)
   | too_few_permitted
-  | out_of_range(List<Aircraft>)
-  | too_heavy(kilograms: Int)  // How far over the worst aircraft is, with the best seating.
+  | out_of_range(List<Aircraft>)  // Their tanks or their standard fills are too small.
+  | too_heavy(kilograms: Int)     // How far over the worst aircraft is, with the best seating.
   | incoherent_pins
   | faulty_pin(Aircraft, Crew, Fault)
   | pins_in_the_way
@@ -24,7 +24,7 @@ pub fn obstacle(club: Club, leg: Leg) -> Obstacle? {
   // Once she has replaced those that are named, no other aircraft turns out to be short of range.
   claim if result is some(:out_of_range(named)) {
     not named.is_empty()
-      and named == club.aircraft.filter(it => fuel.liters(it, leg.distance, club.reserve) > it.tank)
+      and named == club.aircraft.filter(it => not fuel.has_range(it, leg.distance, club.reserve))
   }
 
   if can_be_flown(club, leg) { return none }
@@ -62,7 +62,7 @@ fn blame_figures(club: Club, leg: Leg) -> Obstacle {
   if club.pilots.size < club.aircraft.size { return :too_few_pilots }
   if club.pilots.size > club.seats() { return :too_few_seats }
 
-  short_of_range = club.aircraft.filter(it => fuel.liters(it, leg.distance, club.reserve) > it.tank)
+  short_of_range = club.aircraft.filter(it => not fuel.has_range(it, leg.distance, club.reserve))
   for aircraft in club.aircraft {
     if not club.pilots.any(pilot => pilot.permitted.has(aircraft.id)) {
       return :nobody_permitted(aircraft)

@@ -57,6 +57,16 @@ test "the first aircraft with a problem decides whether range or permission is t
   expect reason(club, leg) == "Nobody is permitted to fly Trainer."
 }
 
+test "a leg that's beyond a standard fill, or beyond the tanks as well" {
+  club = Club { ..small_club, aircraft: [tourer, Aircraft { ..trainer, standard_fill: 40 }] }
+  expect obstacle(club, outward) is none
+  expect reason(club, Leg { ..outward, distance: 300 })
+    == "Trainer needs 80 L with the reserve, and its standard fill is 40 L."
+  expect reason(club, Leg { ..outward, distance: 301 })
+    == "Trainer needs 81 L with the reserve, and its tanks hold 80 L. Its standard fill is 40 L."
+  expect longest_possible(club, Leg { ..outward, distance: 300 }) == 120
+}
+
 test "a leg whose fuel leaves too little for the people" {
   // The Tourer has room for 174 kg and the Trainer for 150. Ann and Cy fill the Trainer exactly,
   // until 121 nm puts another kilogram of fuel in it.
@@ -157,7 +167,7 @@ fn has_fault(fault: Fault, club: Club, aircraft: Aircraft, leg: Leg, pin: Crew) 
       not club.pilots.any(it => it.id == pin.pilot and it.permitted.has(aircraft.id))
     :too_few_seats => 1 + pin.passengers.size > aircraft.seats
     :overweight(kilograms) => kilograms > 0 and model.spare(club, aircraft, leg, pin) == -kilograms
-    :tank_too_small(_) => false  // No pin can be to blame for that.
+    :tank_too_small(_) | :fill_too_small(_) => false  // No pin can be to blame for that.
   }
 }
 

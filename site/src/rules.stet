@@ -7,6 +7,7 @@ pub type Fault =
   | not_permitted
   | too_few_seats
   | tank_too_small(liters_short: Int)
+  | fill_too_small(liters_short: Int)
   | overweight(kilograms: Int)
 
 pub fn may_fly(club: Club, person: PilotId, aircraft: AircraftId) -> Bool {
@@ -17,9 +18,9 @@ pub fn crew_weight(club: Club, crew: Crew) -> Int {
   club.pilots.sum(pilot => if crew.has(pilot.id) { pilot.weight } else { 0 })
 }
 
-// The kilograms that are left for people, once the fuel for the leg and the reserve is aboard.
+// The kilograms that are left for people, once all the fuel that it takes off with is aboard.
 pub fn room_for_crew(club: Club, aircraft: Aircraft, distance: Miles) -> Int {
-  aircraft.allowance - fuel.weight(aircraft, distance, club.reserve)
+  aircraft.allowance - fuel.weight(fuel.liters(aircraft, distance, club.reserve))
 }
 
 // The kilograms that are left with the crew aboard too. It's negative if that's too heavy.
@@ -53,7 +54,13 @@ pub fn fault(club: Club, aircraft: Aircraft, distance: Miles, crew: Crew) -> Fau
 
   claim if result is some(:too_few_seats) { 1 + crew.passengers.size > aircraft.seats }
   claim if result is some(:tank_too_small(short)) {
-    short > 0 and aircraft.tank + short == fuel.liters(aircraft, distance, club.reserve)
+    short > 0 and aircraft.tank + short == fuel.needed(aircraft, distance, club.reserve)
+  }
+
+  claim if result is some(:fill_too_small(short)) {
+    short > 0
+      and aircraft.standard_fill is some(fill)
+      and fill + short == fuel.needed(aircraft, distance, club.reserve)
   }
 
   claim if result is some(:overweight(over)) {
@@ -63,8 +70,11 @@ pub fn fault(club: Club, aircraft: Aircraft, distance: Miles, crew: Crew) -> Fau
   if not may_fly(club, crew.pilot, aircraft.id) { return :not_permitted }
   if crew.passengers.size >= aircraft.seats { return :too_few_seats }
 
-  liters = fuel.liters(aircraft, distance, club.reserve)
-  if liters > aircraft.tank { return :tank_too_small(liters - aircraft.tank) }
+  needed = fuel.needed(aircraft, distance, club.reserve)
+  if needed > aircraft.tank { return :tank_too_small(needed - aircraft.tank) }
+  if aircraft.standard_fill is some(fill) and needed > fill {
+    return :fill_too_small(needed - fill)
+  }
 
   spare = load_to_spare(club, aircraft, distance, crew)
   if spare < 0 { :overweight(-spare) } else { none }

@@ -21,6 +21,22 @@ test "the fuel has to fit in the tank" {
   expect fault(small_club, trainer, 301, in_trainer(ann, [])) == :tank_too_small(1)
 }
 
+test "all of a standard fill is weighed, however short the leg" {
+  // 68 L are 48.96 kg, and 69 L are 49.68.
+  (distance, crew) = (each(1, 120), usual_crews[1])
+  expect load_to_spare(small_club, Aircraft { ..trainer, standard_fill: 68 }, distance, crew) == 0
+  expect fault(small_club, Aircraft { ..trainer, standard_fill: 69 }, distance, crew)
+    == :overweight(1)
+}
+
+test "a standard fill has to last the leg and the whole reserve" {
+  filled = Aircraft { ..trainer, standard_fill: 40 }
+  expect fault(small_club, filled, 120, usual_crews[1]) is none
+  expect fault(small_club, filled, 121, usual_crews[1]) == :fill_too_small(1)
+  expect fault(Club { ..small_club, reserve: 41 }, filled, 120, usual_crews[1])
+    == :fill_too_small(1)
+}
+
 test "only the pilot at the controls needs to be permitted" {
   expect fault(small_club, tourer, 120, in_tourer(di, [bob])) == :not_permitted
   expect fault(small_club, tourer, 120, in_tourer(bob, [di])) is none

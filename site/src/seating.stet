@@ -24,7 +24,7 @@ pub fn cabins_for(club: Club, leg: Leg) -> List<Cabin> {
 }
 
 fn cabin_for(club: Club, leg: Leg, aircraft: Aircraft) -> Cabin {
-  has_range = fuel.liters(aircraft, leg.distance, club.reserve) <= aircraft.tank
+  has_range = fuel.has_range(aircraft, leg.distance, club.reserve)
   room = if has_range { rules.room_for_crew(club, aircraft, leg.distance) } else { 0 }
   permitted = group_where(club, pilot => pilot.permitted.has(aircraft.id))
 

@@ -233,6 +233,14 @@ pub proof fn keeps_every_rule(sheet: Sheet, at: Size, crews: List<Crew>) {
     rules.keeps_reserve(club, aircraft, leg.distance, crews[i])
   }
 
+  // A standard fill is no less than the page would have worked out, and all of it is carried.
+  claim every i, aircraft in club.aircraft {
+    if aircraft.standard_fill is some(fill) {
+      fill >= fuel.needed(aircraft, leg.distance, club.reserve)
+        and rules.crew_weight(club, crews[i]) * 100 + fill * 72 <= aircraft.allowance * 100
+    }
+  }
+
   // Every pinned crew is there, just as it was pinned.
   claim every pin in leg.pins { crews.has(pin) }
 
@@ -264,6 +272,12 @@ pub proof fn accepts_what_keeps_the_rules(club: Club, leg: Leg, crews: List<Crew
       and any pilot in club.pilots {
         pilot.id == crews[i].pilot and pilot.permitted.has(aircraft.id)
       }
+  }
+
+  require every aircraft in club.aircraft {
+    if aircraft.standard_fill is some(fill) {
+      fill >= fuel.needed(aircraft, leg.distance, club.reserve)
+    }
   }
 
   require every pin in leg.pins { crews.has(pin) }

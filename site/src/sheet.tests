@@ -81,3 +81,11 @@ test "a saved record is refused if it breaks a rule under its own figures" {
   expect json.try_decode<Sheet>("{today}\"legs\":{before}{right}{after}") == half_flown_sheet()
   expect json.try_decode<Sheet>("{today}\"legs\":{before}{wrong}{after}") is none
 }
+
+// The Trainer needs 40 L on the outward leg, can lift 68 with its crew, and holds 80.
+test "a saved standard fill is refused if it's too little, too heavy or more than the tanks hold" {
+  (fill, is_read) = each((0, false), (39, false), (40, true), (68, true), (69, false), (81, false))
+  saved = json.encode(each(weekend_sheet(), half_flown_sheet()))
+  edited = saved.replace(`"tank":80`, "\"tank\":80,\"standard_fill\":{fill}")
+  expect (json.try_decode<Sheet>(edited) is not none) == is_read
+}

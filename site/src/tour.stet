@@ -28,8 +28,9 @@ pub data Aircraft {
   speed: Knots,
   hourly_burn: Liters,
   tank: Liters,
-  allowance: Allowance,  // The kilograms of people, bags and fuel that it may carry.
-}
+  allowance: Allowance,           // The kilograms of people, bags and fuel that it may carry.
+  standard_fill: Liters? = none,  // If it has one, it takes off with just that on every leg.
+} where (standard_fill else tank) <= tank
 
 // The weight is in kilograms, bag included. `permitted` has the ids of the aircraft they may fly.
 pub data Pilot { key id: PilotId, name: Name, weight: Weight, permitted: List<AircraftId> }

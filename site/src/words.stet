@@ -40,6 +40,7 @@ pub fn fault(club: Club, aircraft: Aircraft, crew: Crew, found: Fault) -> Text {
     :not_permitted => "{name(club, crew.pilot)} isn't permitted to fly {aircraft.name}."
     :too_few_seats => "{aircraft.name} has only {aircraft.seats.with_noun("seat", "seats")}."
     :tank_too_small(liters) => "{aircraft.name} needs {liters} L more than its tanks hold."
+    :fill_too_small(liters) => "{aircraft.name} needs {liters} L more than its standard fill."
     :overweight(kilograms) =>
       "{aircraft.name} would be {kilograms} kg too heavy with its fuel and reserve."
   }
@@ -62,9 +63,17 @@ pub fn obstacle(club: Club, leg: Leg, found: Obstacle) -> Text {
   }
 }
 
+// The tanks are named whenever they're too small, since a larger fill wouldn't help then.
 fn shortfall(club: Club, leg: Leg, aircraft: Aircraft) -> Text {
-  liters = fuel.liters(aircraft, leg.distance, club.reserve)
-  "{aircraft.name} needs {liters} L with the reserve, and its tanks hold {aircraft.tank} L."
+  liters = fuel.needed(aircraft, leg.distance, club.reserve)
+  needs = "{aircraft.name} needs {liters} L with the reserve"
+  tanks = "{needs}, and its tanks hold {aircraft.tank} L."
+  fill = aircraft.standard_fill else return tanks
+  if liters > aircraft.tank {
+    "{tanks} Its standard fill is {fill} L."
+  } else {
+    "{needs}, and its standard fill is {fill} L."
+  }
 }
 
 pub fn day_and_distance(leg: Leg) -> Text {

@@ -49,8 +49,8 @@ pub view FlownBox(club: Club, leg: Leg, aircraft: Aircraft, crew: Crew, minutes:
 
 view Load(club: Club, leg: Leg, aircraft: Aircraft, crew: Crew) {
   people = rules.crew_weight(club, crew)
-  for_leg = fuel.weight(aircraft, leg.distance, 0)
-  reserve = fuel.weight(aircraft, leg.distance, club.reserve) - for_leg
+  for_leg = fuel.weight(fuel.needed(aircraft, leg.distance, 0))
+  reserve = fuel.weight(fuel.needed(aircraft, leg.distance, club.reserve)) - for_leg
   spare = rules.load_to_spare(club, aircraft, leg.distance, crew)
   sum =
     "Crew {people} kg + leg fuel {for_leg} kg + reserve {reserve} kg, of {aircraft.allowance} kg"
