@@ -24,6 +24,13 @@ pub fn random_aircraft(edit rng: Rng, id: AircraftId) -> Aircraft {
   }
 }
 
+// Most get a standard fill, which may be too little for a leg or too heavy for a crew.
+pub fn add_fills(edit rng: Rng, edit club: Club) {
+  for edit aircraft in club.aircraft {
+    if rng.chance(0.7) { aircraft.standard_fill = rng.between(aircraft.tank / 3, aircraft.tank) }
+  }
+}
+
 pub fn random_pilot(edit rng: Rng, id: PilotId, fleet: [Aircraft]) -> Pilot {
   Pilot {
     id,
@@ -49,8 +56,17 @@ pub fn minutes(aircraft: Aircraft, leg: Leg) -> Int {
   rounded_up(leg.distance * 60, aircraft.speed)
 }
 
-pub fn liters(club: Club, aircraft: Aircraft, leg: Leg) -> Int {
+pub fn needed(club: Club, aircraft: Aircraft, leg: Leg) -> Int {
   rounded_up((minutes(aircraft, leg) + club.reserve) * aircraft.hourly_burn, 60)
+}
+
+// What it takes off with.
+pub fn liters(club: Club, aircraft: Aircraft, leg: Leg) -> Int {
+  if aircraft.standard_fill is some(fill) { fill } else { needed(club, aircraft, leg) }
+}
+
+pub fn is_short_of_fuel(club: Club, aircraft: Aircraft, leg: Leg) -> Bool {
+  not needed(club, aircraft, leg) <= liters(club, aircraft, leg) <= aircraft.tank
 }
 
 pub fn spare(club: Club, aircraft: Aircraft, leg: Leg, crew: Crew) -> Int {
@@ -71,7 +87,7 @@ pub fn every_seating(club: Club, leg: Leg) -> List<List<Crew>> {
 
 // Those that can carry the leg's fuel, and have its pinned crews.
 pub fn fit_for(club: Club, leg: Leg, crewings: [List<Crew>]) -> List<List<Crew>> {
-  if club.aircraft.any(aircraft => liters(club, aircraft, leg) > aircraft.tank) { return [] }
+  if club.aircraft.any(aircraft => is_short_of_fuel(club, aircraft, leg)) { return [] }
 
   var found = List<List<Crew>>()
   for crewing in crewings {

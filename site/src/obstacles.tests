@@ -109,7 +109,8 @@ test "pins from a file that name a stranger, or clash" {
 // was edited by hand can also pin a stranger, or pin someone twice.
 fn random_case(seed: Int) -> (Club, Leg) {
   var rng = random.new(seed)
-  club = model.random_club(edit rng, rng.between(1, 3), rng.between(1, 6))
+  var club = model.random_club(edit rng, rng.between(1, 3), rng.between(1, 6))
+  if seed >= cases_without_fills { model.add_fills(edit rng, edit club) }
   pins = List.filled_by(rng.between(0, 2), _ => random_pin(edit rng, club))
   (club, Leg { ..outward, distance: rng.between(30, 400), pins })
 }
@@ -136,7 +137,7 @@ fn is_true(found: Obstacle, club: Club, leg: Leg) -> Bool {
     :too_few_permitted =>
       club.aircraft.size <= club.pilots.size <= seats and model.every_crewing(club).is_empty()
     :out_of_range(named) => not named.is_empty()
-      and named == club.aircraft.filter(it => model.liters(club, it, leg) > it.tank)
+      and named == club.aircraft.filter(it => model.is_short_of_fuel(club, it, leg))
     :too_heavy(kilograms) => {
       spares = model.every_crewing(club).filter_map(crews => model.least_spare(club, leg, crews))
       kilograms > 0 and spares.max() == -kilograms
@@ -171,7 +172,8 @@ fn has_fault(fault: Fault, club: Club, aircraft: Aircraft, leg: Leg, pin: Crew) 
   }
 }
 
-const case_count = 3000
+const cases_without_fills = 3000
+const case_count = cases_without_fills + 1500
 
 test "a random leg has a reason just when it's impossible, and the reason is true" {
   (club, leg) = random_case(each(0..case_count))
@@ -180,8 +182,14 @@ test "a random leg has a reason just when it's impossible, and the reason is tru
   if found is some(cause) { expect is_true(cause, club, leg) }
   if found is some(:out_of_range(named)) {
     sentences = named.map(it => {
-      needed = model.liters(club, it, leg)
-      "{it.name} needs {needed} L with the reserve, and its tanks hold {it.tank} L."
+      needed = model.needed(club, it, leg)
+      limit = match it.standard_fill {
+        none => "tanks hold {it.tank} L"
+        some(fill) if needed <= it.tank => "standard fill is {fill} L"
+        some(fill) => "tanks hold {it.tank} L. Its standard fill is {fill} L"
+      }
+
+      "{it.name} needs {needed} L with the reserve, and its {limit}."
     })
 
     expect reason(club, leg) == sentences.join(" ")
@@ -208,7 +216,7 @@ test "the random legs meet every kind of reason" {
   phrases = [
     "can be flown", "aircraft and only", "pilots and only", "Nobody is", "aren't enough",
     "tanks hold", "best seating", "isn't permitted", "has only", "would be", "leaves no way",
-    "pinned twice", "L. Aircraft",
+    "pinned twice", "L. Aircraft", "its standard fill", "Its standard fill",
   ]
 
   rare = phrases.filter(phrase => reasons.count(text => text.contains(phrase)) < 5)

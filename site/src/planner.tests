@@ -23,7 +23,8 @@ test "a small tour gets the fairest sheet there is, and only impossible legs are
 test "a deal's passengers couldn't sit anywhere that leaves the tightest aircraft more to spare" {
   set_time_limit(120s)
   var rng = random.new(each(0..40))
-  club = model.random_club(edit rng, 3, rng.between(5, 6))
+  var club = model.random_club(edit rng, 3, rng.between(5, 6))
+  if each(false, true) { model.add_fills(edit rng, edit club) }
   legs = List.filled_by(3, at => model.random_leg(edit rng, club, at))
   dealt = deal(Tour { title: "Random", club, legs }, 1)
 

@@ -189,6 +189,31 @@ test "through any run of changes, flown legs stay as marked and the rest are the
   }
 }
 
+test "as fills are set, changed and cleared, flown legs keep theirs and the rest are the fairest" {
+  set_time_limit(240s)
+  var rng = random.new(each(0..30))
+  var sheet = random_sheet(edit rng)
+  var logbook: Logbook = Map()
+
+  for _ in 0..8 {
+    tinker(edit rng, edit sheet)
+    var tour = copy sheet.tour
+    if rng.chance(0.3) { tour = land(edit rng, sheet, edit logbook) }
+
+    var aircraft = copy tour.club.aircraft[rng.below(tour.club.aircraft.size)]
+    aircraft.standard_fill = if rng.chance(0.3) { none } else { rng.between(50, aircraft.tank) }
+    flyers = tour.club.pilots.filter(it => it.permitted.has(aircraft.id)).map(it => it.id)
+    edits.put_aircraft(edit tour, aircraft, flyers)
+    if tour == sheet.tour { reshuffle(edit sheet, 2) } else { sheet = revise(sheet, tour) }
+
+    expect_best(sheet)
+    expect json.try_decode<Sheet>(json.encode(sheet)) == sheet
+    for id, (_, record) in logbook {
+      expect sheet.tour.legs.any(leg => leg.id == id and leg.record == record)
+    }
+  }
+}
+
 test "a reshuffle evens out a sheet that was swapped and pinned by hand" {
   set_time_limit(120s)
   var rng = random.new(each(0..30))
@@ -234,7 +259,7 @@ test "taking permissions away and giving them back, in any order, moves nobody" 
 
 test "any one figure can open a leg, and putting it back fills the leg again" {
   var tour = weekend
-  match each(0..9) {
+  match each(0..10) {
     0 => tour.club.aircraft[0].seats = 1
     1 => tour.club.aircraft[1].speed = 30
     2 => tour.club.aircraft[1].hourly_burn = 49
@@ -243,6 +268,7 @@ test "any one figure can open a leg, and putting it back fills the leg again" {
     5 => tour.club.pilots[1].weight = 265
     6 => edits.put_aircraft(edit tour, weekend.club.aircraft[1], [])
     7 => tour.club.reserve = 161
+    8 => tour.club.aircraft[1].standard_fill = 39
     else => tour.legs[0].distance = 301
   }
 

@@ -77,7 +77,8 @@ fn expect_whole_story(club: Club, leg: Leg, effect: Effect) {
 
 test "in a random club, a swap is refused just when it breaks a rule, and then it says why" {
   var rng = random.new(each(0..100))
-  club = model.random_club(edit rng, 3, rng.between(4, 6))
+  var club = model.random_club(edit rng, 3, rng.between(4, 6))
+  if each(false, true) { model.add_fills(edit rng, edit club) }
   leg = model.random_leg(edit rng, club, 1)
   possible = model.every_seating(club, leg)
   seated = rng.choice(possible) else return
