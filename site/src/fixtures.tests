@@ -65,6 +65,13 @@ pub fn weekend_sheet() -> Sheet {
   Sheet(weekend, [usual_crews, homeward_crews])
 }
 
+// The Tourer takes off with 54 L, which is 39 kg, and leaves 71 kg to spare and then 1.
+pub fn filled_sheet() -> Sheet {
+  var tour = weekend
+  tour.club.aircraft[0].standard_fill = 54
+  Sheet(tour, weekend_sheet().seatings)
+}
+
 // Bob's 60 minutes on the outward leg really took 65, and Di's 80 took 95.
 pub const outward_record = Record { club: small_club, crews: usual_crews, minutes: [65, 95] }
 

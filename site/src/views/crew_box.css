@@ -35,6 +35,7 @@ footer { display: flex; flex-wrap: wrap; justify-content: space-between; font-si
 .people { background: light-dark(#b3bcc6, #5b6673) }
 .for-leg { background: #e9ac2f }
 .reserve { background: repeating-linear-gradient(120deg, #e9ac2f 0 2px, #6f4a00 2px 4px) }
+.extra { background: #a8700a }
 
 .legend {
   display: flex;

@@ -51,27 +51,36 @@ view Load(club: Club, leg: Leg, aircraft: Aircraft, crew: Crew) {
   people = rules.crew_weight(club, crew)
   for_leg = fuel.weight(fuel.needed(aircraft, leg.distance, 0))
   reserve = fuel.weight(fuel.needed(aircraft, leg.distance, club.reserve)) - for_leg
+  liters = fuel.liters(aircraft, leg.distance, club.reserve)
+  extra = fuel.weight(liters) - for_leg - reserve
   spare = rules.load_to_spare(club, aircraft, leg.distance, crew)
-  sum =
-    "Crew {people} kg + leg fuel {for_leg} kg + reserve {reserve} kg, of {aircraft.allowance} kg"
+  has_fill = aircraft.standard_fill is not none
+  beyond = if has_fill { " + extra fuel {extra} kg" } else { "" }
+  sum = "Crew {people} kg + leg fuel {for_leg} kg + reserve {reserve} kg{beyond}, of {aircraft.allowance} kg"
 
   <div class="gauge" role="img" tabindex="0" aria-label={sum} data-tip={sum}>
     <span class="people" style.flex-grow={people}></span>
     <span class="for-leg" style.flex-grow={for_leg}></span>
     <span class="reserve" style.flex-grow={reserve}></span>
+    if has_fill { <span class="extra" style.flex-grow={extra}></span> }
     <span style.flex-grow={spare}></span>
   </div>
   <footer>
-    <span class="fuel">"{fuel.liters(aircraft, leg.distance, club.reserve)} L with reserve"</span>
+    <span class="fuel">"{liters} L {if has_fill { "standard fill" } else { "with reserve" }}"</span>
     <strong class="spare" class.warning={spare < tight_margin}>"{spare} kg to spare"</strong>
   </footer>
 }
 
 pub view Legend() {
+  live has_fills = state.tour.legs.any(
+    leg => state.tour.club_for(leg).aircraft.any(it => it.standard_fill is not none)
+  )
+
   <ul class="legend" aria-label="Key">
     <li><Icon name={icons.plane}/>"At the controls"</li>
     <li><i class="people"></i>"Crew"</li>
     <li><i class="for-leg"></i>"Leg fuel"</li>
     <li><i class="reserve"></i>"{state.club.reserve} min reserve"</li>
+    if @has_fills { <li><i class="extra"></i>"Extra fuel"</li> }
   </ul>
 }

@@ -19,6 +19,7 @@ data Row {
   company: Text,
   minutes: Int?,
   liters: Int,
+  has_fill: Bool,
   spare: Int,
   livery: Int,
   is_flown: Bool,
@@ -49,6 +50,7 @@ fn row_for(person: PilotId, stint: Stint) -> Row {
     company: words.company(club, crew, person),
     minutes: if is_flying { stint.minutes } else { none },
     liters: fuel.liters(aircraft, leg.distance, club.reserve),
+    has_fill: aircraft.standard_fill is not none,
     spare: rules.load_to_spare(club, aircraft, leg.distance, crew),
     livery: state.livery(aircraft.id),
     is_flown: leg.is_flown(),
@@ -97,6 +99,7 @@ pub view PilotCard(pilot: Pilot, on.close) {
           if field == "minutes" and row.is_flown and row.minutes is not none {
             <small class="muted">"{row.planned} planned"</small>
           }
+          if field == "liters" and row.has_fill { <small class="muted">"standard fill"</small> }
         }
       </data_table.Table>
       for at, leg in state.tour.legs {
@@ -114,6 +117,7 @@ pub view PilotCard(pilot: Pilot, on.close) {
           ", except where a flown leg gives its own"
         }
         "."
+        if @rows.any(row => row.has_fill) { " A standard fill may leave more." }
       </p>
     </div>
   </dialog.Dialog>

@@ -1,7 +1,7 @@
 import random
 import test_tabs { css, open_tab }
 import ../browsing { cells, enter_reserve, open_weekend, open_with }
-import ../fixtures { half_flown_sheet, outward, weekend, weekend_sheet }
+import ../fixtures { filled_sheet, half_flown_sheet, outward, weekend, weekend_sheet }
 import ../model
 import ../planner
 import ../sheet { Sheet }
@@ -19,6 +19,19 @@ test "a pilot's card has their seat and figures for each leg" {
   expect cells(tab, 4) == "80, "
   expect cells(tab, 5) == "40, 35" and cells(tab, 6) == "20, 14"
   expect tab.is_visible("This is a draft for your own checks.")
+}
+
+test "a card says which fuel is a standard fill, on a phone, a tablet and paper" {
+  tab = open_with(filled_sheet())
+  (width, is_printing) = each((320, false), (768, false), (690, true))
+  tab.resize(width, 800)
+  tab.click("Di's tour")
+  tab.set_printing(is_printing)
+
+  [outward_row, homeward_row] = tab.texts(css("tbody tr")) else panic("there are two legs")
+  expect not outward_row.contains("standard fill") and homeward_row.contains("54 standard fill")
+  expect tab.has_text(css("dialog"), "a reserve of 40 min. A standard fill may leave more.")
+  expect tab.bounding_boxes(css("tbody td")).all(box => box.x + box.width <= F64(width))
 }
 
 test "a card names the legs that are open" {
