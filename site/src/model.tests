@@ -27,7 +27,9 @@ pub fn random_aircraft(edit rng: Rng, id: AircraftId) -> Aircraft {
 // Most get a standard fill, which may be too little for a leg or too heavy for a crew.
 pub fn add_fills(edit rng: Rng, edit club: Club) {
   for edit aircraft in club.aircraft {
-    if rng.chance(0.7) { aircraft.standard_fill = rng.between(aircraft.tank / 3, aircraft.tank) }
+    if rng.chance(0.7) {
+      aircraft.standard_fill = rng.between(aircraft.tank / 3, aircraft.tank)
+    }
   }
 }
 

@@ -5,7 +5,7 @@ import ./obstacles { Obstacle }
 import ./rules { Fault }
 import ./sheet { Sheet }
 import ./swaps { Effect, Swap }
-import ./tour { Aircraft, Club, Crew, Leg, PilotId }
+import ./tour { Aircraft, Club, Crew, Leg, Liters, PilotId }
 
 pub fn route(leg: Leg) -> Text { "{leg.from} to {leg.to}" }
 
@@ -74,6 +74,11 @@ fn shortfall(club: Club, leg: Leg, aircraft: Aircraft) -> Text {
   } else {
     "{needs}, and its standard fill is {fill} L."
   }
+}
+
+pub fn fill_wanted(tank: Liters?) -> Text {
+  most = if tank is some(usable) { "{usable}, the usable fuel" } else { "the usable fuel" }
+  "The standard fill has to be blank, or a whole number from 1 to {most}."
 }
 
 pub fn day_and_distance(leg: Leg) -> Text {

@@ -17,6 +17,7 @@ const columns = [
   column("aircraft.hourly_burn", "Burn (L/h)"),
   column("aircraft.tank", "Tanks (L)"),
   column("aircraft.allowance", "Allowance (kg)"),
+  column("aircraft.standard_fill", "Standard fill (L)"),
   actions_column("Actions", width: 96),
 ]
 
@@ -73,9 +74,20 @@ view AircraftForm(id: AircraftId, before: Aircraft?, on.close) {
   var hourly_burn: Liters? = before?.hourly_burn
   var tank: Liters? = before?.tank
   var allowance: Allowance? = before?.allowance
+
+  // It's kept as text, so that a mistyped fill isn't taken for a blank one.
+  var typed_fill = before?.standard_fill.map(liters => "{liters}") else ""
   var flyers = state.club.pilots.filter(pilot => pilot.permitted.has(id)).map(pilot => pilot.id)
   live namesake =
     state.club.aircraft.first_where(it => it.id != id and words.is_same_name(it.name, @name))
+  live standard_fill = read_fill(@typed_fill, @tank)
+  live problem: Text? = if @namesake is some(other) {
+    "There's already an aircraft called {other.name}."
+  } else if @standard_fill is none and not @typed_fill.is_blank() {
+    words.fill_wanted(@tank)
+  } else {
+    none
+  }
 
   fn save() {
     aircraft = Aircraft {
@@ -86,6 +98,7 @@ view AircraftForm(id: AircraftId, before: Aircraft?, on.close) {
       hourly_burn: @hourly_burn else return,
       tank: @tank else return,
       allowance: @allowance else return,
+      standard_fill: @standard_fill,
     }
 
     revise("Saved {aircraft.name}.", tour => edits.put_aircraft(edit tour, aircraft, @flyers))
@@ -94,7 +107,7 @@ view AircraftForm(id: AircraftId, before: Aircraft?, on.close) {
 
   <FormDialog
     title={if before is none { "New aircraft" } else { "Edit aircraft" }}
-    problem={@namesake.map(it => "There's already an aircraft called {it.name}.")}
+    problem={@problem}
     on.save={save()}
     on.close={on.close()}
   >
@@ -108,6 +121,10 @@ view AircraftForm(id: AircraftId, before: Aircraft?, on.close) {
     <label>
       "Carrying allowance (kg)" <input required inputmode="numeric" value={edit @allowance}/>
     </label>
+    <label>
+      "Standard fill (L)"
+      <input inputmode="numeric" placeholder="Optional" value={edit @typed_fill}/>
+    </label>
     if not state.club.pilots.is_empty() {
       <fieldset class="full row">
         <legend>"Who may fly it"</legend>
@@ -117,6 +134,12 @@ view AircraftForm(id: AircraftId, before: Aircraft?, on.close) {
       </fieldset>
     }
   </FormDialog>
+}
+
+// While the usable fuel is missing, its own field stops the save.
+fn read_fill(typed: Str, tank: Liters?) -> Liters? {
+  fill = try Liters.of(try typed.trim().to_int())
+  if tank is some(usable) and fill > usable { none } else { fill }
 }
 
 fn remove(aircraft: Aircraft) {

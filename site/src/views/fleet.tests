@@ -41,3 +41,38 @@ test "without the big aircraft, every leg is open for want of seats" {
   tab.click("Crew sheet")
   expect tab.count(css(".why p", text: "The tour has 4 pilots and only 2 seats.")) == 2
 }
+
+test "a standard fill starts blank, and is listed and kept until it's cleared" {
+  tab = open_weekend()
+  for label in ["Aircraft", "Add an aircraft"] { tab.click(label) }
+  expect tab.value("Standard fill (L)") == ""
+
+  for label in ["Cancel", "Edit Trainer"] { tab.click(label) }
+  tab.type("Standard fill (L)", " 60 ")
+  tab.click("Save")
+  expect tab.texts(css("thead th"))[6] == "Standard fill (L)" and cells(tab, 7) == ", 60"
+
+  tab.click("Edit Trainer")
+  tab.type("Name or call sign", "Cub")
+  tab.click("Save")
+  expect cells(tab, 7) == ", 60"
+
+  tab.click("Edit Cub")
+  tab.type("Standard fill (L)", " ")
+  tab.click("Save")
+  expect cells(tab, 7) == ", "
+}
+
+test "a standard fill isn't saved while the usable fuel is missing" {
+  tab = open_weekend()
+  for label in ["Aircraft", "Edit Trainer"] { tab.click(label) }
+  tab.type("Usable fuel (L)", "")
+  tab.type("Standard fill (L)", "full")
+  expect tab.is_visible(
+    "The standard fill has to be blank, or a whole number from 1 to the usable fuel."
+  )
+
+  tab.type("Standard fill (L)", "60")
+  for label in ["Save", "Cancel"] { tab.click(label) }
+  expect cells(tab, 7) == ", " and tab.is_disabled("Undo")
+}
