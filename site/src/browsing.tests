@@ -26,6 +26,14 @@ pub fn cells(tab: BrowserTab, column: Int) -> Text {
   tab.texts(css("tbody tr > :nth-child({column})")).join(", ")
 }
 
+// Takes steps such as "Legs; Add a leg; To=Coast", where `field=text` types and the rest click.
+pub fn perform(tab: BrowserTab, steps: Str) {
+  for step in steps.split_text("; ") {
+    (label, typed) = step.cut('=')
+    if typed is some(text) { tab.type(label, text) } else { tab.click(label) }
+  }
+}
+
 pub fn enter_reserve(tab: BrowserTab, entry: Str) {
   tab.type("Fuel reserve on landing", entry)
   tab.press("enter")

@@ -1,21 +1,14 @@
 // A tour that's under way, as the organizer sees it: the cases that she gave for flown legs.
 import test_tabs { BrowserTab, css, open_tab }
 import ./browsing {
-  cells, enter_minutes, enter_reserve, open_file, open_with, pick, saved_sheet, seated, totals,
+  cells, enter_minutes, enter_reserve, open_file, open_with, perform, pick, saved_sheet, seated,
+  totals,
 }
 import ./fixtures { tourer }
 import ./planner
 import ./tour { Aircraft, Club, Leg, LegId, Pilot, PilotId, Tour }
 
 with test_tabs
-
-// Takes steps such as "Legs; Add a leg; To=Coast", where `field=text` types and the rest click.
-fn perform(tab: BrowserTab, steps: Str) {
-  for step in steps.split_text("; ") {
-    (label, typed) = step.cut('=')
-    if typed is some(text) { tab.type(label, text) } else { tab.click(label) }
-  }
-}
 
 fn after_first_leg() -> BrowserTab {
   tab = open_tab("/")
