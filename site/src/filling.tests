@@ -1,12 +1,17 @@
 // Standard fills as the organizer sees them: the cases that she gave, and a fill that's too little.
 import json
+import random
 import test_tabs { BrowserTab, css, open_blank_tab, open_tab }
 import ./browsing {
   cells, enter_minutes, enter_reserve, open_file, open_with, perform, pick, saved_sheet, seated,
 }
+import ./model
 import ./planner
 import ./sheet { Sheet }
-import ./tour { Aircraft, AircraftId, Club, Crew, Leg, LegId, Pilot, PilotId, Tour }
+import ./tour {
+  Aircraft, AircraftId, Club, Crew, Leg, LegId, Pilot, PilotId, Tour, max_aircraft, max_legs,
+  max_pilots,
+}
 
 with test_tabs
 
@@ -268,4 +273,26 @@ test "a larger reserve opens the legs to come that the fill no longer covers" {
   enter_reserve(tab, "120")
   expect loads(tab, 1) == "60 L standard fill 26 kg to spare"
   expect reasons(tab, 2) == "Wren needs 75 L with the reserve, and its standard fill is 60 L."
+}
+
+test "the largest tour is shared out again as each aircraft gets a fill" {
+  set_time_limit(240s)
+  var rng = random.new(0)
+  club = model.random_club(edit rng, max_aircraft, max_pilots)
+  legs = List.filled_by(max_legs, at => Leg {
+    ..wren_tour.legs[0],
+    id: LegId(at),
+    distance: 30 + 8 * at,
+  })
+
+  tab = open_with(planner.deal(Tour { title: "Grand tour", club, legs }, 0))
+  tab.click("Aircraft")
+  for aircraft in club.aircraft {
+    perform(tab, "Edit {aircraft.name}; Standard fill (L)=80; Save")
+  }
+
+  tab.click("Crew sheet")
+  in_range = legs.count(leg => club.aircraft.all(it => model.needed(club, it, leg) <= 80))
+  expect 0 < in_range < max_legs and tab.count(css(".why")) == max_legs - in_range
+  expect tab.count(css(".fuel", text: "80 L standard fill")) == in_range * max_aircraft
 }
