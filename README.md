@@ -15,6 +15,7 @@ keeps the tour in the browser. It's written in Stet, whose pages are experimenta
 
 - Enter the **legs**, **aircraft** and **pilots** on their tabs, and set the **fuel reserve** beside
   the sheet. The sheet fills itself in, and each box shows its time, fuel and load to spare.
+- If the club always fills an aircraft to the same mark, give it a **standard fill** in its form.
 - **Try a swap** by choosing two seats on a leg, or by dragging someone. The page shows who gains
   minutes and what each aircraft would have to spare, before anything changes.
 - **Pin** the crews to keep, and **Reshuffle** to deal the rest afresh. Every change can be undone,
@@ -88,7 +89,8 @@ to come goes by today's club and figures, and a flown leg's plan by those that i
 - Each aircraft has one crew, which names it, and no more people than seats.
 - Every aircraft is flown by a pilot who is permitted to fly it.
 - Each aircraft's fuel lasts the leg and the whole reserve, fits in its tanks, and together with its
-  crew is within its allowance.
+  crew is within its allowance. If it has a standard fill, that fuel is the whole fill, which is no less
+  than the page would have worked out.
 - Every pinned crew is there, just as it was pinned.
 
 These hold because crews are **checked at run time,** every time that they're written on the sheet or
@@ -114,7 +116,8 @@ on figures, and that ids differ, are also checked at run time.
   pilot or aircraft has gone, and takes any passenger who has gone out of the rest. None of the three
   changes the club, or another leg's figures, pins or record.
 - A new tour has the reserve of the one before, no legs, and either all its aircraft and pilots or none.
-- If a leg's reason is range, it lists just the aircraft whose tanks are too small, in the fleet's order.
+- If a leg's reason is range, it lists just the aircraft whose tanks or standard fills are too small, in
+  the fleet's order.
 - Whoever is at the controls earns that aircraft's minutes, which are the real ones on a flown leg and
   the planned ones on the rest. Passengers and open legs earn none. A pilot's total is the sum over the
   legs, and their flights in the chart add up to it. Among those who are still on the tour and are
@@ -126,8 +129,9 @@ on figures, and that ids differ, are also checked at run time.
   nobody else on any leg. Each pilot's total changes by the gain that trying it gave. Trying it gives
   the load to spare, before and after, of every aircraft whose crew changes. A swap that's refused
   changes nothing.
-- Time, fuel and the fuel's weight are each rounded up, by less than one minute, liter or kilogram. The
-  load to spare is what that fuel and the crew leave, rounded down. What's said to be wrong with a
+- Time, the fuel that's needed and fuel's weight are each rounded up, by less than one minute, liter or
+  kilogram. An aircraft takes off with its standard fill, or if it has none, with what's needed. The
+  load to spare is what all that fuel and the crew leave, rounded down. What's said to be wrong with a
   single crew is true, with its liters or kilograms.
 
 **Only tested,** mostly against brute force that has its own arithmetic
@@ -135,8 +139,9 @@ on figures, and that ids differ, are also checked at run time.
 
 - A leg is left open only if it's impossible. That's tried on fresh deals, after reshuffles, and after
   each step of 60 random runs of edits.
-- The reason for an open leg is true, with its kilograms, liters and longest distance, on 3,000 random
-  legs. So are the distances, minutes, fuel, loads and people on a pilot's card, on 12 random tours.
+- The reason for an open leg is true, with its kilograms, liters and longest distance, on 4,500 random
+  legs, a third of them in clubs that may have standard fills. So are the distances, minutes, fuel, loads
+  and people on a pilot's card, on 12 random tours.
 - The sharing is even. On the random tours of up to five pilots and three legs, dealt or edited, it's the
   fairest possible. With eight pilots and three aircraft, a fairer sheet often exists. On the sample and
   24 random weeks, the pilots' typical distance from an even share (the root mean square) is less than
@@ -147,6 +152,8 @@ on figures, and that ids differ, are also checked at run time.
 - The legs to come make up for those that were flown. In 60 more runs of edits, with marking, correcting
   and unmarking among them, each sheet is the fairest possible and each record stays as it was marked.
   As the sample is flown in 8 random ways, each sheet is within those 2 minutes of the fairest.
+- In 30 runs that set, change and clear standard fills, only impossible legs are open, each sheet is the
+  fairest possible and each record stays as it was marked. Older saves open with no fills.
 - A new name reaches the records, and stays there after its owner has gone.
 - The search doesn't bog down on the largest tour when an aircraft or a pilot is hard to fit. By hand,
   in Chromium, a deal takes about 0.4 s on the sample, and under a second on the largest tours tried.
@@ -162,12 +169,14 @@ on figures, and that ids differ, are also checked at run time.
 ## Decisions where the brief is silent
 
 - Every aircraft flies every leg, so one that's short of range opens the leg. The reason then names
-  every aircraft whose tanks are too small, in the fleet's order, with the liters that it needs and holds.
+  every aircraft whose tanks or standard fill are too small, in the fleet's order, with the liters that it
+  needs and holds.
 - An aircraft has one pilot at the controls for the whole leg. Only that pilot earns the minutes, and
   anyone may ride in anything.
 - Still air and fuel at every landing are assumed, and the page says so. Each leg starts with just the
   fuel shown, so a headwind, taxi and climb come out of the reserve. Those and balance are left to the
   pilots. Fuel is avgas at 0.72 kg a liter. Aircraft also have seats and a tank size.
+- The load bar shows what a standard fill has beyond the leg and the reserve as extra fuel.
 - The reserve changes only when she sets it, opens a file, loads the sample, or undoes or redoes one of
   those. So a new tour keeps it, with or without the aircraft and pilots. An entry that's refused gets a
   message with the reserve that's in force. That stays until she dismisses it, a reserve is accepted, or
@@ -207,7 +216,7 @@ on figures, and that ids differ, are also checked at run time.
 ## The code
 
 It's all in site/src, with each file's tests beside it. The random runs of edits are in revising.tests,
-and the owner's cases for flown legs are in touring.tests.
+and the owner's cases are in touring.tests for flown legs, and filling.tests for standard fills.
 
 | Files | What they do |
 |-|-|
