@@ -244,6 +244,8 @@ pub proof fn keeps_every_rule(sheet: Sheet, at: Size, crews: List<Crew>) {
   // Every pinned crew is there, just as it was pinned.
   claim every pin in leg.pins { crews.has(pin) }
 
+  prove is_sound(club, leg, crews)
+  prove every pilot in club.pilots { rules.seats_taken(crews, pilot.id) == 1 }
   counting.head_count_finds_strangers(club, crews)
   prove every i, aircraft in club.aircraft {
     rules.keeps_reserve(club, aircraft, leg.distance, crews[i])
