@@ -82,57 +82,77 @@ And this is how they work:
 
 ## The rules
 
+The proofs take her figures as right, and assume still air, with no fuel for taxi or climb.
+
 **Proved,** of every leg that isn't open (`keeps_every_rule` in [sheet.stet](site/src/sheet.stet)). A leg
 to come goes by today's club and figures, and a flown leg's plan by those that it was marked with:
 
 - Everyone has exactly one seat, and everyone aboard is in the club.
-- Each aircraft has one crew, which names it, and no more people than seats.
+- Each aircraft has one crew, and no more people than seats.
 - Every aircraft is flown by a pilot who is permitted to fly it.
-- Each aircraft's fuel lasts the leg and the whole reserve, fits in its tanks, and together with its
-  crew is within its allowance. If it has a standard fill, that fuel is the whole fill, which is no less
-  than the page would have worked out.
+- Each aircraft's fuel lasts the leg and the whole reserve, and fits in its tanks.
+- Each aircraft's crew and fuel together are within its allowance.
+- A standard fill is weighed in full, and is no less than the fuel that the page would have worked out.
 - Every pinned crew is there, just as it was pinned.
 
 These hold because crews are **checked at run time,** every time that they're written on the sheet or
 read from a file. The proofs show that the check passes just the crews that keep these rules, and that
 no code gets round it. The search that proposes the crews isn't proved, and a bad proposal would leave
-its leg open. Every record is checked in the same way, and a file with a bad one is refused. The limits
+its leg open. Every flown leg is checked in the same way, and a file with a bad one is refused. The limits
 on figures, and that ids differ, are also checked at run time.
 
-**Also proved,** of the functions that the page calls, whenever they return:
+**Also proved,** of each calculation or change that runs to its end:
 
-- A reshuffle changes no pin, no record and no figure, the reserve included, and never opens a filled leg.
-- Pinning adds just that pin, and unpinning removes just that pin. Neither changes a figure or a seat.
-  (If the leg was open, the page then shares the flying out again, as for a changed figure.)
-- Saving a pilot, an aircraft or a leg stores the figures that it's given, and keeps every pin and the
-  reserve. A new one inherits no pin, permission or flown leg, even from a file. Removing one keeps the
-  reserve and every pin that didn't involve it, and a removed passenger just leaves their pinned crews. A
-  fuel stop gives both halves the leg's pins, and changes no other leg and not the reserve. Sharing out
-  again afterward changes no pin, record or figure.
-- Flown legs are the exception: none of those edits removes or splits one, or changes anything on it but
-  its day and its names. No swap changes a record either, and nor does pinning or unpinning.
-- Marking records the crews on the sheet, today's figures and the minutes that it's given, and leaves an
-  open leg alone. A correction changes just the minutes. Unmarking drops the record and the pins whose
-  pilot or aircraft has gone, and takes any passenger who has gone out of the rest. None of the three
-  changes the club, or another leg's figures, pins or record.
-- A new tour has the reserve of the one before, no legs, and either all its aircraft and pilots or none.
+*Fuel and load*
+
+- A leg's time is rounded up to a whole minute. The fuel that's needed, for those minutes and the reserve,
+  is rounded up to a whole liter, and fuel's weight to a whole kilogram.
+- An aircraft takes off with its standard fill, or if it has none, with the fuel that's needed.
+- The load to spare is what all that fuel and the crew leave, rounded down.
+- Any fault that's found with a single crew is real, and its liters or kilograms are right.
 - If a leg's reason is range, it lists just the aircraft whose tanks or standard fills are too small, in
   the fleet's order.
+
+*Minutes*
+
 - Whoever is at the controls earns that aircraft's minutes, which are the real ones on a flown leg and
-  the planned ones on the rest. Passengers and open legs earn none. A pilot's total is the sum over the
-  legs, and their flights in the chart add up to it. Among those who are still on the tour and are
-  permitted to fly something on it, the gap is the most less the least, and the even share is the mean,
-  to the nearest minute.
+  the planned ones on the rest. Passengers and open legs earn none.
+- A pilot's total is the sum over the legs, and their flights in the chart add up to it.
+- The gap is the highest total less the lowest, and the even share is the mean, to the nearest minute.
+  Both count only those who are still on the tour and may fly one of its aircraft.
 - Those who are listed as having left are just those who are on a flown leg and no longer on the tour.
-- Each seat that's listed for a pilot's card has the leg, aircraft and crew that the sheet gives them.
+- Each row of a pilot's card has the leg, aircraft and crew that the sheet gives them. That the card
+  leaves out no leg on which they ride is only tested.
+
+*Reshuffles, pins and swaps*
+
+- A reshuffle changes no pin, flown leg or figure, the reserve included, and never opens a filled leg.
+- Pinning adds just that pin, and unpinning removes just that pin. Neither changes a figure, a seat or a
+  flown leg's record. (After unpinning on an open leg, the page shares the flying out again.)
 - A swap that's allowed exchanges those two people's seats, or moves that one passenger, and moves
-  nobody else on any leg. Each pilot's total changes by the gain that trying it gave. Trying it gives
-  the load to spare, before and after, of every aircraft whose crew changes. A swap that's refused
-  changes nothing.
-- Time, the fuel that's needed and fuel's weight are each rounded up, by less than one minute, liter or
-  kilogram. An aircraft takes off with its standard fill, or if it has none, with what's needed. The
-  load to spare is what all that fuel and the crew leave, rounded down. What's said to be wrong with a
-  single crew is true, with its liters or kilograms.
+  nobody else on any leg. The minutes and the loads to spare then change just as trying it said.
+- A swap that's refused changes nothing, and no swap changes a flown leg.
+
+*Edits*
+
+- Saving a pilot, an aircraft or a leg stores the figures that it's given, and keeps every pin and the
+  reserve. A new one inherits no pin, permission or flown leg, even from a file.
+- Removing one keeps the reserve and every pin that didn't involve it. A passenger who's removed just
+  leaves their pinned crews.
+- A fuel stop gives both halves the leg's pins, and changes no other leg and not the reserve.
+- None of those edits removes or splits a flown leg, or changes anything on it but its day and its names.
+- Sharing the flying out again after an edit changes no pin, flown leg or figure.
+- A new tour has the reserve of the one before, no legs, and either all its aircraft and pilots or none.
+
+*Marking legs as flown*
+
+- Marking records the crews on the sheet, today's figures and the minutes that it's given. It leaves an
+  open leg alone.
+- A correction changes just the minutes.
+- Unmarking drops the record, and any pin whose pilot or aircraft has gone. A passenger who has gone just
+  leaves their pinned crew.
+- None of the three changes the club, or another leg's figures, pins or record. The legs to come are then
+  shared out again, so crews that aren't pinned may change.
 
 **Only tested,** mostly against brute force that has its own arithmetic
 ([model.tests](site/src/model.tests)):
