@@ -1,5 +1,5 @@
 import test_tabs { css, open_tab }
-import ../browsing { open_weekend, open_with, saved_sheet, seated, totals }
+import ../browsing { open_weekend, open_with, perform, saved_sheet, seated, totals }
 import ../fixtures { half_flown_sheet, outward_record }
 
 with test_tabs
@@ -51,6 +51,31 @@ test "a fuel stop mends the sample's open leg" {
   expect tab.texts(css("#leg-7 > header > *")) == ["7", "Northwick to Moor End", "Fri · 134 nm"]
   expect tab.texts(css("#leg-8 > header > *")) == ["8", "Moor End to Abbey Sands", "Fri · 140 nm"]
   expect tab.count(css(".why")) == 0 and seated(tab, 8).size == 8
+}
+
+test "a fuel stop is refused if its distances add up to less than the leg" {
+  set_time_limit(120s)
+  tab = open_tab("/")
+  perform(tab, "Add a fuel stop; Stop at=Moor End")
+  for (to_stop, onward, sum) in [(13, 134, 147), (134, 133, 267)] {
+    perform(tab, "From Northwick (nm)={to_stop}; On to Abbey Sands (nm)={onward}")
+    tab.press("enter")
+    expect tab.texts(css("dialog [role=alert]"))
+      == ["These add up to {sum} nm, but the leg is 268 nm. A stop can't make it shorter."]
+    expect tab.is_disabled("Save") and tab.stored(:local, "crew-sheet") is none
+  }
+
+  perform(tab, "On to Abbey Sands (nm)=134; Save")
+  for leg in [7, 8] {
+    expect tab.texts(css("#leg-{leg} .livery-2 :is(.time, .fuel)"))
+      == ["88 min", "47 L with reserve"]
+  }
+
+  tab.click("Undo")
+  expect tab.is_disabled("Undo")
+  perform(tab, "Add a fuel stop; Stop at=Moor End")
+  perform(tab, "From Northwick (nm)=20; On to Abbey Sands (nm)=260; Save")
+  expect seated(tab, 7).size == 8 and tab.texts(css("#leg-8 .why strong")) == ["Left open"]
 }
 
 test "a leg that doesn't start where the last one ended is pointed out" {
