@@ -292,7 +292,10 @@ pub fn remove_aircraft(edit tour: Tour, id: AircraftId) {
 
 // Splits a leg in two, unless it's been flown. Its pinned crews stay together for both halves.
 pub fn add_fuel_stop(edit tour: Tour, id: LegId, stop: Name, to_stop: Miles, onward: Miles) {
+  // A stop never makes the tour shorter, which would leave some hop with too little fuel.
   spec before = old tour.legs
+  claim tour.legs.sum(leg => Int(leg.distance)) >= before.sum(leg => Int(leg.distance))
+
   claim tour.club == old tour.club
   claim if before.find_where(leg => leg.id == id) is some(split) and not before[split].is_flown() {
     tour.legs.size == before.size + 1
