@@ -139,7 +139,8 @@ on figures, and that ids differ, are also checked at run time.
   reserve. A new one inherits no pin, permission or flown leg, even from a file.
 - Removing one keeps the reserve and every pin that didn't involve it. A passenger who's removed just
   leaves their pinned crews.
-- A fuel stop gives both halves the leg's pins, and changes no other leg and not the reserve.
+- A fuel stop never makes the tour shorter. One that's no shorter than its leg is accepted, gives both
+  halves the leg's pins, and changes no other leg and not the reserve.
 - None of those edits removes or splits a flown leg, or changes anything on it but its day and its names.
 - Sharing the flying out again after an edit changes no pin, flown leg or figure.
 - A new tour has the reserve of the one before, no legs, and either all its aircraft and pilots or none.
@@ -224,7 +225,8 @@ on figures, and that ids differ, are also checked at run time.
   at the controls.
 - Messages go above a swap that's being tried, or beside it in a wide window, and never over it. If the
   window is too low for them all, they scroll.
-- A fuel stop's two distances are hers to enter, and aren't checked against the leg that they replace.
+- A fuel stop's two distances are hers to enter. If they add up to less than the leg, the form stays open
+  and gives both their sum and the leg's distance. Either half can be edited afterward, like any leg.
 - The tour is kept in the browser's storage, and a file is the backup. A browser that crashes can lose
   the last minute's changes. A saved tour that can't be read is set aside in the browser, and the page
   has no way to get it back. A form that's half filled in is dropped if another tab changes the tour.

@@ -290,14 +290,21 @@ pub fn remove_aircraft(edit tour: Tour, id: AircraftId) {
   }
 }
 
-// Splits a leg in two, unless it's been flown. Its pinned crews stay together for both halves.
+pub fn is_shortcut(leg: Leg, to_stop: Miles, onward: Miles) -> Bool {
+  to_stop + onward < leg.distance
+}
+
+// Splits a leg in two, unless it's been flown or the halves would be a shortcut. Its pinned crews
+// stay together for both halves.
 pub fn add_fuel_stop(edit tour: Tour, id: LegId, stop: Name, to_stop: Miles, onward: Miles) {
   // A stop never makes the tour shorter, which would leave some hop with too little fuel.
   spec before = old tour.legs
   claim tour.legs.sum(leg => Int(leg.distance)) >= before.sum(leg => Int(leg.distance))
 
   claim tour.club == old tour.club
-  claim if before.find_where(leg => leg.id == id) is some(split) and not before[split].is_flown() {
+  claim if before.find_where(leg => leg.id == id) is some(split)
+      and not before[split].is_flown()
+      and to_stop + onward >= before[split].distance {
     tour.legs.size == before.size + 1
       and tour.legs[..split] == before[..split]
       and tour.legs[split] == (Leg { ..before[split], to: stop, distance: to_stop })
@@ -309,7 +316,7 @@ pub fn add_fuel_stop(edit tour: Tour, id: LegId, stop: Name, to_stop: Miles, onw
   }
 
   at = tour.legs.find_where(leg => leg.id == id) else return
-  if tour.legs[at].is_flown() { return }
+  if tour.legs[at].is_flown() or is_shortcut(tour.legs[at], to_stop, onward) { return }
 
   second = Leg { ..tour.legs[at], id: new_leg_id(tour), from: stop, distance: onward }
   tour.legs[at].to = stop

@@ -40,6 +40,14 @@ test "a fuel stop makes two legs, which both have the pins" {
   expect tour.legs.all(leg => leg.pins == usual_crews)
 }
 
+test "a fuel stop may keep a leg's distance, but not shorten it" {
+  var tour = all_pinned()
+  add_fuel_stop(edit tour, outward.id, "Halfway", 50, 69)
+  expect tour == all_pinned()
+  add_fuel_stop(edit tour, outward.id, "Halfway", 50, 70)
+  expect tour.legs.map(words.day_and_distance) == ["Sat · 50 nm", "Sat · 70 nm"]
+}
+
 test "a newcomer doesn't inherit a permission or a pin that a file left behind" {
   var tour = weekend
   tour.club.pilots[3].permitted.push(AircraftId(3))

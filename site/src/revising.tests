@@ -51,7 +51,14 @@ fn make(change: Change, edit rng: Rng, edit tour: Tour) {
     }
     :add_fuel_stop => if tour.legs.size < 3 {
       (to_stop, onward) = (rng.between(20, 120), rng.between(20, 120))
-      edits.add_fuel_stop(edit tour, leg else return, "Stop", to_stop, onward)
+      split = copy (tour.legs.first_where(it => it.id == leg) else return)
+      edits.add_fuel_stop(
+        edit tour,
+        split.id,
+        "Stop",
+        to_stop,
+        max(onward, split.distance - to_stop),
+      )
     }
     :remove_pilot => edits.remove_pilot(edit tour, pilot else return)
     :remove_aircraft => edits.remove_aircraft(edit tour, aircraft else return)

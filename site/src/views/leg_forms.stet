@@ -50,6 +50,13 @@ pub view FuelStopForm(leg: Leg, on.close) {
   var stop: Name? = none
   var to_stop: Miles? = none
   var onward: Miles? = none
+  live problem: Text? = if @to_stop is some(first)
+      and @onward is some(second)
+      and edits.is_shortcut(leg, first, second) {
+    "These add up to {first + second} nm, but the leg is {leg.distance} nm. A stop can't make it shorter."
+  } else {
+    none
+  }
 
   fn save() {
     name: Name = (@stop else return).trim()
@@ -61,7 +68,7 @@ pub view FuelStopForm(leg: Leg, on.close) {
     on.close()
   }
 
-  <FormDialog title="New fuel stop" on.save={save()} on.close={on.close()}>
+  <FormDialog title="New fuel stop" problem={@problem} on.save={save()} on.close={on.close()}>
     <p class="full muted">"{words.route(leg)} is {leg.distance} nm without a stop."</p>
     <label class="full">"Stop at" <input required autofocus value={edit @stop}/></label>
     <label>
