@@ -138,7 +138,7 @@ test "an aircraft that goes home keeps its flown leg until that's unmarked" {
 }
 
 // Its legs take 60, 40, 30 and 20 minutes. Ann is pinned at the controls of the first.
-fn two_seater_tour() -> BrowserTab {
+fn two_seater_tour(days: List<Text> = ["", "", "", ""]) -> BrowserTab {
   club = Club {
     aircraft: [Aircraft { ..tourer, seats: 2, tank: 100 }],
     pilots: [
@@ -149,7 +149,14 @@ fn two_seater_tour() -> BrowserTab {
   }
 
   distances = [120, 80, 60, 40]
-  legs = List.filled_by(4, at => Leg { id: LegId(at), from: "A", to: "B", distance: distances[at] })
+  legs = List.filled_by(4, at => Leg {
+    id: LegId(at),
+    day: days[at],
+    from: "A",
+    to: "B",
+    distance: distances[at],
+  })
+
   tab = open_with(planner.deal(Tour { title: "Two", club, legs }, 0))
   if seated(tab, 1)[0] == "Bo" {
     perform(tab, "Bo, flying Tourer on leg 1; Ann, riding in Tourer on leg 1; Make the swap")
@@ -188,4 +195,49 @@ test "a tour that's all flown has nothing to reshuffle, and a new one starts fro
 
   perform(tab, "Tour; Start a new tour…; Title=Next; Save; Pilots")
   expect cells(tab, 4) == "0, 0"
+}
+
+// Each aircraft's crew, with its pilot first.
+fn crews(tab: BrowserTab, leg: Int) -> Text {
+  List.filled_by(3, at => tab.texts(css("#leg-{leg} .livery-{at} .name")).join(" ")).join(", ")
+}
+
+const second_leg = "Fergus Bernard Dev, Elspeth Greta Hiro, Amara Carys"
+
+test "both of Monday's legs can be entered in the evening, with the crews that flew them" {
+  set_time_limit(120s)
+  tab = open_tab("/")
+  for (button, minutes) in [("Mark as flown, leg 1", 55), ("Correct the minutes, leg 1", 60)] {
+    enter_minutes(tab, button, [("Heron", minutes)])
+    expect crews(tab, 2) == second_leg
+    expect saved_sheet(tab).tour.legs.all(leg => leg.pins.is_empty())
+  }
+
+  enter_minutes(tab, "Mark as flown, leg 2", [])
+  expect flown(tab) == "93 0 0 63 79 127 0 54"
+}
+
+test "marking a leg moves nobody on an earlier leg of that day" {
+  set_time_limit(120s)
+  tab = open_tab("/")
+  enter_minutes(tab, "Mark as flown, leg 5", [("Heron", 200)])
+  expect crews(tab, 4) == "Bernard Elspeth Fergus, Dev Greta Hiro, Amara Carys"
+}
+
+test "a day is an unbroken run of legs, whatever its capitals, and a reshuffle still deals it" {
+  tab = two_seater_tour(days: ["Mon", "mon", "Tue", "Mon"])
+  expect flyers(tab) == "Ann Bo Bo Ann"
+  enter_minutes(tab, "Mark as flown, leg 1", [("Tourer", 5)])
+  expect flyers(tab) == "Ann Bo Ann Ann" and totals(tab) == "55 40"
+  tab.click("Reshuffle")
+  expect flyers(tab) == "Ann Ann Bo Bo" and totals(tab) == "45 50"
+  tab.click("Undo")
+  enter_minutes(tab, "Correct the minutes, leg 1", [("Tourer", 90)])
+  expect flyers(tab) == "Ann Bo Bo Bo" and totals(tab) == "90 90"
+}
+
+test "a leg with no day stands alone" {
+  tab = two_seater_tour()
+  enter_minutes(tab, "Mark as flown, leg 1", [("Tourer", 5)])
+  expect flyers(tab) == "Ann Ann Bo Bo" and totals(tab) == "45 50"
 }
