@@ -185,6 +185,31 @@ pub fn totals(sheet: Sheet) -> List<Int> {
 // The less this is, the more even the sheet.
 pub fn squares(sheet: Sheet) -> Int { totals(sheet).sum(total => total * total) }
 
+// The tour with the crews of these legs pinned, so that a search has to work around them.
+pub fn holding(sheet: Sheet, positions: [Int]) -> Tour {
+  var tour = copy sheet.tour
+  for at in positions {
+    if sheet.seatings[at] is some(crews) { tour.legs[at].pins = crews }
+  }
+
+  tour
+}
+
+// The other legs in the unbroken run around this one that have its day, ignoring capitals.
+pub fn rest_of_day(legs: [Leg], at: Int) -> List<Int> {
+  days = legs.map(leg => leg.day.trim().lower_ascii())
+  var found = List<Int>()
+  for step in [-1, 1] {
+    var other = at + step
+    while days[at] != "" and 0 <= other < days.size and days[other] == days[at] {
+      found.push(other)
+      other += step
+    }
+  }
+
+  found
+}
+
 // Tries every combination of lineups for the legs to come.
 pub fn least_squares(tour: Tour) -> Int? {
   Tour { club, legs, .. } = tour

@@ -1,6 +1,7 @@
 // Fills in the whole sheet.
 import ./fuel
 import ./packing { Scales }
+import ./records
 import ./rules
 import ./seating { Lineup, cabins_for, crews_for, flown_by, lineup_of }
 import ./sharing { Stage }
@@ -37,6 +38,23 @@ pub fn revise(earlier: Sheet, tour: Tour) -> Sheet {
   seatings = tour.legs.map(leg => earlier.seating_of(leg.id))
   if figures_of(tour) == figures_of(earlier.tour) { return Sheet(copy tour, seatings) }
   Sheet(copy tour, propose(tour, seatings, 0))
+}
+
+// Shares out the flying again after the leg at this position was marked, corrected or unmarked.
+pub fn revise_around(earlier: Sheet, tour: Tour, landed: Size) -> Sheet {
+  require landed < tour.legs.size == earlier.seatings.size
+  claim result.tour == tour
+
+  // The day's other legs may have been flown too, so nobody on them is moved.
+  claim if records.differs_only_at(tour, earlier.tour, landed) {
+    every at in 0..tour.legs.size {
+      if at != landed and tour.are_on_one_day(landed, at) and earlier.crews_at(at) is some(crews) {
+        result.crews_at(at) == crews
+      }
+    }
+  }
+
+  revise(earlier, tour)
 }
 
 // Leaves out names, and the order of legs and of permissions, so that mending a typo doesn't undo a

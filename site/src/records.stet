@@ -89,7 +89,7 @@ spec fn are_what_remains(pins: [Crew], before: [Crew], club: Club) -> Bool {
   }
 }
 
-spec fn differs_only_at(tour: Tour, before: Tour, at: Size) -> Bool {
+pub spec fn differs_only_at(tour: Tour, before: Tour, at: Size) -> Bool {
   tour.title == before.title
     and tour.club == before.club
     and tour.legs.size == before.legs.size

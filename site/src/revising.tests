@@ -4,7 +4,7 @@ import random { Rng }
 import ./edits
 import ./fixtures { weekend }
 import ./model
-import ./planner { deal, reshuffle, revise }
+import ./planner { deal, reshuffle, revise, revise_around }
 import ./records
 import ./sheet { Sheet }
 import ./swaps { Swap }
@@ -153,6 +153,10 @@ type Logbook = Map<LegId, (Int, Record)>
 fn land(edit rng: Rng, sheet: Sheet, edit logbook: Logbook) -> Tour {
   if sheet.seatings.is_empty() { return sheet.tour }
   at = rng.below(sheet.seatings.size)
+  land_on(at, edit rng, sheet, edit logbook)
+}
+
+fn land_on(at: Size, edit rng: Rng, sheet: Sheet, edit logbook: Logbook) -> Tour {
   leg = sheet.tour.legs[at]
   crews = sheet.crews_at(at) else return sheet.tour
   minutes: List<Minutes> = crews.map(_ => rng.between(1, if rng.chance(0.1) { 4000 } else { 200 }))
@@ -193,6 +197,39 @@ test "through any run of changes, flown legs stay as marked and the rest are the
         leg => leg.id == id and leg.distance == distance and leg.record == record
       )
     }
+  }
+}
+
+const days: List<Text> = ["Mon", "Mon", "mon", "MON ", "Tue", "", " "]
+
+test "marking, correcting and unmarking move nobody that day, and even out the other legs" {
+  set_time_limit(240s)
+  var rng = random.new(each(0..60))
+  var sheet = random_sheet(edit rng)
+  var logbook: Logbook = Map()
+
+  for _ in 0..12 {
+    var tour = copy sheet.tour
+    if rng.chance(0.3) {
+      make(Change.all[rng.below(Change.all.size)], edit rng, edit tour)
+    }
+
+    if tour.legs.is_empty() { continue }
+    for edit leg in tour.legs { leg.day = days[rng.below(days.size)] }
+
+    var before = revise(sheet, tour)
+    tinker(edit rng, edit before)
+    at = rng.below(tour.legs.size)
+    landed = land_on(at, edit rng, before, edit logbook)
+    sheet = revise_around(before, landed, at)
+    if landed == before.tour {
+      expect sheet == before
+      continue
+    }
+
+    held = model.rest_of_day(tour.legs, at)
+    for other in held { expect sheet.crews_at(other) == before.crews_at(other) }
+    expect_best(Sheet(model.holding(sheet, held), sheet.seatings))
   }
 }
 

@@ -1,7 +1,7 @@
 // Evenness at the brief's own size: eight pilots, three aircraft and a week of legs.
 import ./model
 import ./obstacles
-import ./planner { deal, revise }
+import ./planner { deal, revise, revise_around }
 import ./records
 import ./sample { island_week }
 import ./shares
@@ -209,9 +209,10 @@ test "as the sample is flown, running long and short, the rest stays near the fa
   var sheet = deal(island_week, 3)
   for at in rng.sample([0, 1, 2, 3, 4, 5, 7, 8], 8) {
     planned = island_week.club.aircraft.map(it => model.minutes(it, island_week.legs[at]))
-    sheet =
-      revise(sheet, records.marked(sheet, at, planned.map(it => it * rng.between(60, 160) / 100)))
-    expect_nearly_fairest(sheet, least_squares(sheet))
+    real = records.marked(sheet, at, planned.map(it => it * rng.between(60, 160) / 100))
+    sheet = revise_around(sheet, real, at)
+    held = model.holding(sheet, model.rest_of_day(real.legs, at))
+    expect_nearly_fairest(sheet, least_squares(Sheet(held, sheet.seatings)))
   }
 
   expect sheet.tour.legs.count(leg => leg.is_flown()) == 8

@@ -1,6 +1,7 @@
 // What the organizer enters: the club's aircraft and pilots, the legs, the crews she has pinned,
 // and the records of the legs that have been flown.
 import json { Json }
+import unicode
 
 // The search for a seating is exhaustive, and these limits keep it quick.
 pub const max_pilots = 12
@@ -82,6 +83,15 @@ pub fn Leg.pin_for(self, aircraft: AircraftId) -> Crew? {
 pub fn Leg.is_flown(self) -> Bool { @record is not none }
 
 pub fn Tour.has_begun(self) -> Bool { @legs.any(leg => leg.is_flown()) }
+
+// A day is an unbroken run of legs that name it, in any capitals. A leg with no day stands alone.
+pub fn Tour.are_on_one_day(self, one: Size, other: Size) -> Bool {
+  require one < @legs.size and other < @legs.size
+
+  day = unicode.name_key(@legs[one].day)
+  run = @legs[min(one, other)..max(one, other) + 1]
+  one == other or (not day.is_empty() and run.all(leg => unicode.name_key(leg.day) == day))
+}
 
 // The figures that a leg goes by, which are today's unless it's been flown.
 pub fn Tour.club_for(self, leg: Leg) -> Club {

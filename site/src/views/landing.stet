@@ -1,6 +1,7 @@
 // The controls that mark a leg as flown, correct its minutes and unmark it.
 import icons { Icon }
 import ../fuel
+import ../planner
 import ../records
 import ../state
 import ../tour { Crew, Leg, Minutes, Tour }
@@ -39,9 +40,9 @@ view MinutesForm(at: Size, leg: Leg, crews: List<Crew>, on.close) {
   fn save() {
     minutes = @entries.filter_map(entry => entry)
     if leg.is_flown() {
-      share_out("Corrected leg {at + 1}.", records.corrected(state.tour, at, minutes))
+      share_out(at, "Corrected leg {at + 1}.", records.corrected(state.tour, at, minutes))
     } else {
-      share_out("Marked leg {at + 1} as flown.", records.marked(state.sheet, at, minutes))
+      share_out(at, "Marked leg {at + 1} as flown.", records.marked(state.sheet, at, minutes))
     }
 
     on.close()
@@ -85,13 +86,13 @@ fn first_entries(leg: Leg) -> List<Minutes?> {
 }
 
 fn unmark(at: Size) {
-  share_out("Unmarked leg {at + 1}.", records.unmarked(state.tour, at))
+  share_out(at, "Unmarked leg {at + 1}.", records.unmarked(state.tour, at))
 }
 
 // She's waiting to hear whether the legs to come have changed, so this says so even if none has.
-fn share_out(news: Str, next: Tour) {
+fn share_out(at: Size, news: Str, next: Tour) {
   before = copy state.sheet
-  if not state.revise(tour => tour = next) { return }
+  if not state.change(sheet => sheet = planner.revise_around(sheet, next, at)) { return }
   announce(
     if words.recrewed(before, state.sheet) == 0 { "{news} No legs have new crews." } else { news },
     before,
