@@ -35,6 +35,7 @@ These must always hold:
 - A pilot's total is their real minutes on flown legs plus their planned minutes on the rest.
 - Legs to come keep every rule under today's figures, and each flown leg's plan keeps them under its
   own, even from a file.
+- Marking, correcting or unmarking a leg moves nobody on that day's other legs.
 
 And this is how they work:
 
@@ -43,9 +44,14 @@ And this is how they work:
 - A flown leg keeps the weights, planned minutes, fuel, reserve and load to spare that it had when it was
   marked. It has no swap, pinning or fuel stop, its distance can't be changed, and it can't be removed.
   It can be moved, its day and airfields can be mended, and it shows a pilot's or an aircraft's new name.
-- Marking, correcting and unmarking each share out the legs to come as a changed figure does, say how
-  many have new crews, and are one step to undo. An unmarked leg is an ordinary one under today's
-  figures, with whichever of its pins today's rules would have kept.
+- Marking, correcting and unmarking each even out the other legs to come around that day's, say how
+  many have new crews, and are one step to undo. They pin nothing, so a reshuffle or a changed figure
+  still deals that day's legs.
+- A leg's day is the unbroken run of legs around it that have the same day, ignoring capitals. A leg with
+  no day stands alone. The page can't know what's been flown, so **to enter several days at once, pin the
+  other days' crews first.**
+- An unmarked leg is an ordinary one under today's figures, with whichever of its pins today's rules
+  would have kept.
 - A pilot or an aircraft that's removed stays on its flown legs, and doesn't count toward the limits.
   Such a pilot stays in the chart, with their card, for as long as a flown leg seats them, and doesn't
   count toward the even share or the gap.
@@ -152,8 +158,9 @@ on figures, and that ids differ, are also checked at run time.
 - A correction changes just the minutes.
 - Unmarking drops the record, and any pin whose pilot or aircraft has gone. A passenger who has gone just
   leaves their pinned crew.
-- None of the three changes the club, or another leg's figures, pins or record. The legs to come are then
-  shared out again, so crews that aren't pinned may change.
+- None of the three changes the club, or another leg's figures, pins or record.
+- Sharing out the legs to come afterward moves nobody on that day's other legs. Finding which legs those
+  are is only tested.
 
 **Only tested,** mostly against brute force that has its own arithmetic
 ([model.tests](site/src/model.tests)):
@@ -170,9 +177,10 @@ on figures, and that ids differ, are also checked at run time.
   On 100 heavily loaded weeks, deals come within 2 minutes of each other by the same measure, though a
   rare one outside those is several minutes worse. On 8 tours of the largest size, the gap is at most
   10 minutes.
-- The legs to come make up for those that were flown. In 60 more runs of edits, with marking, correcting
-  and unmarking among them, each sheet is the fairest possible and each record stays as it was marked.
-  As the sample is flown in 8 random ways, each sheet is within those 2 minutes of the fairest.
+- The legs to come make up for those that were flown. In 60 more runs of edits on tours with flown legs,
+  each sheet is the fairest possible and each record stays as it was marked. In 60 runs of marking,
+  correcting and unmarking, each is the fairest that leaves that day's crews alone. As the sample is
+  flown in 8 random ways, each is within those 2 minutes of that.
 - In 30 runs that set, change and clear standard fills, only impossible legs are open, each sheet is the
   fairest possible and each record stays as it was marked. Older saves open with no fills.
 - A new name reaches the records, and stays there after its owner has gone.

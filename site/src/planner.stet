@@ -5,14 +5,14 @@ import ./records
 import ./rules
 import ./seating { Lineup, cabins_for, crews_for, flown_by, lineup_of }
 import ./sharing { Stage }
-import ./sheet { Seating, Sheet }
+import ./sheet { Seating, Sheet, minutes_on_leg }
 import ./tour { Aircraft, Club, Leg, Pilot, Record, Tour }
 
 // Fills in a sheet from nothing. Each seed gives its own.
 pub fn deal(tour: Tour, seed: Int) -> Sheet {
   claim result.tour == tour
 
-  Sheet(copy tour, propose(tour, List.filled(tour.legs.size, none), seed))
+  Sheet(copy tour, propose(tour, List.filled(tour.legs.size, none), [], seed))
 }
 
 // Deals every crew that isn't pinned afresh.
@@ -37,10 +37,11 @@ pub fn revise(earlier: Sheet, tour: Tour) -> Sheet {
 
   seatings = tour.legs.map(leg => earlier.seating_of(leg.id))
   if figures_of(tour) == figures_of(earlier.tour) { return Sheet(copy tour, seatings) }
-  Sheet(copy tour, propose(tour, seatings, 0))
+  Sheet(copy tour, propose(tour, seatings, [], 0))
 }
 
 // Shares out the flying again after the leg at this position was marked, corrected or unmarked.
+// The other days' legs are evened out around that day's.
 pub fn revise_around(earlier: Sheet, tour: Tour, landed: Size) -> Sheet {
   require landed < tour.legs.size == earlier.seatings.size
   claim result.tour == tour
@@ -54,7 +55,13 @@ pub fn revise_around(earlier: Sheet, tour: Tour, landed: Size) -> Sheet {
     }
   }
 
-  revise(earlier, tour)
+  if tour == earlier.tour { return earlier }
+
+  seatings = List.filled_by(tour.legs.size, at => earlier.crews_at(at))
+  held = positions(tour).filter(
+    at => at != landed and tour.are_on_one_day(landed, at) and earlier.seatings[at] is not none
+  )
+  Sheet(copy tour, propose(tour, seatings, held, 0))
 }
 
 // Leaves out names, and the order of legs and of permissions, so that mending a typo doesn't undo a
@@ -83,34 +90,56 @@ fn nameless(club: Club) -> Club {
   }
 }
 
-fn propose(tour: Tour, earlier: [Seating], seed: Int) -> List<Seating> {
+fn positions(tour: Tour) -> List<Size> { List.filled_by(tour.legs.size, at => at) }
+
+// The legs at the positions in `held` aren't evened out, but their minutes count for the others.
+fn propose(tour: Tour, earlier: [Seating], held: [Size], seed: Int) -> List<Seating> {
+  claim every at, leg in tour.legs {
+    if held.has(at) and not leg.is_flown() and still_fits(tour.club, leg, earlier[at]) {
+      result[at] == earlier[at]
+    }
+  }
+
   Tour { club, legs, .. } = tour
   scales = seating.scales_for(club)
   var seatings = List.filled_by(legs.size, at => any_seating(club, legs[at], earlier[at], scales))
 
-  filled = List.filled_by(legs.size, at => at).filter(at => seatings[at] is not none)
-  stages = filled.map(at => stage_for(club, legs[at]))
-  start = seatings.filter_map(found => found.map(crews => lineup_of(club, crews)))
-  flown = club.pilots.map(pilot => tour.minutes_flown(pilot.id))
-  lineups = sharing.even_out(stages, scales, flown, start, seed)
+  movable = positions(tour).filter(at => seatings[at] is not none and not held.has(at))
+  stages = movable.map(at => stage_for(club, legs[at]))
+  start = movable.filter_map(at => seatings[at].map(crews => lineup_of(club, crews)))
+  settled = club.pilots.map(pilot => {
+    tour.minutes_flown(pilot.id)
+      + held.sum(at => minutes_on_leg(club, legs[at], seatings[at], pilot.id))
+  })
 
+  lineups = sharing.even_out(stages, scales, settled, start, seed)
+
+  spec first = seatings
   for stage, lineup in lineups {
+    invariant seatings.size == first.size and every at in 0..first.size {
+      if held.has(at) { seatings[at] == first[at] }
+    }
+
     if lineup == start[stage] { continue }
-    seatings[filled[stage]] =
-      crews_for(club, legs[filled[stage]], flown_by(stages[stage].cabins, lineup), scales)
+    seatings[movable[stage]] =
+      crews_for(club, legs[movable[stage]], flown_by(stages[stage].cabins, lineup), scales)
   }
 
   seatings
 }
 
+fn still_fits(club: Club, leg: Leg, earlier: Seating) -> Bool {
+  earlier is some(crews) and rules.is_sound(club, leg, crews)
+}
+
 // Prefers the earlier crews, then their pilots with other passengers, and then anything that works.
 fn any_seating(club: Club, leg: Leg, earlier: Seating, scales: Scales) -> Seating {
-  if leg.is_flown() or not seating.has_coherent_pins(club, leg) { return none }
+  if leg.is_flown() { return none }
+  if still_fits(club, leg, earlier) { return earlier }
+  if not seating.has_coherent_pins(club, leg) { return none }
 
   cabins = cabins_for(club, leg)
   if earlier is some(crews) {
-    if rules.is_sound(club, leg, crews) { return crews }
-
     lineup = lineup_of(club, crews)
     if lineup.size == cabins.size
         and crews_for(club, leg, flown_by(cabins, lineup), scales) is some(reseated) {

@@ -31,12 +31,12 @@ type Search {
   verdicts: Map<Int, Bool> = Map(),  // Whether the passengers fit, for each lineup that was tried.
 }
 
-// `flown` has the minutes that each pilot has already. `start` has a workable lineup for each
+// `settled` has the minutes that each pilot has already. `start` has a workable lineup for each
 // stage. So does the result, which is the same as `start` unless something fairer was found.
 pub fn even_out(
   stages: [Stage],
   scales: Scales,
-  flown: [Int],
+  settled: [Int],
   start: [Lineup],
   seed: Int,
 ) -> List<Lineup> {
@@ -48,7 +48,7 @@ pub fn even_out(
     scales,
     rng: random.new(seed),
     lineups: copy start,
-    totals: copy flown,
+    totals: copy settled,
     workable: start.map(lineup => List.filled(1, lineup)),
   }
 
