@@ -241,3 +241,29 @@ test "a leg with no day stands alone" {
   enter_minutes(tab, "Mark as flown, leg 1", [("Tourer", 5)])
   expect flyers(tab) == "Ann Ann Bo Bo" and totals(tab) == "45 50"
 }
+
+test "a leg can be unmarked to mend one seat, and marked again with the crews that flew it" {
+  set_time_limit(120s)
+  tab = open_tab("/")
+  enter_minutes(tab, "Mark as flown, leg 1", [("Heron", 55)])
+  tab.click("Unmark, leg 1")
+  expect crews(tab, 1) == "Fergus Amara Elspeth Greta, Hiro Bernard Carys, Dev"
+  expect crews(tab, 2) == second_leg and saved_sheet(tab).tour.legs.all(leg => leg.pins.is_empty())
+
+  perform(tab, "Amara, riding in Heron on leg 1; Carys, riding in Kestrel on leg 1; Make the swap")
+  enter_minutes(tab, "Mark as flown, leg 1", [("Heron", 55)])
+  expect tab.texts(css("#leg-1 .flown .flying .name")) == ["Fergus", "Hiro", "Dev"]
+  expect tab.texts(css("#leg-1 .spare"))[..2] == ["38 kg to spare", "23 kg to spare"]
+  expect crews(tab, 2) == second_leg
+}
+
+test "an unmarked leg whose crews break today's rules is dealt again, but not the rest of its day" {
+  set_time_limit(120s)
+  tab = open_tab("/")
+  enter_minutes(tab, "Mark as flown, leg 1", [])
+  perform(tab, "Pilots; Fergus may fly Heron; Crew sheet")
+  before = crews(tab, 2)
+  tab.click("Unmark, leg 1")
+  expect seated(tab, 1).size == 8 and crews(tab, 2) == before
+  expect tab.count(css("#leg-1 [aria-label^='Fergus, riding in']")) == 1
+}
