@@ -55,6 +55,12 @@ pub fn revise_around(earlier: Sheet, tour: Tour, landed: Size) -> Sheet {
     }
   }
 
+  // An unmarked leg keeps the crews that flew it, if they keep today's rules.
+  spec leg = tour.legs[landed]
+  claim if not leg.is_flown() and earlier.tour.legs[landed].record is some(record) {
+    if rules.is_sound(tour.club, leg, record.crews) { result.crews_at(landed) == record.crews }
+  }
+
   if tour == earlier.tour { return earlier }
 
   seatings = List.filled_by(tour.legs.size, at => earlier.crews_at(at))

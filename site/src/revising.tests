@@ -8,7 +8,7 @@ import ./planner { deal, reshuffle, revise, revise_around }
 import ./records
 import ./sheet { Sheet }
 import ./swaps { Swap }
-import ./tour { Club, Leg, LegId, Minutes, Record, Tour }
+import ./tour { Club, Crew, Leg, LegId, Minutes, Record, Tour }
 
 type Change =
   | add_pilot
@@ -200,6 +200,12 @@ test "through any run of changes, flown legs stay as marked and the rest are the
   }
 }
 
+fn could_fly_again(tour: Tour, at: Size, flew: List<Crew>?) -> Bool {
+  crews = flew else return false
+  leg = Leg { ..tour.legs[at], pins: tour.legs[at].pins + crews }
+  model.every_seating(tour.club, leg).has(crews)
+}
+
 const days: List<Text> = ["Mon", "Mon", "mon", "MON ", "Tue", "", " "]
 
 test "marking, correcting and unmarking move nobody that day, and even out the other legs" {
@@ -227,7 +233,11 @@ test "marking, correcting and unmarking move nobody that day, and even out the o
       continue
     }
 
-    held = model.rest_of_day(tour.legs, at)
+    var held = model.rest_of_day(tour.legs, at)
+    if landed.legs[at].is_flown() or could_fly_again(landed, at, before.crews_at(at)) {
+      held.push(at)
+    }
+
     for other in held { expect sheet.crews_at(other) == before.crews_at(other) }
     expect_best(Sheet(model.holding(sheet, held), sheet.seatings))
   }
