@@ -35,7 +35,8 @@ These must always hold:
 - A pilot's total is their real minutes on flown legs plus their planned minutes on the rest.
 - Legs to come keep every rule under today's figures, and each flown leg's plan keeps them under its
   own, even from a file.
-- Marking, correcting or unmarking a leg moves nobody on that day's other legs.
+- Marking, correcting or unmarking a leg moves nobody on that day's legs, itself included, unless its
+  recorded crews no longer keep the rules, and then only those change.
 
 And this is how they work:
 
@@ -51,7 +52,8 @@ And this is how they work:
   no day stands alone. The page can't know what's been flown, so **to enter several days at once, pin the
   other days' crews first.**
 - An unmarked leg is an ordinary one under today's figures, with whichever of its pins today's rules
-  would have kept.
+  would have kept. Everyone stays in their seat, even if there's a fairer way, as long as those crews keep
+  every rule under today's club and figures. Otherwise it's dealt as after a changed figure.
 - A pilot or an aircraft that's removed stays on its flown legs, and doesn't count toward the limits.
   Such a pilot stays in the chart, with their card, for as long as a flown leg seats them, and doesn't
   count toward the even share or the gap.
@@ -161,6 +163,8 @@ on figures, and that ids differ, are also checked at run time.
 - None of the three changes the club, or another leg's figures, pins or record.
 - Sharing out the legs to come afterward moves nobody on that day's other legs. Finding which legs those
   are is only tested.
+- An unmarked leg keeps its recorded crews if they keep every rule today. (If a file's record has the
+  aircraft in another order, that's only tested.)
 
 **Only tested,** mostly against brute force that has its own arithmetic
 ([model.tests](site/src/model.tests)):
@@ -222,8 +226,9 @@ on figures, and that ids differ, are also checked at run time.
   the page says so. A passenger who's removed just leaves it. If a file's pins clash, or name a pilot
   or aircraft that isn't on the tour, their leg stays open until they're taken off.
 - A flown leg's pins are out of sight, and stay as they were until it's unmarked. That's when any that
-  have lost their pilot or aircraft go, and the page says so. Its crews stay if they still fit and there's
-  no fairer way.
+  have lost their pilot or aircraft go, and the page says so.
+- If a file leaves a leg open that could be flown, marking another leg of that day fills it, since that
+  moves nobody.
 - Someone who loses every permission keeps the minutes that they've flown, but like anyone who may fly
   nothing, doesn't count toward the even share or the gap. Someone who has left stays in the chart even if
   they only rode, and their card has just their flown legs.

@@ -63,11 +63,19 @@ pub fn revise_around(earlier: Sheet, tour: Tour, landed: Size) -> Sheet {
 
   if tour == earlier.tour { return earlier }
 
-  seatings = List.filled_by(tour.legs.size, at => earlier.crews_at(at))
+  seatings = positions(tour).map(at => in_fleet_order(tour.club, earlier.crews_at(at)))
   held = positions(tour).filter(
-    at => at != landed and tour.are_on_one_day(landed, at) and earlier.seatings[at] is not none
+    at => tour.are_on_one_day(landed, at) and still_fits(tour.club, tour.legs[at], seatings[at])
   )
   Sheet(copy tour, propose(tour, seatings, held, 0))
+}
+
+// A record in a file may have the aircraft in another order than today's.
+fn in_fleet_order(club: Club, earlier: Seating) -> Seating {
+  fleet = club.aircraft.map(aircraft => aircraft.id)
+  crews = try earlier
+  if crews.map(crew => crew.aircraft) == fleet { return crews }
+  crews.sorted_by(crew => fleet.find(crew.aircraft) else fleet.size)
 }
 
 // Leaves out names, and the order of legs and of permissions, so that mending a typo doesn't undo a

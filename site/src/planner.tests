@@ -118,3 +118,24 @@ test "a new name that reaches a record moves nobody either" {
   edits.put_aircraft(edit tour, Aircraft { ..tour.club.aircraft[0], name: "Big" }, [ann, bob, cy])
   expect tour.legs != unfair.tour.legs and revise(unfair, tour).seatings == unfair.seatings
 }
+
+test "an unmarked leg keeps unfair crews, even if a file has the fleet in another order" {
+  var tour = copy half_flown_sheet().tour
+  tour.legs[1].pins = usual_crews
+  var crews = usual_crews
+  if each(false, true) {
+    tour.club.aircraft.reverse()
+    crews.reverse()
+  }
+
+  unmarked = revise_around(Sheet(copy tour, [none, crews]), records.unmarked(tour, 0), 0)
+  expect unmarked.seatings[0] == crews and totals(unmarked) == [0, 90, 0, 120]
+}
+
+test "a leg that a file leaves open for no reason is filled when another that day is marked" {
+  var tour = weekend
+  tour.legs[1].day = "Sat"
+  sheet = Sheet(tour, [usual_crews, none])
+  marked = revise_around(sheet, records.marked(sheet, 0, [65, 95]), 0)
+  expect totals(marked).sorted() == [30, 40, 65, 95]
+}
