@@ -34,6 +34,28 @@ test "a card says which fuel is a standard fill, on a phone, a tablet and paper"
   expect tab.bounding_boxes(css("tbody td")).all(box => box.x + box.width <= F64(width))
 }
 
+test "a card has all its warnings, on a phone and when it's printed alone" {
+  set_time_limit(120s)
+  tab = open_tab("/")
+  (width, is_printing) = each((320, false), (690, true))
+  tab.resize(width, 800)
+  tab.click("Fergus's tour")
+  tab.set_printing(is_printing)
+
+  for warning in [
+    "This is a draft for your own checks.",
+    "still air, with a reserve of 45 min",
+    "nothing added for taxi or climb",
+    "weighed as avgas, at 0.72 kg a liter",
+    "each leg starts with just the fuel that's shown",
+    "Wind, balance and runways aren't checked.",
+  ] {
+    expect tab.has_text(css("dialog"), warning)
+  }
+
+  expect not tab.overflows_horizontally(css("dialog, dialog p"))
+}
+
 test "a card names the legs that are open" {
   tab = open_tab("/")
   tab.click("Hiro's tour")
