@@ -1,7 +1,9 @@
 import random
 import test_tabs { css, open_tab }
-import ./browsing { enter_minutes, open_weekend, open_with, seated, totals }
-import ./fixtures { bob, di, half_flown_sheet, in_trainer, outward, usual_crews, weekend }
+import ./browsing { enter_minutes, open_weekend, open_with, perform, seated, totals }
+import ./fixtures {
+  bob, di, filled_sheet, half_flown_sheet, in_trainer, outward, usual_crews, weekend, weekend_sheet,
+}
 import ./edits
 import ./model
 import ./planner
@@ -160,6 +162,26 @@ test "a printout has just the sheet or the card, whatever she was in the middle 
   expect tab.texts(css("button:not(.seat, .who), .dock, .change")).is_empty()
   expect tab.texts(css(".seat .name, .why strong")).size == if is_card { 0 } else { 5 }
   if is_card { expect tab.texts(css("body")) == tab.texts(css("dialog")) }
+}
+
+test "whatever is printed has every warning that's at the foot of the page" {
+  set_time_limit(120s)
+  tab = open_with(each(weekend_sheet(), filled_sheet(), half_flown_sheet()))
+  if each(false, true) { perform(tab, "Pilots; Remove Ann; Crew sheet") }
+
+  // Its last sentence is about the sample, and not about flying.
+  foot = tab.texts(css("main ~ footer")).join(" ")
+  warnings = foot.cut_text(" The sample's").0.split_text(". ").list()
+  expect warnings.size >= 3
+
+  cards = tab.count(css(".who"))
+  for card in 0..=cards {
+    if card > 0 { tab.click(css(".share:nth-child({card}) .who")) }
+    tab.set_printing(true)
+    for warning in warnings { expect tab.has_text(css("body"), warning) }
+    tab.set_printing(false)
+    if card > 0 { tab.click("Close") }
+  }
 }
 
 // A flight in the chart is let off, since its pilot's card has the same figures.
