@@ -235,7 +235,7 @@ on figures, and that ids differ, are also checked at run time.
 - An aircraft has one color on every leg, and one that's been removed is gray. Flown legs still show if
   every pilot or aircraft has been removed.
 - A pilot's card gives each leg's day, if it has one, and its distance. Where they ride, it says who is
-  at the controls.
+  at the controls. On screen and on paper, it has the same warnings as the foot of the page.
 - Messages go above a swap that's being tried, or beside it in a wide window, and never over it. If the
   window is too low for them all, they scroll.
 - A fuel stop's two distances are hers to enter. If they add up to less than the leg, the form stays open

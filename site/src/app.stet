@@ -4,6 +4,7 @@ import widgets/tooltips
 import ./screens { Screen }
 import ./state
 import ./trying
+import ./words
 import ./views/crew_sheet { CrewSheet }
 import ./views/fleet { Fleet }
 import ./views/legs { Legs }
@@ -52,11 +53,7 @@ view Page() {
         }
       </tabs.Panel>
     </main>
-    <footer>
-      "Times are for still air, with nothing added for taxi or climb. Fuel is weighed as avgas, at "
-      "0.72 kg a liter, and each leg starts with just the fuel that's shown. Wind, balance and "
-      "runways aren't checked. The sample's aircraft and their figures are invented."
-    </footer>
+    <footer>"{words.warnings} The sample's aircraft and their figures are invented."</footer>
     <Messages/>
     <tooltips.Tooltips/>
   </div>

@@ -7,6 +7,11 @@ import ./sheet { Sheet }
 import ./swaps { Effect, Swap }
 import ./tour { Aircraft, Club, Crew, Leg, Liters, PilotId }
 
+// Whatever gives figures to fly by has to say this too.
+pub const warnings = "Times are for still air, with nothing added for taxi or climb. "
+  + "Fuel is weighed as avgas, at 0.72 kg a liter, and each leg starts with just the fuel that's "
+  + "shown. Wind, balance and runways aren't checked."
+
 pub fn route(leg: Leg) -> Text { "{leg.from} to {leg.to}" }
 
 // Only a pin in a file that was edited by hand can name someone who isn't in the club.

@@ -118,6 +118,7 @@ pub view PilotCard(pilot: Pilot, on.close) {
         }
         "."
         if @rows.any(row => row.has_fill) { " A standard fill may leave more." }
+        " {words.warnings}"
       </p>
     </div>
   </dialog.Dialog>
