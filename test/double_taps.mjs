@@ -1,0 +1,32 @@
+#!/usr/bin/env node
+// Double taps on a slow phone. A page test can't show these, since its clock stands still while the
+// page works, so this drives the built page in Chromium.
+import assert from "node:assert/strict"
+import { setTimeout as sleep } from "node:timers/promises"
+import { withPhone } from "./support/phone.mjs"
+
+const removals = [
+  ["Pilots", "Carys"],
+  ["Legs", "Saltmarsh to Crow's Fell"],
+  ["Aircraft", "Heron"],
+]
+
+await withPhone(async phone => {
+  for (const [screen, name] of removals) {
+    await phone.open(screen)
+    const before = await phone.rows()
+    await phone.press(`Remove ${name}`, { againAfter: 170 })
+    assert.deepEqual(await phone.rows(), before.filter(row => row != name))
+
+    await phone.press("Undo")
+    assert.deepEqual(await phone.rows(), before)
+    assert.equal(await phone.canUndo(), false)
+  }
+
+  // Dev's button is where Carys's was, and a fresh tap there counts.
+  await phone.open("Pilots")
+  await phone.press("Remove Carys", { againAfter: 170 })
+  await sleep(2000)
+  await phone.press("Remove Dev")
+  assert.deepEqual(await phone.rows(), ["Amara", "Bernard", "Elspeth", "Fergus", "Greta", "Hiro"])
+})
