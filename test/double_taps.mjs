@@ -15,7 +15,7 @@ await withPhone(async phone => {
   for (const [screen, name] of removals) {
     await phone.open(screen)
     const before = await phone.rows()
-    await phone.press(`Remove ${name}`, { againAfter: 170 })
+    await phone.pressTwice(await phone.locate(`Remove ${name}`), { gap: 170 })
     assert.deepEqual(await phone.rows(), before.filter(row => row != name))
 
     await phone.press("Undo")
@@ -25,7 +25,7 @@ await withPhone(async phone => {
 
   // Dev's button is where Carys's was, and a fresh tap there counts.
   await phone.open("Pilots")
-  await phone.press("Remove Carys", { againAfter: 170 })
+  await phone.pressTwice(await phone.locate("Remove Carys"), { gap: 170 })
   await sleep(2000)
   await phone.press("Remove Dev")
   assert.deepEqual(await phone.rows(), ["Amara", "Bernard", "Elspeth", "Fergus", "Greta", "Hiro"])

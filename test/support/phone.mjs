@@ -1,4 +1,4 @@
-// Shows the site that's in $SITE on a touch screen 390 by 800, where each change takes a second.
+// Shows the site that's in $SITE on a touch screen 390 by 800, where a change can take a second.
 import { spawn } from "node:child_process"
 import { once } from "node:events"
 import { mkdtemp, readFile, rm } from "node:fs/promises"
@@ -14,7 +14,7 @@ const stall = `{
   const setItem = Storage.prototype.setItem
   Storage.prototype.setItem = function (key, value) {
     const end = performance.now() + 1000
-    while (key.includes("crew-sheet") && performance.now() < end) {}
+    while (window.isSlow && key.includes("crew-sheet") && performance.now() < end) {}
     setItem.call(this, key, value)
   }
 }`
@@ -82,12 +82,15 @@ async function connect(chromium, origin) {
     return result.value
   }
 
+  const idle = () => inPage(() => new Promise(done => requestIdleCallback(done)))
+
   // Waits for the page to finish its work, and then for as long as someone takes to look at it.
   async function settle() {
-    await inPage(() => new Promise(done => requestIdleCallback(done)))
+    await idle()
     await sleep(700)
   }
 
+  // Scrolls to a button, and gives its middle.
   const locate = label => inPage(label => {
     const button = [...document.querySelectorAll("button")].find(
       it => (it.ariaLabel ?? it.textContent.trim()) == label
@@ -97,22 +100,37 @@ async function connect(chromium, origin) {
     return { x: x + width / 2, y: y + height / 2 }
   }, label)
 
-  // A finger doesn't wait for the page, so each tap is sent with the time at which it happened.
-  async function tap(point, time) {
-    const touch = (type, touchPoints, at) =>
-      send("Input.dispatchTouchEvent", { type, touchPoints, timestamp: at / 1000 })
-    await sleep(Math.max(0, time + 40 - Date.now()))
-    await Promise.all([touch("touchStart", [point], time), touch("touchEnd", [], time + 40)])
+  // It's a tap, unless it has a mouse's count of clicks in a row.
+  function pressAt(point, clickCount) {
+    return Promise.all(clickCount
+      ? ["mousePressed", "mouseReleased"].map(type =>
+        send("Input.dispatchMouseEvent", { type, ...point, button: "left", clickCount }))
+      : [["touchStart", [point]], ["touchEnd", []]].map(([type, touchPoints]) =>
+        send("Input.dispatchTouchEvent", { type, touchPoints })))
   }
 
-  async function press(label, { againAfter } = {}) {
-    const point = await locate(label), now = Date.now()
-    await Promise.all([tap(point, now), againAfter && tap(point, now + againAfter)])
+  async function press(label) {
+    await pressAt(await locate(label))
     await settle()
   }
 
   return {
+    inPage,
+    locate,
     press,
+    type: text => send("Input.insertText", { text }),
+
+    // Presses twice while the page is slow. The second comes `gap` ms after the first, or with
+    // `onceRedrawn`, that long after the page has finished. It's `drift` pixels lower.
+    async pressTwice(point, { gap, onceRedrawn, drift = 0, clickCounts = [] }) {
+      await inPage(() => window.isSlow = true)
+      const first = pressAt(point, clickCounts[0])
+      if (onceRedrawn) await first.then(() => sleep(100)).then(idle)
+      await sleep(gap)
+      await Promise.all([first, pressAt({ ...point, y: point.y + drift }, clickCounts[1])])
+      await settle()
+      await inPage(() => window.isSlow = false)
+    },
 
     // Starts from the sample.
     async open(screen) {
