@@ -7,7 +7,7 @@ keeps the tour in the browser. It's written in Stet, whose pages are experimenta
 **The sheet is a draft for each pilot's own checks.** The sample's aircraft and figures are invented.
 
     stet run --watch    # serves it at http://127.0.0.1:8080
-    stet test           # needs Node 22.15 or later, and Chromium
+    stet test           # needs Node 22.15 or later, and Chromium. Add --scripts to run test/ too
     stet prove
     stet release        # writes the site to site/dist
 
@@ -194,6 +194,8 @@ on figures, and that ids differ, are also checked at run time.
 - A swap is refused only if it breaks a rule, and then says why, and still gives the loads.
 - New names, or a new order for the legs or the permissions, move nobody. Reordering the legs, setting
   the reserve and reading the forms are done in the views, outside the proofs.
+- A double tap or click removes only the pilot, aircraft or leg that she chose, on a page that takes a
+  second to do it, and one on Save removes nobody. The touch screen is emulated.
 - That each control calls the right function, and all that the page draws, with its saving, undo, files
   and printing. Names of ordinary length stay whole in their seats, at 14 widths from 320 to 1,920
   pixels. Messages and a swap that's being tried stay clear of each other, at 10 sizes in that range.
@@ -236,6 +238,9 @@ on figures, and that ids differ, are also checked at run time.
   every pilot or aircraft has been removed.
 - A pilot's card gives each leg's day, if it has one, and its distance. Where they ride, it says who is
   at the controls. On screen and on paper, it has the same warnings as the foot of the page.
+- If a tap or a click puts another control in its place, as removing a row or saving a form does, a second
+  one in that spot is dropped until the page has shown the change, however long that takes. After a tap,
+  it's dropped for half a second more. Quick presses elsewhere, or on a control that stays put, all count.
 - Messages go above a swap that's being tried, or beside it in a wide window, and never over it. If the
   window is too low for them all, they scroll.
 - A fuel stop's two distances are hers to enter. If they add up to less than the leg, the form stays open
@@ -251,7 +256,8 @@ on figures, and that ids differ, are also checked at run time.
 ## The code
 
 It's all in site/src, with each file's tests beside it. The random runs of edits are in revising.tests,
-and the owner's cases are in touring.tests for flown legs, and filling.tests for standard fills.
+and the owner's cases are in touring.tests for flown legs, and filling.tests for standard fills. Double
+taps need a real clock, so their tests are scripts, in test/.
 
 | Files | What they do |
 |-|-|
@@ -270,4 +276,6 @@ tooltips and shortcuts. These parts might have fitted, and were left:
   and an open leg spans every aircraft.
 - **sortable's board for the seats,** since it inserts a row where a swap exchanges two. The seats use
   its `dragging` helper.
+- **gestures' Taps for double taps,** since it's for the taps on one picture, and doesn't go by when the
+  page was redrawn.
 - **MultiSelect for permissions,** since checkboxes show so few choices at a glance.

@@ -29,4 +29,14 @@ await withPhone(async phone => {
   await sleep(2000)
   await phone.press("Remove Dev")
   assert.deepEqual(await phone.rows(), ["Amara", "Bernard", "Elspeth", "Fergus", "Greta", "Hiro"])
+
+  // So does a quick tap somewhere else, or on a button that has stayed where it was.
+  await phone.open("Legs")
+  const legs = await phone.rows()
+  const below = await phone.locate(`Remove ${legs[2]}`)
+  const above = await phone.locate(`Remove ${legs[1]}`, { scroll: false })
+  await phone.pressTwice(below, { gap: 170, drift: above.y - below.y })
+  assert.deepEqual(await phone.rows(), legs.toSpliced(1, 2))
+  await phone.pressTwice(await phone.locate("Undo"), { gap: 170 })
+  assert.deepEqual(await phone.rows(), legs)
 })

@@ -11,6 +11,7 @@ import ./views/legs { Legs }
 import ./views/masthead { Masthead }
 import ./views/messages { Messages }
 import ./views/pilots { Pilots }
+import ./views/stray_presses { drop_stray_presses }
 import ./views/toolbar { Toolbar }
 
 type Shortcut = undo | redo | cancel_swap
@@ -24,7 +25,10 @@ const commands = [
 view Page() {
   var keys = shortcuts.Listener()
 
-  <div on.keydown={if @keys.press(event, commands) is some(shortcut) { run(shortcut) }}>
+  <div
+    on.mount={drop_stray_presses()}
+    on.keydown={if @keys.press(event, commands) is some(shortcut) { run(shortcut) }}
+  >
     <Masthead/>
     <div class="controls">
       <tabs.Tabs

@@ -90,15 +90,15 @@ async function connect(chromium, origin) {
     await sleep(700)
   }
 
-  // Scrolls to a button, and gives its middle.
-  const locate = label => inPage(label => {
+  // Scrolls a button clear of the toolbar and the messages, and gives its middle.
+  const locate = (label, { scroll = true } = {}) => inPage((label, scroll) => {
     const button = [...document.querySelectorAll("button")].find(
       it => (it.ariaLabel ?? it.textContent.trim()) == label
     )
-    button.scrollIntoView({ block: "center", behavior: "instant" })
+    if (scroll) button.scrollIntoView({ block: "center", behavior: "instant" })
     const { x, y, width, height } = button.getBoundingClientRect()
     return { x: x + width / 2, y: y + height / 2 }
-  }, label)
+  }, label, scroll)
 
   // It's a tap, unless it has a mouse's count of clicks in a row.
   function pressAt(point, clickCount) {
