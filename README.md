@@ -22,9 +22,11 @@ keeps the tour in the browser. It's written in Stet, whose pages are experimenta
   until the page is reloaded or another tab changes the tour.
 - A leg that can't be flown is **left open** with the reason. The sample's Friday needs a fuel stop.
 - On landing, **mark the leg as flown** and give each aircraft's real minutes. The legs to come then
-  even things out. A flown leg's minutes can be corrected, and it can be unmarked.
+  even things out, apart from that day's. A flown leg's minutes can be corrected, and it can be unmarked.
 - Print the sheet, or choose a name in the chart for that pilot's own card. The **Tour** menu starts
   a new tour, and saves or opens a file.
+- **After an update, reload every open tab.** One that still runs the older page can save over what it
+  doesn't know about, such as a standard fill.
 
 ## Flown legs
 
@@ -58,7 +60,8 @@ And this is how they work:
   Such a pilot stays in the chart, with their card, for as long as a flown leg seats them, and doesn't
   count toward the even share or the gap.
 - One that's added isn't on the legs already flown, and never inherits a record, even by having the same
-  name. So on a flown leg, "everyone" means those who were on the tour when it was marked.
+  name. So a pilot who's removed and added again starts from no minutes, as the owner wants. On a flown
+  leg, "everyone" means those who were on the tour when it was marked.
 - Flown legs stand out wherever they show, and not by color alone. Each gives its real and planned
   minutes, and its own reserve if that isn't today's. Once anything is flown, the chart and the cards
   split each total into flown and to come.
@@ -80,10 +83,10 @@ And this is how they work:
 - An aircraft that has one takes off with just that many liters, and its boxes and the pilots' cards
   say that they're the standard fill. The load to spare, the load bar, deals, swaps and the reasons
   for open legs all go by its weight. Minutes don't change.
-- **A leg that needs more than the fill, with the reserve, is left open.** The owner didn't say what
-  happens then, and the page neither eats into the reserve nor adds fuel that the club wouldn't. The reason
-  gives the liters needed and the fill, and the tanks too if they're also too small. She can raise or
-  clear the fill, or add a fuel stop.
+- **A leg that needs more than the fill, with the reserve, is left open,** as the owner wants. The page
+  neither eats into the reserve nor adds fuel that the club wouldn't. The reason gives the liters needed
+  and the fill, and the tanks too if they're also too small. She can raise or clear the fill, or add a
+  fuel stop.
 - Setting, changing or clearing it shares out the legs to come as any changed figure does, and is one
   step to undo. A flown leg keeps the fuel that it was marked with.
 - It's saved in the browser and in files, and goes with the aircraft into a new tour.
@@ -246,8 +249,9 @@ on figures, and that ids differ, are also checked at run time.
 - A fuel stop's two distances are hers to enter. If they add up to less than the leg, the form stays open
   and gives both their sum and the leg's distance. Either half can be edited afterward, like any leg.
 - The tour is kept in the browser's storage, and a file is the backup. A browser that crashes can lose
-  the last minute's changes. A saved tour that can't be read is set aside in the browser, and the page
-  has no way to get it back. A form that's half filled in is dropped if another tab changes the tour.
+  the last minute's changes. A form that's half filled in is dropped if another tab changes the tour.
+- If the saved tour can't be read, the page shows the sample, with a warning until her first change. That
+  tour is set aside in the browser, and the page has no way to get it back. The owner has accepted this.
 - A tab that has missed another tab's change doesn't save over it. It shows the newer tour, and says
   that her last step wasn't done.
 - A tour has up to 12 pilots, 5 aircraft and 30 legs, which keeps the search quick. Figures are whole
