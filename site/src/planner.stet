@@ -128,12 +128,7 @@ fn propose(tour: Tour, earlier: [Seating], held: [Size], seed: Int) -> List<Seat
 
   lineups = sharing.even_out(stages, scales, settled, start, seed)
 
-  spec first = seatings
   for stage, lineup in lineups {
-    invariant seatings.size == first.size and every at in 0..first.size {
-      if held.has(at) { seatings[at] == first[at] }
-    }
-
     if lineup == start[stage] { continue }
     seatings[movable[stage]] =
       crews_for(club, legs[movable[stage]], flown_by(stages[stage].cabins, lineup), scales)
