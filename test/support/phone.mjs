@@ -82,11 +82,9 @@ async function connect(chromium, origin) {
     return result.value
   }
 
-  const idle = () => inPage(() => new Promise(done => requestIdleCallback(done)))
-
   // Waits for the page to finish its work, and then for as long as someone takes to look at it.
   async function settle() {
-    await idle()
+    await inPage(() => new Promise(done => requestIdleCallback(done)))
     await sleep(700)
   }
 
@@ -125,7 +123,11 @@ async function connect(chromium, origin) {
     async pressTwice(point, { gap, onceRedrawn, drift = 0, clickCounts = [] }) {
       await inPage(() => window.isSlow = true)
       const first = pressAt(point, clickCounts[0])
-      if (onceRedrawn) await first.then(() => sleep(100)).then(idle)
+      if (onceRedrawn) {
+        await first
+        await sleep(100)
+        await inPage(() => new Promise(done => requestAnimationFrame(done)))
+      }
       await sleep(gap)
       await Promise.all([first, pressAt({ ...point, y: point.y + drift }, clickCounts[1])])
       await settle()
