@@ -16,6 +16,12 @@ pub fn open_weekend() -> BrowserTab { open_with(weekend_sheet()) }
 // Everyone on a leg, aircraft by aircraft, with each pilot before their passengers.
 pub fn seated(tab: BrowserTab, leg: Int) -> List<Text> { tab.texts(css("#leg-{leg} .seat .name")) }
 
+// Each aircraft's crew on a leg, as in "Bob Cy, Di Ann". It's empty if the leg is open.
+pub fn crews(tab: BrowserTab, leg: Int) -> Text {
+  boxes = tab.count(css("#leg-{leg} .box"))
+  List.filled_by(boxes, at => tab.texts(css("#leg-{leg} .livery-{at} .name")).join(" ")).join(", ")
+}
+
 // Each pilot's minutes at the controls, as in "40 60 30 80".
 pub fn totals(tab: BrowserTab) -> Text {
   tab.texts(css(".share .total")).join(" ").replace(" min", "")

@@ -5,36 +5,19 @@ import test_tabs { BrowserTab, css, open_blank_tab, open_tab }
 import ./browsing {
   cells, enter_minutes, enter_reserve, open_file, open_with, perform, pick, saved_sheet, seated,
 }
+import ./fixtures { wren, wren_club }
 import ./model
 import ./planner
 import ./sheet { Sheet }
 import ./tour {
-  Aircraft, AircraftId, Club, Crew, Leg, LegId, Pilot, PilotId, Tour, max_aircraft, max_legs,
-  max_pilots,
+  Aircraft, AircraftId, Crew, Leg, LegId, Pilot, PilotId, Tour, max_aircraft, max_legs, max_pilots,
 }
 
 with test_tabs
 
-const wren = Aircraft {
-  id: AircraftId(1),
-  name: "Wren",
-  seats: 2,
-  speed: 120,
-  hourly_burn: 30,
-  tank: 100,
-  allowance: 220,
-}
-
 const wren_tour = Tour {
   title: "Wren's tour",
-  club: Club {
-    aircraft: [wren],
-    pilots: [
-      Pilot { id: PilotId(1), name: "Ann", weight: 70, permitted: [wren.id] },
-      Pilot { id: PilotId(2), name: "Bo", weight: 80, permitted: [wren.id] },
-    ],
-    reserve: 45,
-  },
+  club: wren_club,
   legs: [
     Leg { id: LegId(1), from: "Home", to: "Away", distance: 120 },
     Leg { id: LegId(2), from: "Away", to: "Home", distance: 60 },

@@ -1,4 +1,4 @@
-// A small club with round figures, so that tests can work out their answers by hand.
+// Two small clubs with round figures, so that tests can work out their answers by hand.
 import ./sheet { Sheet }
 import ./tour { Aircraft, AircraftId, Club, Crew, Leg, LegId, Pilot, PilotId, Record, Tour }
 
@@ -79,4 +79,25 @@ pub const outward_record = Record { club: small_club, crews: usual_crews, minute
 pub fn half_flown_sheet() -> Sheet {
   legs: List<Leg> = [Leg { ..outward, record: outward_record }, homeward]
   Sheet(Tour { ..weekend, legs }, weekend_sheet().seatings)
+}
+
+// On 120 nm, it takes 60 minutes and needs 53 L with the reserve. That's 39 kg, which leaves 181.
+pub const wren = Aircraft {
+  id: AircraftId(1),
+  name: "Wren",
+  seats: 2,
+  speed: 120,
+  hourly_burn: 30,
+  tank: 100,
+  allowance: 220,
+}
+
+// Ann and Bo share one two-seater, so whoever isn't flying it is riding in it.
+pub const wren_club = Club {
+  aircraft: [wren],
+  pilots: [
+    Pilot { id: PilotId(1), name: "Ann", weight: 70, permitted: [wren.id] },
+    Pilot { id: PilotId(2), name: "Bo", weight: 80, permitted: [wren.id] },
+  ],
+  reserve: 45,
 }

@@ -1,12 +1,12 @@
 // A tour that's under way, as the organizer sees it: the cases that she gave for flown legs.
 import test_tabs { BrowserTab, css, open_tab }
 import ./browsing {
-  cells, enter_minutes, enter_reserve, open_file, open_with, perform, pick, saved_sheet, seated,
-  totals,
+  cells, crews, enter_minutes, enter_reserve, open_file, open_with, perform, pick, saved_sheet,
+  seated, totals,
 }
-import ./fixtures { tourer }
+import ./fixtures { wren_club }
 import ./planner
-import ./tour { Aircraft, Club, Leg, LegId, Pilot, PilotId, Tour }
+import ./tour { Leg, LegId, Tour }
 
 with test_tabs
 
@@ -139,15 +139,6 @@ test "an aircraft that goes home keeps its flown leg until that's unmarked" {
 
 // Its legs take 60, 40, 30 and 20 minutes. Ann is pinned at the controls of the first.
 fn two_seater_tour(days: List<Text> = ["", "", "", ""]) -> BrowserTab {
-  club = Club {
-    aircraft: [Aircraft { ..tourer, seats: 2, tank: 100 }],
-    pilots: [
-      Pilot { id: PilotId(1), name: "Ann", weight: 70, permitted: [tourer.id] },
-      Pilot { id: PilotId(2), name: "Bo", weight: 80, permitted: [tourer.id] },
-    ],
-    reserve: 45,
-  }
-
   distances = [120, 80, 60, 40]
   legs = List.filled_by(4, at => Leg {
     id: LegId(at),
@@ -157,12 +148,12 @@ fn two_seater_tour(days: List<Text> = ["", "", "", ""]) -> BrowserTab {
     distance: distances[at],
   })
 
-  tab = open_with(planner.deal(Tour { title: "Two", club, legs }, 0))
+  tab = open_with(planner.deal(Tour { title: "Two", club: wren_club, legs }, 0))
   if seated(tab, 1)[0] == "Bo" {
-    perform(tab, "Bo, flying Tourer on leg 1; Ann, riding in Tourer on leg 1; Make the swap")
+    perform(tab, "Bo, flying Wren on leg 1; Ann, riding in Wren on leg 1; Make the swap")
   }
 
-  perform(tab, "Pin the crew of Tourer on leg 1; Reshuffle")
+  perform(tab, "Pin the crew of Wren on leg 1; Reshuffle")
   tab
 }
 
@@ -171,14 +162,14 @@ fn flyers(tab: BrowserTab) -> Text { tab.texts(css(".flying .name")).join(" ") }
 test "the legs to come make up for one that ran long or short" {
   tab = two_seater_tour()
   expect flyers(tab) == "Ann Bo Bo Ann" and totals(tab) == "80 70"
-  enter_minutes(tab, "Mark as flown, leg 1", [("Tourer", 90)])
+  enter_minutes(tab, "Mark as flown, leg 1", [("Wren", 90)])
   expect flyers(tab) == "Ann Bo Bo Bo" and totals(tab) == "90 90"
-  enter_minutes(tab, "Correct the minutes, leg 1", [("Tourer", 25)])
+  enter_minutes(tab, "Correct the minutes, leg 1", [("Wren", 25)])
   expect flyers(tab) == "Ann Bo Ann Bo" and totals(tab) == "55 60"
   expect tab.is_visible("Corrected leg 1. 1 leg has new crews.")
   expect tab.texts(css(".split-total")) == ["25 flown, 30 to come", "0 flown, 60 to come"]
 
-  perform(tab, "Ann, flying Tourer on leg 3; Bo, riding in Tourer on leg 3")
+  perform(tab, "Ann, flying Wren on leg 3; Bo, riding in Wren on leg 3")
   expect tab.texts(css(".dock .gain"))
     == ["Bo gains 30 min, for 90 in all.", "Ann loses 30 min, for 25 in all."]
   perform(tab, "Cancel; Unmark, leg 1")
@@ -195,11 +186,6 @@ test "a tour that's all flown has nothing to reshuffle, and a new one starts fro
 
   perform(tab, "Tour; Start a new tour…; Title=Next; Save; Pilots")
   expect cells(tab, 4) == "0, 0"
-}
-
-// Each aircraft's crew, with its pilot first.
-fn crews(tab: BrowserTab, leg: Int) -> Text {
-  List.filled_by(3, at => tab.texts(css("#leg-{leg} .livery-{at} .name")).join(" ")).join(", ")
 }
 
 const second_leg = "Fergus Bernard Dev, Elspeth Greta Hiro, Amara Carys"
@@ -227,18 +213,18 @@ test "marking a leg moves nobody on an earlier leg of that day" {
 test "a day is an unbroken run of legs, whatever its capitals, and a reshuffle still deals it" {
   tab = two_seater_tour(days: ["Mon", "mon", "Tue", "Mon"])
   expect flyers(tab) == "Ann Bo Bo Ann"
-  enter_minutes(tab, "Mark as flown, leg 1", [("Tourer", 5)])
+  enter_minutes(tab, "Mark as flown, leg 1", [("Wren", 5)])
   expect flyers(tab) == "Ann Bo Ann Ann" and totals(tab) == "55 40"
   tab.click("Reshuffle")
   expect flyers(tab) == "Ann Ann Bo Bo" and totals(tab) == "45 50"
   tab.click("Undo")
-  enter_minutes(tab, "Correct the minutes, leg 1", [("Tourer", 90)])
+  enter_minutes(tab, "Correct the minutes, leg 1", [("Wren", 90)])
   expect flyers(tab) == "Ann Bo Bo Bo" and totals(tab) == "90 90"
 }
 
 test "a leg with no day stands alone" {
   tab = two_seater_tour()
-  enter_minutes(tab, "Mark as flown, leg 1", [("Tourer", 5)])
+  enter_minutes(tab, "Mark as flown, leg 1", [("Wren", 5)])
   expect flyers(tab) == "Ann Ann Bo Bo" and totals(tab) == "45 50"
 }
 

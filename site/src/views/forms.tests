@@ -1,5 +1,5 @@
-import test_tabs { BrowserTab, css }
-import ../browsing { open_with }
+import test_tabs { css }
+import ../browsing { crews, open_with, perform }
 import ../fixtures { outward, usual_crews, weekend }
 import ../sheet { Sheet }
 import ../tour { Leg, LegId }
@@ -24,10 +24,6 @@ test "every figure of something new starts blank, and has to be entered" {
   for label in labels { expect tab.value(label) == "" }
 }
 
-fn cabins(tab: BrowserTab, leg: Int) -> List<Text> {
-  List.filled_by(2, column => tab.texts(css("#leg-{leg} .livery-{column} .name")).join(" "))
-}
-
 // Each way to change a figure or a pin, as the controls to click, with `field=text` for typing.
 const revisions: List<Text> = [
   "Unpin Di and Ann",
@@ -47,17 +43,12 @@ test "whatever shares the flying out again says how many legs have new crews" {
   tour.club.aircraft[0].allowance = 400
   tour.legs.push(Leg { ..outward, id: LegId(23), to: "Far", distance: 400, pins: [usual_crews[1]] })
   tab = open_with(Sheet(tour, [usual_crews, usual_crews, none]))
-  before = List.filled_by(4, at => cabins(tab, at + 1))
+  before = List.filled_by(4, at => crews(tab, at + 1))
 
-  for step in revisions[each(0..revisions.size)].split_text("; ") {
-    (label, typed) = step.cut('=')
-    if typed is some(text) { tab.type(label, text) } else { tab.click(label) }
-  }
-
+  perform(tab, revisions[each(0..revisions.size)])
   tab.click("Crew sheet")
-  changed = [1, 2, 3, 4].count(
-    leg => not cabins(tab, leg).is_empty() and cabins(tab, leg) != before[leg - 1]
-  )
+  changed =
+    [1, 2, 3, 4].count(leg => not crews(tab, leg).is_empty() and crews(tab, leg) != before[leg - 1])
   expect tab.count(css(".toast"), showing: "{changed.with_noun("leg has", "legs have")} new crews.")
     == 1
 }
