@@ -253,3 +253,51 @@ test "an unmarked leg whose crews break today's rules is dealt again, but not th
   expect seated(tab, 1).size == 8 and crews(tab, 2) == before
   expect tab.count(css("#leg-1 [aria-label^='Fergus, riding in']")) == 1
 }
+
+test "a swap that isn't pinned outlasts the marking of another leg that day" {
+  set_time_limit(120s)
+  tab = open_tab("/")
+  perform(tab, "Fergus, flying Heron on leg 1; Amara, riding in Heron on leg 1; Make the swap")
+  enter_minutes(tab, "Mark as flown, leg 2", [])
+  expect tab.is_visible("Unmark, leg 2")
+  expect crews(tab, 1) == "Amara Fergus Elspeth Greta, Hiro Bernard Carys, Dev"
+}
+
+test "both halves of a fuel stop are on one day, so marking one moves nobody on the other" {
+  set_time_limit(120s)
+  tab = open_tab("/")
+  perform(tab, "Add a fuel stop; Stop at=Moor")
+  perform(tab, "From Northwick (nm)=134; On to Abbey Sands (nm)=134; Save")
+  expect tab.texts(css(":is(#leg-7, #leg-8) > header .muted")) == ["Fri · 134 nm", "Fri · 134 nm"]
+
+  before = crews(tab, 8)
+  enter_minutes(tab, "Mark as flown, leg 7", [("Pipit", 200)])
+  expect tab.is_visible("Unmark, leg 7") and seated(tab, 8).size == 8 and crews(tab, 8) == before
+}
+
+test "someone who joins is seated on a flown leg once it's unmarked, which moves no other that day" {
+  set_time_limit(120s)
+  tab = open_tab("/")
+  enter_minutes(tab, "Mark as flown, leg 1", [])
+  perform(tab, "Pilots; Add a pilot; Name=Ida; Weight with bag (kg)=55; Save; Crew sheet")
+  expect seated(tab, 1).size == 8 and seated(tab, 2).size == 9
+
+  before = crews(tab, 2)
+  tab.click("Unmark, leg 1")
+  expect seated(tab, 1).size == 9 and crews(tab, 2) == before and even_share(tab) == "201 min"
+}
+
+test "passengers who go home leave a pin at once on a leg to come, and on a flown one when unmarked" {
+  set_time_limit(120s)
+  tab = open_tab("/")
+  perform(tab, "Pin the crew of Heron on leg 1; Pin the crew of Heron on leg 2")
+  enter_minutes(tab, "Mark as flown, leg 1", [])
+  perform(tab, "Pilots; Remove Greta; Remove Dev; Crew sheet")
+  expect seated(tab, 1).size == 8
+  expect tab.texts(css("#leg-2 .livery-0.pinned :is(.name, .spare)"))
+    == ["Fergus", "Bernard", "132 kg to spare"]
+
+  tab.click("Unmark, leg 1")
+  expect tab.texts(css("#leg-1 .livery-0.pinned :is(.name, .spare)"))
+    == ["Fergus", "Amara", "Elspeth", "104 kg to spare"]
+}

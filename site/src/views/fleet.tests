@@ -1,5 +1,5 @@
-import test_tabs { css }
-import ../browsing { cells, open_weekend }
+import test_tabs { css, open_tab }
+import ../browsing { cells, open_weekend, perform }
 
 with test_tabs
 
@@ -75,4 +75,17 @@ test "a standard fill isn't saved while the usable fuel is missing" {
   tab.type("Standard fill (L)", "60")
   for label in ["Save", "Cancel"] { tab.click(label) }
   expect cells(tab, 7) == ", " and tab.is_disabled("Undo")
+}
+
+test "an aircraft can't take another's name, but can take its own in other capitals" {
+  set_time_limit(120s)
+  tab = open_tab("/")
+  before = tab.texts(css(".seat .name"))
+  perform(tab, "Aircraft; Edit Kestrel; Name or call sign= heron ")
+  expect tab.is_visible("There's already an aircraft called Heron.") and tab.is_disabled("Save")
+
+  perform(tab, "Name or call sign=KESTREL; Save")
+  expect cells(tab, 1) == "Heron, KESTREL, Pipit"
+  tab.click("Crew sheet")
+  expect tab.texts(css(".seat .name")) == before
 }

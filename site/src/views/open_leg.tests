@@ -1,8 +1,9 @@
 import json
 import random
 import test_tabs { css, open_tab }
-import ../browsing { enter_reserve, open_file, open_with, saved_sheet, seated, totals }
-import ../fixtures { ann, cy, di, in_trainer, outward, usual_crews, weekend }
+import ../browsing { enter_reserve, open_file, open_with, perform, saved_sheet, seated, totals }
+import ../fixtures { ann, cy, di, in_trainer, outward, usual_crews, weekend, wren_club }
+import ../planner
 import ../sample { island_week }
 import ../sheet { Sheet }
 import ../tour { AircraftId, Crew, Leg, LegId, PilotId, Tour }
@@ -129,4 +130,39 @@ test "whatever a file pins, each crew has one button, which takes off just that 
     pinned.retain(it => it.0 != crew)
     expect saved_sheet(tab).tour.legs[0].pins == pinned.map(it => it.0)
   }
+}
+
+test "a pinned stranger stays when someone else is removed, and goes with the pin's pilot" {
+  set_time_limit(120s)
+  var tour = island_week
+  (pipit, dev) = (tour.club.aircraft[2].id, tour.club.pilots[3].id)
+  tour.legs[0].pins = [Crew { aircraft: pipit, pilot: dev, passengers: [PilotId(99)] }]
+  tab = open_tab("/")
+  open_file(tab, json.encode(planner.deal(tour, 3)).bytes)
+
+  perform(tab, "Pilots; Remove Hiro; Crew sheet")
+  expect seated(tab, 1).is_empty() and tab.is_visible("Unpin Dev and Someone who has left")
+  perform(tab, "Pilots; Remove Dev; Crew sheet")
+  expect tab.has_text(css(".toasts"), "Removed Dev. That took away 1 pinned crew.")
+  expect seated(tab, 1).size == 6
+}
+
+test "a fuel stop is only offered while the tour has room for another leg" {
+  set_time_limit(120s)
+  var club = wren_club
+  club.aircraft[0].allowance = 300
+  var legs = List.filled_by(max_legs, at => Leg { ..outward, id: LegId(at), distance: 60 })
+  legs[0].distance = 400
+  legs[max_legs - 1].to = "Journey's End"
+  tab = open_with(planner.deal(Tour { title: "Long", club, legs }, 0))
+  expect tab.texts(css("#leg-1 .why p")) == [
+    "Wren needs 123 L with the reserve, and its tanks hold 100 L.",
+    "A leg of up to 310 nm would work.",
+  ]
+  expect not tab.is_visible("Add a fuel stop")
+
+  tab.click("Legs")
+  expect tab.is_visible("A tour can have up to 30.") and tab.is_disabled("Add a leg")
+  perform(tab, "Remove Home to Journey's End; Crew sheet")
+  expect tab.texts(css("#leg-1 button")) == ["Add a fuel stop"]
 }

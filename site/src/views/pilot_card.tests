@@ -180,3 +180,11 @@ test "the card of someone who has left has just their flown legs, on a phone and
     and tab.is_visible("This is a draft for your own checks.")
   expect tab.bounding_boxes(css("tbody td")).all(box => box.x + box.width <= F64(width))
 }
+
+test "a card says so where its pilot flies alone" {
+  set_time_limit(120s)
+  tab = open_tab("/")
+  tab.click("Dev's tour")
+  expect tab.texts(css("tbody tr:first-child > *"))[1..]
+    == ["Flying Pipit", "Solo", "63", "38", "81"]
+}

@@ -1,5 +1,5 @@
 import test_tabs { css, open_tab }
-import ../browsing { enter_reserve, open_file, open_weekend, pick, saved_sheet, totals }
+import ../browsing { enter_reserve, open_file, open_weekend, perform, pick, saved_sheet, totals }
 import ../fixtures { weekend_sheet }
 
 with test_tabs
@@ -10,6 +10,18 @@ test "renaming the tour leaves its crews alone" {
   tab.type("Title", "Spring hop")
   tab.click("Save")
   expect tab.texts(css("h1")) == ["Spring hop"] and totals(tab) == "40 60 30 80"
+}
+
+test "a renamed sample is no longer called one, and a change after an undo ends the redo" {
+  set_time_limit(120s)
+  tab = open_tab("/")
+  perform(tab, "Tour; Rename the tour…; Title=Spring hop; Save")
+  expect tab.texts(css("#top hgroup > *")) == ["Club tour crew sheet", "Spring hop"]
+
+  tab.click("Undo")
+  expect tab.has_text(css("#top hgroup"), "an invented sample") and not tab.is_disabled("Redo")
+  tab.click("Pin the crew of Kestrel on leg 3")
+  expect tab.is_disabled("Redo")
 }
 
 test "a new tour says what it still needs" {
