@@ -35,7 +35,7 @@ pub fn reshuffle(edit sheet: Sheet, seed: Int) {
 pub fn revise(earlier: Sheet, tour: Tour) -> Sheet {
   claim result.tour == tour
 
-  seatings = tour.legs.map(leg => earlier.seating_of(leg.id))
+  seatings = tour.legs.map(leg => earlier.crews_of(leg.id))
   if figures_of(tour) == figures_of(earlier.tour) { return Sheet(copy tour, seatings) }
   Sheet(copy tour, propose(tour, seatings, [], 0))
 }
@@ -63,8 +63,8 @@ pub fn revise_around(earlier: Sheet, tour: Tour, landed: Size) -> Sheet {
 
   if tour == earlier.tour { return earlier }
 
-  seatings = positions(tour).map(at => in_fleet_order(tour.club, earlier.crews_at(at)))
-  held = positions(tour).filter(
+  seatings = tour.positions().map(at => in_fleet_order(tour.club, earlier.crews_at(at)))
+  held = tour.positions().filter(
     at => tour.are_on_one_day(landed, at) and still_fits(tour.club, tour.legs[at], seatings[at])
   )
   Sheet(copy tour, propose(tour, seatings, held, 0))
@@ -104,8 +104,6 @@ fn nameless(club: Club) -> Club {
   }
 }
 
-fn positions(tour: Tour) -> List<Size> { List.filled_by(tour.legs.size, at => at) }
-
 // The legs at the positions in `held` aren't evened out, but their minutes count for the others.
 fn propose(tour: Tour, earlier: [Seating], held: [Size], seed: Int) -> List<Seating> {
   claim every at, leg in tour.legs {
@@ -118,7 +116,7 @@ fn propose(tour: Tour, earlier: [Seating], held: [Size], seed: Int) -> List<Seat
   scales = seating.scales_for(club)
   var seatings = List.filled_by(legs.size, at => any_seating(club, legs[at], earlier[at], scales))
 
-  movable = positions(tour).filter(at => seatings[at] is not none and not held.has(at))
+  movable = tour.positions().filter(at => seatings[at] is not none and not held.has(at))
   stages = movable.map(at => stage_for(club, legs[at]))
   start = movable.filter_map(at => seatings[at].map(crews => lineup_of(club, crews)))
   settled = club.pilots.map(pilot => {

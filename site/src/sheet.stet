@@ -5,10 +5,14 @@ import ./fuel
 import ./rules { has_sound_record, is_sound }
 import ./tour { Club, Crew, Leg, LegId, PilotId, Record, Tour }
 
-// The crews of one leg, in the order of the aircraft, or none if the leg is open.
+// The crews that are planned for one leg, in the order of the aircraft. Only a leg to come has any.
 pub type Seating = List<Crew>?
 
-// A flown leg has no seating here, so nothing that changes seats can reach the crews in its record.
+// Where one leg stands. An open leg has no crews, and a flown leg's are in its record.
+pub type Status = open | to_come(read List<Crew>) | flown(read Record)
+
+// `seatings` is the part that deals and swaps can change, so a flown leg's is none, as an open
+// leg's is. To tell them apart, ask `status_at`.
 pub type Sheet { pub readonly tour: Tour, pub readonly seatings: List<Seating> }
   claim @seatings.size == @tour.legs.size
   claim every at in 0..@seatings.size {
@@ -106,18 +110,32 @@ spec fn differs_only_in_pins(tour: Tour, before: Tour, at: Size) -> Bool {
     }
 }
 
-// The crews that flew a leg, or else those that are to fly it. It's none only if the leg is open.
-pub fn Sheet.crews_at(self, at: Size) -> Seating {
+pub fn Sheet.status_at(self, at: Size) -> Status {
   require at < @seatings.size
 
-  if @tour.legs[at].record is some(record) { record.crews } else { @seatings[at] }
+  if @tour.legs[at].record is some(record) { return :flown(record) }
+  if @seatings[at] is some(crews) { :to_come(crews) } else { :open }
 }
 
-pub fn Sheet.seating_of(self, id: LegId) -> Seating {
-  @crews_at(try @tour.legs.find_where(leg => leg.id == id))
+pub fn Sheet.open_legs(self) -> Int { @tour.positions().count(at => @status_at(at) is :open) }
+
+// The crews that flew a leg, or else those that are to fly it. It's none only if the leg is open.
+pub fn Status.crews(self) -> List<Crew>? {
+  match self {
+    :open => none
+    :to_come(crews) => crews
+    :flown(record) => record.crews
+  }
 }
 
-pub fn Sheet.open_legs(self) -> Int { @tour.legs.count(leg => @seating_of(leg.id) is none) }
+pub fn Sheet.crews_at(self, at: Size) -> List<Crew>? {
+  require at < @seatings.size
+
+  @status_at(at).crews()
+}
+
+// This is for comparing two sheets, on one of which a leg may be elsewhere or missing.
+pub fn Sheet.crews_of(self, id: LegId) -> List<Crew>? { @crews_at(try @tour.position_of(id)) }
 
 // A pilot's planned minutes at the controls on one leg, if it has these crews.
 pub fn minutes_on_leg(club: Club, leg: Leg, seating: Seating, person: PilotId) -> Int {

@@ -1,5 +1,6 @@
 import ./fixtures {
-  ann, bob, cy, di, half_flown_sheet, in_tourer, in_trainer, usual_crews, weekend, weekend_sheet,
+  ann, bob, cy, di, half_flown_sheet, in_tourer, in_trainer, outward, outward_record, usual_crews,
+  weekend, weekend_sheet,
 }
 
 const too_heavy: List<Crew> = [in_tourer(cy, [ann]), in_trainer(di, [bob])]
@@ -39,6 +40,17 @@ test "a total is the real minutes of flown legs, and the planned minutes of the 
   expect [ann, bob, cy, di].map(id => sheet.tour.minutes_flown(id)) == [0, 65, 0, 95]
   expect [ann, bob, cy, di].map(id => sheet.minutes_to_come(id)) == [40, 0, 30, 0]
   expect [ann, bob, cy, di].map(id => sheet.minutes(id)) == [40, 65, 30, 95]
+}
+
+test "a leg is open, to come or flown, and only an open one has no crews" {
+  half_open = Sheet(weekend, [none, usual_crews])
+  expect half_open.status_at(0) is :open and half_open.crews_at(0) is none
+  expect half_open.status_at(1) is :to_come(crews) and crews == usual_crews
+  expect half_open.open_legs() == 1
+
+  half_flown = half_flown_sheet()
+  expect half_flown.status_at(0) is :flown(record) and record == outward_record
+  expect half_flown.crews_of(outward.id) == usual_crews and half_flown.open_legs() == 0
 }
 
 test "a flown leg isn't open, and its crews can't be reseated or pinned" {

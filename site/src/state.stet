@@ -88,6 +88,6 @@ pub fn unpin(at: Size, crew: Crew) -> ignorable Bool {
     it.unpin(at, crew)
 
     // The pin may have been what kept this leg open.
-    if it.seatings[at] is none { it = planner.revise(before, it.tour) }
+    if it.status_at(at) is :open { it = planner.revise(before, it.tour) }
   })
 }

@@ -82,6 +82,10 @@ pub fn Leg.pin_for(self, aircraft: AircraftId) -> Crew? {
 
 pub fn Leg.is_flown(self) -> Bool { @record is not none }
 
+pub fn Tour.positions(self) -> List<Size> { List.filled_by(@legs.size, at => at) }
+
+pub fn Tour.position_of(self, id: LegId) -> Size? { @legs.find_where(leg => leg.id == id) }
+
 pub fn Tour.has_begun(self) -> Bool { @legs.any(leg => leg.is_flown()) }
 
 // A day is an unbroken run of legs that name it, in any capitals. A leg with no day stands alone.

@@ -147,9 +147,9 @@ pub fn is_same_name(taken: Str, typed: Text?) -> Bool {
 
 // How many legs have crews that they didn't have before.
 pub fn recrewed(before: Sheet, after: Sheet) -> Int {
-  after.tour.legs.count(leg => {
-    after.seating_of(leg.id) is not none and after.seating_of(leg.id) != before.seating_of(leg.id)
-  })
+  after.tour.legs.count(
+    leg => after.crews_of(leg.id) is some(crews) and before.crews_of(leg.id) != crews
+  )
 }
 
 // A sentence for each thing that a change of figures did to the sheet.

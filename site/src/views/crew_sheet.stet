@@ -1,5 +1,5 @@
 import ../screens
-import ../sheet { Seating }
+import ../sheet { Status }
 import ../state
 import ../tour { Leg }
 import ../words
@@ -40,30 +40,37 @@ view FilledSheet() {
       </div>
       for at, leg in state.tour.legs {
         // allow(old-index): only forms wait, and they close if the sheet changes.
-        <LegRow at={at} leg={leg} seating={state.sheet.seating_of(leg.id)}/>
+        <LegRow at={at} leg={leg} status={state.sheet.status_at(at)}/>
       }
     </div>
     <DraggedName/>
   </div>
 }
 
-view LegRow(at: Size, leg: Leg, seating: Seating) {
+view LegRow(at: Size, leg: Leg, status: Status) {
   <section id="leg-{at + 1}" aria-label="Leg {at + 1}" tabindex="-1">
     <header>
       <span class="leg-number">{at + 1}</span>
       <h2>{words.route(leg)}</h2>
       <span class="muted">{words.day_and_distance(leg)}</span>
-      if leg.is_flown() { <FlownBadge/> }
+      if status is :flown(_) { <FlownBadge/> }
       if words.own_reserve(state.club, leg) is some(note) {
         <span class="own-reserve">{note}</span>
       }
     </header>
     // Once everyone and everything has gone home, a leg to come has nothing to record.
-    if seating is some(crews) and (leg.is_flown() or not crews.is_empty()) {
+    if status.crews() is some(crews) and (status is :flown(_) or not crews.is_empty()) {
       <Landing at={at} leg={leg} crews={crews}/>
     }
-    if leg.record is some(record) {
-      <div class="boxes">
+    match status {
+      :open => <OpenLeg at={at} leg={leg}/>
+      :to_come(crews) => <div class="boxes">
+        for column, crew in crews {
+          aircraft = state.club.aircraft.get(column) else continue
+          <CrewBox at={at} leg={leg} aircraft={aircraft} crew={crew} class="livery-{column}"/>
+        }
+      </div>
+      :flown(record) => <div class="boxes">
         for column, crew in record.crews {
           <FlownBox
             club={record.club}
@@ -75,15 +82,6 @@ view LegRow(at: Size, leg: Leg, seating: Seating) {
           />
         }
       </div>
-    } else if seating is some(crews) {
-      <div class="boxes">
-        for column, crew in crews {
-          aircraft = state.club.aircraft.get(column) else continue
-          <CrewBox at={at} leg={leg} aircraft={aircraft} crew={crew} class="livery-{column}"/>
-        }
-      </div>
-    } else {
-      <OpenLeg at={at} leg={leg}/>
     }
     <SwapDock at={at}/>
   </section>

@@ -35,19 +35,22 @@ pub view Legs() {
       on.move={state.revise(tour => value.apply(edit tour.legs, leg => leg.id))}
     >
       view row(leg) {
+        at = state.tour.position_of(leg.id) else return
+        status = state.sheet.status_at(at)
+
         <div class="leg">
           <div class="route">
             <strong>{words.route(leg)}</strong>
             <small>{words.day_and_distance(leg)}</small>
-            if break_before(@legs, leg) is some(airfield) {
+            if break_before(@legs, at) is some(airfield) {
               <span class="warning">"The leg before this ends at {airfield}."</span>
             }
           </div>
-          if state.sheet.seating_of(leg.id) is none { <span class="badge warning">"Open"</span> }
-          if leg.is_flown() { <FlownBadge/> }
+          if status is :open { <span class="badge warning">"Open"</span> }
+          if status is :flown(_) { <FlownBadge/> }
           <RowButtons
             name={words.route(leg)}
-            can_remove={not leg.is_flown()}
+            can_remove={status is not :flown(_)}
             on.open={@editing = leg.id}
             on.remove={remove(leg)}
           />
@@ -65,11 +68,10 @@ pub view Legs() {
   }
 }
 
-// Where the aircraft are left, if that isn't where this leg starts.
-fn break_before(legs: [Leg], leg: Leg) -> Text? {
-  at = try legs.find_where(other => other.id == leg.id)
+// Where the aircraft are left, if that isn't where the leg at this position starts.
+fn break_before(legs: [Leg], at: Size) -> Text? {
   previous = try legs[..at].last()
-  if words.is_same_name(previous.to, leg.from) { none } else { previous.to }
+  if words.is_same_name(previous.to, legs[at].from) { none } else { previous.to }
 }
 
 fn remove(leg: Leg) {

@@ -103,7 +103,7 @@ pub view PilotCard(pilot: Pilot, on.close) {
         }
       </data_table.Table>
       for at, leg in state.tour.legs {
-        if state.sheet.seating_of(leg.id) is none and not @has_left {
+        if state.sheet.status_at(at) is :open and not @has_left {
           <p>
             <span class="warning">"Leg {at + 1}, {words.route(leg)}, is still open."</span>
             <small class="muted">{words.day_and_distance(leg)}</small>

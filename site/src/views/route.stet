@@ -10,22 +10,20 @@ pub view Route() {
   last = state.tour.legs.last() else return
 
   <nav aria-label="Route">
-    for leg in state.tour.legs {
-      is_open = state.sheet.seating_of(leg.id) is none
-      (status, icon) = if is_open {
-        (", left open", icons.triangle_alert)
-      } else if leg.is_flown() {
-        (", flown", icons.circle_check)
-      } else {
-        ("", icons.plane)
+    for at, leg in state.tour.legs {
+      status = state.sheet.status_at(at)
+      (note, icon) = match status {
+        :open => (", left open", icons.triangle_alert)
+        :to_come(_) => ("", icons.plane)
+        :flown(_) => (", flown", icons.circle_check)
       }
 
       <button
         class="hop plain"
-        class.is-open={is_open}
-        class.is-flown={leg.is_flown()}
+        class.is-open={status is :open}
+        class.is-flown={status is :flown(_)}
         style.flex-grow={leg.distance}
-        aria-label="{words.route(leg)}, {leg.distance} nm{status}"
+        aria-label="{words.route(leg)}, {leg.distance} nm{note}"
         on.click={go_to_leg(leg.id)}
       >
         <span class="arc"><Icon name={icon}/></span>
@@ -41,7 +39,7 @@ action go_to_leg(id: LegId) {
 
   screens.show(:sheet)
   await next_draw()
-  at = state.tour.legs.find_where(leg => leg.id == id) else return
+  at = state.tour.position_of(id) else return
   Window.focus("leg-{at + 1}")
   Window.scroll_to("leg-{at + 1}")
 }
