@@ -271,6 +271,7 @@ taps need a real clock, so their tests are scripts, in test/.
 | obstacles, swaps, shares, edits, words | Reasons, swaps, totals, changes and their wording |
 | records | Marking, correcting and unmarking a flown leg |
 | state, trying, screens | What the page remembers |
+| changes | Each change that it can make, and its message |
 | app, views/ | What it draws |
 
 It uses Stet's look, data_table, sortable, undo, uploads, avatar, icons, dialog, toasts, tabs, menus,

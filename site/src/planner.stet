@@ -8,11 +8,15 @@ import ./sharing { Stage }
 import ./sheet { Seating, Sheet, minutes_on_leg }
 import ./tour { Aircraft, Club, Leg, Pilot, Record, Tour }
 
+// Every revision has this seed, so that the same change to the same sheet gives the same crews.
+const revision_seed = 0
+
 // Fills in a sheet from nothing. Each seed gives its own.
 pub fn deal(tour: Tour, seed: Int) -> Sheet {
   claim result.tour == tour
 
-  Sheet(copy tour, propose(tour, List.filled(tour.legs.size, none), [], seed))
+  no_crews: List<Seating> = List.filled(tour.legs.size, none)
+  Sheet(copy tour, propose(tour, no_crews, seed: seed))
 }
 
 // Deals every crew that isn't pinned afresh.
@@ -37,37 +41,39 @@ pub fn revise(earlier: Sheet, tour: Tour) -> Sheet {
 
   seatings = tour.legs.map(leg => earlier.crews_of(leg.id))
   if figures_of(tour) == figures_of(earlier.tour) { return Sheet(copy tour, seatings) }
-  Sheet(copy tour, propose(tour, seatings, [], 0))
+  Sheet(copy tour, propose(tour, seatings))
 }
 
-// Shares out the flying again after the leg at this position was marked, corrected or unmarked.
-// The other days' legs are evened out around that day's.
-pub fn revise_around(earlier: Sheet, tour: Tour, landed: Size) -> Sheet {
-  require landed < tour.legs.size == earlier.seatings.size
+// Shares out the flying again after the leg at position `changed` was marked, corrected or
+// unmarked. The other days' legs are evened out around that day's.
+pub fn revise_around(earlier: Sheet, tour: Tour, changed: Size) -> Sheet {
+  require changed < tour.legs.size == earlier.seatings.size
   claim result.tour == tour
 
   // The day's other legs may have been flown too, so nobody on them is moved.
-  claim if records.differs_only_at(tour, earlier.tour, landed) {
+  claim if records.differs_only_at(tour, earlier.tour, changed) {
     every at in 0..tour.legs.size {
-      if at != landed and tour.are_on_one_day(landed, at) and earlier.crews_at(at) is some(crews) {
+      if at != changed
+          and tour.are_on_one_day(changed, at)
+          and earlier.crews_at(at) is some(crews) {
         result.crews_at(at) == crews
       }
     }
   }
 
   // An unmarked leg keeps the crews that flew it, if they keep today's rules.
-  spec leg = tour.legs[landed]
-  claim if not leg.is_flown() and earlier.tour.legs[landed].record is some(record) {
-    if rules.is_sound(tour.club, leg, record.crews) { result.crews_at(landed) == record.crews }
+  spec leg = tour.legs[changed]
+  claim if not leg.is_flown() and earlier.tour.legs[changed].record is some(record) {
+    if rules.is_sound(tour.club, leg, record.crews) { result.crews_at(changed) == record.crews }
   }
 
   if tour == earlier.tour { return earlier }
 
   seatings = tour.positions().map(at => in_fleet_order(tour.club, earlier.crews_at(at)))
   held = tour.positions().filter(
-    at => tour.are_on_one_day(landed, at) and still_fits(tour.club, tour.legs[at], seatings[at])
+    at => tour.are_on_one_day(changed, at) and still_fits(tour.club, tour.legs[at], seatings[at])
   )
-  Sheet(copy tour, propose(tour, seatings, held, 0))
+  Sheet(copy tour, propose(tour, seatings, held: held))
 }
 
 // A record in a file may have the aircraft in another order than today's.
@@ -104,8 +110,14 @@ fn nameless(club: Club) -> Club {
   }
 }
 
-// The legs at the positions in `held` aren't evened out, but their minutes count for the others.
-fn propose(tour: Tour, earlier: [Seating], held: [Size], seed: Int) -> List<Seating> {
+// Proposes crews for each leg, starting from its `earlier` ones. The legs at the positions in
+// `held` aren't evened out, but their minutes count for the others.
+fn propose(
+  tour: Tour,
+  earlier: [Seating],
+  held: [Size] = [],
+  seed: Int = revision_seed,
+) -> List<Seating> {
   claim every at, leg in tour.legs {
     if held.has(at) and not leg.is_flown() and still_fits(tour.club, leg, earlier[at]) {
       result[at] == earlier[at]

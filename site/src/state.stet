@@ -5,7 +5,7 @@ import widgets/toasts
 import ./planner
 import ./sample
 import ./sheet { Sheet }
-import ./tour { AircraftId, Crew, Tour, max_aircraft }
+import ./tour { AircraftId, max_aircraft }
 
 var history = undo.History<Sheet>.new()
 
@@ -26,8 +26,8 @@ pub fn livery(id: AircraftId) -> Int {
   @club.aircraft.find_where(aircraft => aircraft.id == id) else max_aircraft
 }
 
-// Every change goes through here, as one step that can be undone. Returns false if it was refused,
-// in which case she has been told why.
+// Everything in changes.stet goes through here, as one step that can be undone. Returns false if it
+// was refused, in which case she has been told why.
 pub fn change(make_change: fn(edit Sheet)) -> ignorable Bool {
   var next = copy @sheet
   make_change(edit next)
@@ -65,29 +65,4 @@ pub fn go_back() {
 pub fn go_forward() {
   var next = copy @sheet
   if @history.redo(edit next) { save(next) }
-}
-
-pub fn replace(next: Sheet) { change(it => it = next) }
-
-pub fn revise(make_change: fn(edit Tour)) -> ignorable Bool {
-  var next = copy @tour
-  make_change(edit next)
-  change(it => it = planner.revise(it, next))
-}
-
-pub fn reshuffle() -> Bool {
-  seed = Random.below(1_000_000)
-  change(it => planner.reshuffle(edit it, seed))
-}
-
-pub fn pin(at: Size, crew: Crew) { change(it => it.pin(at, crew)) }
-
-pub fn unpin(at: Size, crew: Crew) -> ignorable Bool {
-  change(it => {
-    before = copy it
-    it.unpin(at, crew)
-
-    // The pin may have been what kept this leg open.
-    if it.status_at(at) is :open { it = planner.revise(before, it.tour) }
-  })
 }

@@ -2,6 +2,7 @@ import json
 import test_tabs { BrowserTab, css, open_blank_tab }
 import ./browsing { open_weekend, seated }
 import ./fixtures { usual_crews, weekend }
+import ./tour { Tour }
 
 with test_tabs
 

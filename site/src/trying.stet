@@ -1,4 +1,5 @@
 // The swap that the organizer is trying. Nothing on the sheet changes until she makes it.
+import ./changes
 import ./state
 import ./swaps { Swap, Target }
 import ./tour { PilotId }
@@ -56,17 +57,10 @@ pub fn cancel() {
   @target = none
 }
 
-// With `and_pin`, the crews that the swap changes are pinned, so that no reshuffle undoes it.
 pub fn make(and_pin: Bool = false) {
   chosen = copy (@swap else return)
   if not chosen.is_allowed(state.sheet) { return }
 
-  effects = chosen.effects(state.sheet)
   cancel()
-  state.change(sheet => {
-    chosen.make(edit sheet)
-    if and_pin {
-      for effect in effects { sheet.pin(chosen.at, effect.crew) }
-    }
-  })
+  changes.make_swap(chosen, and_pin)
 }

@@ -3,6 +3,7 @@ import unicode
 import ./fuel
 import ./obstacles { Obstacle }
 import ./rules { Fault }
+import ./shares
 import ./sheet { Sheet }
 import ./swaps { Effect, Swap }
 import ./tour { Aircraft, Club, Crew, Leg, Liters, PilotId }
@@ -146,19 +147,19 @@ pub fn is_same_name(taken: Str, typed: Text?) -> Bool {
 }
 
 // How many legs have crews that they didn't have before.
-pub fn recrewed(before: Sheet, after: Sheet) -> Int {
+fn recrewed(before: Sheet, after: Sheet) -> Int {
   after.tour.legs.count(
     leg => after.crews_of(leg.id) is some(crews) and before.crews_of(leg.id) != crews
   )
 }
 
-// A sentence for each thing that a change of figures did to the sheet.
-pub fn consequences(before: Sheet, after: Sheet) -> List<Text> {
+// The news of a change, and then a sentence for each thing that it did to the sheet.
+pub fn outcome(news: Str, before: Sheet, after: Sheet) -> Text {
   pins_lost = before.tour.legs.sum(leg => leg.pins.size) - after.tour.legs.sum(leg => leg.pins.size)
   changed = recrewed(before, after)
   open = after.open_legs()
 
-  var said = List<Text>()
+  var said: List<Text> = [news]
   if pins_lost > 0 {
     said.push("That took away {pins_lost.with_noun("pinned crew", "pinned crews")}.")
   }
@@ -168,5 +169,16 @@ pub fn consequences(before: Sheet, after: Sheet) -> List<Text> {
   }
 
   if open > 0 { said.push("{open.with_noun("leg is", "legs are")} open.") }
-  said
+  said.join(" ")
+}
+
+// She's waiting to hear whether the legs to come have changed, so this says so even if none has.
+pub fn outcome_of_record(news: Str, before: Sheet, after: Sheet) -> Text {
+  is_same = recrewed(before, after) == 0
+  outcome(if is_same { "{news} No legs have new crews." } else { news }, before, after)
+}
+
+pub fn outcome_of_reshuffle(before: Sheet, after: Sheet) -> Text {
+  if after == before { return "The reshuffle came out the same." }
+  "Reshuffled. The gap is {shares.gap(after)} min, and was {shares.gap(before)}."
 }

@@ -1,5 +1,6 @@
 // One aircraft on one leg: who's aboard, and how much load is left.
 import icons { Icon }
+import ../changes
 import ../fuel
 import ../rules
 import ../state
@@ -22,7 +23,7 @@ pub view CrewBox(at: Size, leg: Leg, aircraft: Aircraft, crew: Crew, ...article)
         class="pin ghost small"
         aria-label="Pin the crew of {aircraft.name} on leg {at + 1}"
         aria-pressed={@is_pinned}
-        on.click={if @is_pinned { state.unpin(at, crew) } else { state.pin(at, crew) }}
+        on.click={if @is_pinned { changes.unpin(at, crew) } else { changes.pin(at, crew) }}
       >
         <Icon name={icons.pin}/>
         if @is_pinned { "Pinned" } else { "Pin" }

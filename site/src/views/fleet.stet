@@ -1,11 +1,12 @@
 import fields
 import icons { Icon }
 import extra/data_table { actions_column, column }
+import ../changes
 import ../edits
 import ../state
 import ../tour { Aircraft, AircraftId, Allowance, Knots, Liters, Name, Seats, max_aircraft }
 import ../words
-import ./forms { FormDialog, ListHeader, RowButtons, Tick, revise }
+import ./forms { FormDialog, ListHeader, RowButtons, Tick }
 
 data Row { livery: Int, aircraft: Aircraft }
 Row is fields.Fields
@@ -101,7 +102,10 @@ view AircraftForm(id: AircraftId, before: Aircraft?, on.close) {
       standard_fill: @standard_fill,
     }
 
-    revise("Saved {aircraft.name}.", tour => edits.put_aircraft(edit tour, aircraft, @flyers))
+    changes.edit_tour(
+      "Saved {aircraft.name}.",
+      tour => edits.put_aircraft(edit tour, aircraft, @flyers),
+    )
     on.close()
   }
 
@@ -143,5 +147,8 @@ fn read_fill(typed: Str, tank: Liters?) -> Liters? {
 }
 
 fn remove(aircraft: Aircraft) {
-  revise("Removed {aircraft.name}.", tour => edits.remove_aircraft(edit tour, aircraft.id))
+  changes.edit_tour(
+    "Removed {aircraft.name}.",
+    tour => edits.remove_aircraft(edit tour, aircraft.id),
+  )
 }

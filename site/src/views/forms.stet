@@ -1,21 +1,8 @@
-// The parts that the screens for legs, aircraft and pilots share.
+// The parts that the page's lists and forms share.
 import icons { Icon }
 import widgets/dialog
 import widgets/toasts
-import ../sheet { Sheet }
 import ../state
-import ../tour { Tour }
-import ../words
-
-pub fn revise(news: Str, make_change: fn(edit Tour)) {
-  before = copy state.sheet
-  if state.revise(make_change) { announce(news, before) }
-}
-
-// Says what a change has done to the sheet, which may be out of sight.
-pub fn announce(news: Str, before: Sheet) {
-  toasts.show("{news} {words.consequences(before, state.sheet).join(" ")}".trim())
-}
 
 // A screen's heading, with its button to add something. `limit` is how many a tour can have.
 pub view ListHeader(title: Str, add_label: Str, count: Int, limit: Int, on.add, children: view()) {

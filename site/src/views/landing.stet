@@ -1,12 +1,11 @@
 // The controls that mark a leg as flown, correct its minutes and unmark it.
 import icons { Icon }
+import ../changes
 import ../fuel
-import ../planner
-import ../records
 import ../state
-import ../tour { Crew, Leg, Minutes, Tour }
+import ../tour { Crew, Leg, Minutes }
 import ../words
-import ./forms { FormDialog, announce }
+import ./forms { FormDialog }
 
 pub view FlownBadge() {
   <span class="badge success"><Icon name={icons.circle_check}/>"Flown"</span>
@@ -18,7 +17,7 @@ pub view Landing(at: Size, leg: Leg, crews: List<Crew>) {
 
   <div class="landing row">
     if leg.is_flown() {
-      <button class="ghost small" aria-label="Unmark, leg {at + 1}" on.click={unmark(at)}>
+      <button class="ghost small" aria-label="Unmark, leg {at + 1}" on.click={changes.unmark(at)}>
         <Icon name={icons.undo_2}/>"Unmark"
       </button>
     }
@@ -39,12 +38,7 @@ view MinutesForm(at: Size, leg: Leg, crews: List<Crew>, on.close) {
 
   fn save() {
     minutes = @entries.filter_map(entry => entry)
-    if leg.is_flown() {
-      share_out(at, "Corrected leg {at + 1}.", records.corrected(state.tour, at, minutes))
-    } else {
-      share_out(at, "Marked leg {at + 1} as flown.", records.marked(state.sheet, at, minutes))
-    }
-
+    if leg.is_flown() { changes.correct(at, minutes) } else { changes.mark(at, minutes) }
     on.close()
   }
 
@@ -83,18 +77,4 @@ view MinutesForm(at: Size, leg: Leg, crews: List<Crew>, on.close) {
 fn first_entries(leg: Leg) -> List<Minutes?> {
   if leg.record is some(record) { return record.minutes.map(minutes => some(minutes)) }
   state.club.aircraft.map(aircraft => some(fuel.minutes(aircraft, leg.distance)))
-}
-
-fn unmark(at: Size) {
-  share_out(at, "Unmarked leg {at + 1}.", records.unmarked(state.tour, at))
-}
-
-// She's waiting to hear whether the legs to come have changed, so this says so even if none has.
-fn share_out(at: Size, news: Str, next: Tour) {
-  before = copy state.sheet
-  if not state.change(sheet => sheet = planner.revise_around(sheet, next, at)) { return }
-  announce(
-    if words.recrewed(before, state.sheet) == 0 { "{news} No legs have new crews." } else { news },
-    before,
-  )
 }

@@ -1,8 +1,9 @@
+import ../changes
 import ../edits
 import ../state
 import ../tour { Leg, LegId, Miles, Name }
 import ../words
-import ./forms { FormDialog, revise }
+import ./forms { FormDialog }
 
 // A new leg starts where the last one ends.
 pub view LegForm(id: LegId, before: Leg?, on.close) {
@@ -21,7 +22,7 @@ pub view LegForm(id: LegId, before: Leg?, on.close) {
       distance: @distance else return,
     }
 
-    revise("Saved {words.route(leg)}.", tour => edits.put_leg(edit tour, leg))
+    changes.edit_tour("Saved {words.route(leg)}.", tour => edits.put_leg(edit tour, leg))
     on.close()
   }
 
@@ -61,7 +62,7 @@ pub view FuelStopForm(leg: Leg, on.close) {
   fn save() {
     name: Name = (@stop else return).trim()
     (first, second) = (@to_stop else return, @onward else return)
-    revise(
+    changes.edit_tour(
       "Added a stop at {name}.",
       tour => edits.add_fuel_stop(edit tour, leg.id, name, first, second),
     )

@@ -1,9 +1,10 @@
 import extra/sortable { Sortable }
+import ../changes
 import ../edits
 import ../state
 import ../tour { Leg, LegId, max_legs }
 import ../words
-import ./forms { ListHeader, RowButtons, revise }
+import ./forms { ListHeader, RowButtons }
 import ./landing { FlownBadge }
 import ./leg_forms { LegForm }
 
@@ -32,7 +33,7 @@ pub view Legs() {
       id={leg => leg.id}
       name={leg => words.route(leg)}
       label="Legs of the tour"
-      on.move={state.revise(tour => value.apply(edit tour.legs, leg => leg.id))}
+      on.move={changes.edit_tour_quietly(tour => value.apply(edit tour.legs, leg => leg.id))}
     >
       view row(leg) {
         at = state.tour.position_of(leg.id) else return
@@ -75,5 +76,5 @@ fn break_before(legs: [Leg], at: Size) -> Text? {
 }
 
 fn remove(leg: Leg) {
-  revise("Removed {words.route(leg)}.", tour => edits.remove_leg(edit tour, leg.id))
+  changes.edit_tour("Removed {words.route(leg)}.", tour => edits.remove_leg(edit tour, leg.id))
 }

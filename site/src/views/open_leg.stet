@@ -1,10 +1,10 @@
 // Stands in for the crews of a leg that can't be flown.
 import icons { Icon }
+import ../changes
 import ../obstacles
 import ../state
-import ../tour { Crew, Leg, max_legs }
+import ../tour { Leg, max_legs }
 import ../words
-import ./forms { announce }
 import ./leg_forms { FuelStopForm }
 
 pub view OpenLeg(at: Size, leg: Leg) {
@@ -37,7 +37,7 @@ pub view OpenLeg(at: Size, leg: Leg) {
     }
     // A file may pin an aircraft twice, even with the same crew.
     for pin in Set.of(leg.pins) key (pin.aircraft, pin.everyone()) {
-      <button on.click={unpin(at, pin)}>
+      <button on.click={changes.unpin_on_open_leg(at, pin)}>
         <Icon name={icons.pin_off}/>"Unpin {words.names(state.club, pin.everyone())}"
       </button>
     }
@@ -45,10 +45,4 @@ pub view OpenLeg(at: Size, leg: Leg) {
   if @is_adding_stop {
     <FuelStopForm key={leg.id} leg={leg} on.close={@is_adding_stop = false}/>
   }
-}
-
-fn unpin(at: Size, pin: Crew) {
-  before = copy state.sheet
-  news = "Unpinned {words.names(state.club, pin.everyone())}."
-  if state.unpin(at, pin) { announce(news, before) }
 }

@@ -1,11 +1,12 @@
 import avatar { Avatar }
 import fields
 import extra/data_table { actions_column, column }
+import ../changes
 import ../edits
 import ../state
 import ../tour { Name, Pilot, PilotId, Weight, max_pilots }
 import ../words
-import ./forms { FormDialog, ListHeader, RowButtons, Tick, revise }
+import ./forms { FormDialog, ListHeader, RowButtons, Tick }
 
 data Row { id: Int, name: Text, weight: Int, minutes: Int }
 Row is fields.Fields
@@ -116,9 +117,9 @@ view PilotForm(id: PilotId, before: Pilot?, on.close) {
 }
 
 fn put(pilot: Pilot) {
-  revise("Saved {pilot.name}.", tour => edits.put_pilot(edit tour, pilot))
+  changes.edit_tour("Saved {pilot.name}.", tour => edits.put_pilot(edit tour, pilot))
 }
 
 fn remove(pilot: Pilot) {
-  revise("Removed {pilot.name}.", tour => edits.remove_pilot(edit tour, pilot.id))
+  changes.edit_tour("Removed {pilot.name}.", tour => edits.remove_pilot(edit tour, pilot.id))
 }

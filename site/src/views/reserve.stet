@@ -1,9 +1,9 @@
 import icons { Icon }
 import widgets/toasts
+import ../changes
 import ../screens
 import ../state
 import ../tour { Reserve }
-import ./forms { revise }
 
 var is_refused = false
 
@@ -44,7 +44,7 @@ pub view ReserveField() {
 }
 
 fn set_reserve(minutes: Reserve) {
-  revise("The reserve is now {minutes} min.", tour => tour.club.reserve = minutes)
+  changes.edit_tour("The reserve is now {minutes} min.", tour => tour.club.reserve = minutes)
 }
 
 fn refuse() {

@@ -1,7 +1,6 @@
 import icons { Icon }
-import widgets/toasts
+import ../changes
 import ../screens
-import ../shares
 import ../state
 import ../trying
 import ./tour_menu { TourMenu }
@@ -30,20 +29,10 @@ pub view Toolbar() {
       <Icon name={icons.printer}/>
     </button>
     <TourMenu/>
-    <button class="primary" on.click={reshuffle()}><Icon name={icons.shuffle}/>"Reshuffle"</button>
+    <button class="primary" on.click={changes.reshuffle()}>
+      <Icon name={icons.shuffle}/>"Reshuffle"
+    </button>
   </div>
-}
-
-fn reshuffle() {
-  before = copy state.sheet
-  if not state.reshuffle() { return }
-  if state.sheet == before {
-    toasts.show("The reshuffle came out the same.")
-  } else {
-    toasts.show(
-      "Reshuffled. The gap is {shares.gap(state.sheet)} min, and was {shares.gap(before)}."
-    )
-  }
 }
 
 action print_sheet() {

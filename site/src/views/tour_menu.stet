@@ -5,8 +5,7 @@ import json
 import uploads
 import widgets/dialog
 import widgets/menus { Menu, MenuItem }
-import ../edits
-import ../planner
+import ../changes
 import ../sheet { Sheet }
 import ../state
 import ../tour { Name }
@@ -42,7 +41,7 @@ action offer_sample() {
   skip if running
 
   if await dialog.confirm("Load the sample?", detail: replacement_warning, accept: "Load it") {
-    state.replace(state.sample_sheet())
+    changes.load(state.sample_sheet())
   }
 }
 
@@ -51,7 +50,7 @@ view RenameForm(on.close) {
 
   fn save() {
     chosen: Name = (@title else return).trim()
-    state.revise(tour => tour.title = chosen)
+    changes.edit_tour_quietly(tour => tour.title = chosen)
     on.close()
   }
 
@@ -65,8 +64,7 @@ view NewTourForm(on.close) {
   var keeps_club = true
 
   fn save() {
-    started = edits.new_tour((@title else return).trim(), state.club, @keeps_club)
-    state.replace(planner.deal(started, 0))
+    changes.start_tour((@title else return).trim(), @keeps_club)
     on.close()
   }
 
@@ -91,7 +89,7 @@ view OpenDialog(on.close) {
       return
     }
 
-    state.replace(opened)
+    changes.load(opened)
     await on.close()
   }
 
