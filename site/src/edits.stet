@@ -1,8 +1,7 @@
 // Changes to a tour's figures. A pin is only touched if its leg, its aircraft or one of its people
 // is removed. A flown leg takes new names, and is otherwise left alone.
-import ./tour {
-  Aircraft, AircraftId, Club, Crew, Leg, LegId, Miles, Name, Pilot, PilotId, Record, Tour,
-}
+import ./pruning { lack_only }
+import ./tour { Aircraft, AircraftId, Club, Leg, LegId, Miles, Name, Pilot, PilotId, Record, Tour }
 
 pub fn new_tour(title: Name, club: Club, keeps_club: Bool) -> Tour {
   // The reserve that she set carries over, even if nothing else does.
@@ -247,23 +246,7 @@ pub fn remove_pilot(edit tour: Tour, id: PilotId) {
 
   tour.club.pilots.retain(pilot => pilot.id != id)
   for edit leg in tour.legs {
-    if not leg.is_flown() { leg.pins = pins_without(leg.pins, id) }
-  }
-}
-
-fn pins_without(pins: [Crew], id: PilotId) -> List<Crew> {
-  claim lack_only(result, pins.filter(pin => pin.pilot != id), id)
-
-  kept = pins.filter(pin => pin.pilot != id)
-  kept.map(pin => Crew { ..pin, passengers: pin.passengers.filter(person => person != id) })
-}
-
-// They're the same crews as before, except that this passenger has left.
-spec fn lack_only(pins: [Crew], before: [Crew], id: PilotId) -> Bool {
-  pins.size == before.size and every at, pin in before {
-    pins[at].aircraft == pin.aircraft
-      and pins[at].pilot == pin.pilot
-      and pins[at].passengers == pin.passengers.filter(person => person != id)
+    if not leg.is_flown() { leg.pins = pruning.without_pilot(leg.pins, id) }
   }
 }
 
@@ -286,7 +269,7 @@ pub fn remove_aircraft(edit tour: Tour, id: AircraftId) {
   tour.club.aircraft.retain(aircraft => aircraft.id != id)
   permit_only(edit tour, id, [])
   for edit leg in tour.legs {
-    if not leg.is_flown() { leg.pins.retain(pin => pin.aircraft != id) }
+    if not leg.is_flown() { leg.pins = pruning.without_aircraft(leg.pins, id) }
   }
 }
 

@@ -1,12 +1,11 @@
 // Fills in the whole sheet.
 import ./fuel
 import ./packing { Scales }
-import ./records
 import ./rules
 import ./seating { Lineup, cabins_for, crews_for, flown_by, lineup_of }
 import ./sharing { Stage }
 import ./sheet { Seating, Sheet, minutes_on_leg }
-import ./tour { Aircraft, Club, Leg, Pilot, Record, Tour }
+import ./tour { Aircraft, Club, Leg, Pilot, Record, Tour, differs_only_at }
 
 // Every revision has this seed, so that the same change to the same sheet gives the same crews.
 const revision_seed = 0
@@ -51,7 +50,7 @@ pub fn revise_around(earlier: Sheet, tour: Tour, changed: Size) -> Sheet {
   claim result.tour == tour
 
   // The day's other legs may have been flown too, so nobody on them is moved.
-  claim if records.differs_only_at(tour, earlier.tour, changed) {
+  claim if differs_only_at(tour, earlier.tour, changed) {
     every at in 0..tour.legs.size {
       if at != changed
           and tour.are_on_one_day(changed, at)

@@ -4,6 +4,7 @@ import ./fixtures { ann, bob, cy, half_flown_sheet, in_tourer, usual_crews, week
 import ./edits
 import ./model { least_squares, squares, totals }
 import ./obstacles
+import ./records
 import ./sample { island_week }
 import ./tour { LegId, PilotId }
 

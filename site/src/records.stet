@@ -1,8 +1,9 @@
 // Marking a leg as flown, correcting its minutes, and unmarking it. Each gives the tour to share
 // out next. `minutes` are the real ones, in the order of the leg's crews.
+import ./pruning { are_what_remains }
 import ./rules { has_sound_record }
 import ./sheet { Sheet }
-import ./tour { Club, Crew, Leg, Minutes, Record, Tour }
+import ./tour { Leg, Minutes, Record, Tour, differs_only_at }
 
 // An open leg can't be marked, and nor can one that's flown already.
 pub fn marked(sheet: Sheet, at: Size, minutes: List<Minutes>) -> Tour {
@@ -63,35 +64,8 @@ pub fn unmarked(tour: Tour, at: Size) -> Tour {
   next.legs[at] = Leg {
     ..tour.legs[at],
     record: none,
-    pins: remaining(tour.legs[at].pins, tour.club),
+    pins: pruning.within_club(tour.legs[at].pins, tour.club),
   }
 
   next
-}
-
-fn remaining(pins: [Crew], club: Club) -> List<Crew> {
-  claim are_what_remains(result, pins, club)
-
-  kept = pins.filter(pin => club.has_aircraft(pin.aircraft) and club.has_pilot(pin.pilot))
-  kept.map(pin => Crew { ..pin, passengers: pin.passengers.filter(id => club.has_pilot(id)) })
-}
-
-// A pin goes with its aircraft or its pilot, and a passenger who has gone just leaves it.
-spec fn are_what_remains(pins: [Crew], before: [Crew], club: Club) -> Bool {
-  kept = before.filter(
-    pin => club.aircraft.any(it => it.id == pin.aircraft)
-      and club.pilots.any(it => it.id == pin.pilot)
-  )
-  pins.size == kept.size and every at, pin in kept {
-    pins[at].aircraft == pin.aircraft
-      and pins[at].pilot == pin.pilot
-      and pins[at].passengers == pin.passengers.filter(id => club.pilots.any(it => it.id == id))
-  }
-}
-
-pub spec fn differs_only_at(tour: Tour, before: Tour, at: Size) -> Bool {
-  tour.title == before.title
-    and tour.club == before.club
-    and tour.legs.size == before.legs.size
-    and every other, leg in before.legs { other == at or tour.legs[other] == leg }
 }

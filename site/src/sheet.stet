@@ -3,7 +3,7 @@ import json { Json }
 import ./counting
 import ./fuel
 import ./rules { has_sound_record, is_sound }
-import ./tour { Club, Crew, Leg, LegId, PilotId, Record, Tour }
+import ./tour { Club, Crew, Leg, LegId, PilotId, Record, Tour, differs_only_in_pins }
 
 // The crews that are planned for one leg, in the order of the aircraft. Only a leg to come has any.
 pub type Seating = List<Crew>?
@@ -94,20 +94,6 @@ pub fn Sheet.unpin(edit self, at: Size, crew: Crew) {
 
   // allow(slow-guard): a tour has only a few legs.
   @tour.legs[at].pins = @tour.legs[at].pins.filter(pin => pin != crew)
-}
-
-// Every name and figure is as it was, and so are the pins of every leg but this one.
-spec fn differs_only_in_pins(tour: Tour, before: Tour, at: Size) -> Bool {
-  tour.title == before.title
-    and tour.club == before.club
-    and tour.legs.size == before.legs.size
-    and every other, leg in before.legs {
-      if other == at {
-        tour.legs[other] == (Leg { ..leg, pins: tour.legs[other].pins })
-      } else {
-        tour.legs[other] == leg
-      }
-    }
 }
 
 pub fn Sheet.status_at(self, at: Size) -> Status {

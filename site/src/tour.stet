@@ -120,3 +120,18 @@ pub fn Club.pilot(self, id: PilotId) -> Pilot? { @pilots.first_where(pilot => pi
 pub fn Club.has_pilot(self, id: PilotId) -> Bool { @pilots.any(pilot => pilot.id == id) }
 
 pub fn Club.has_aircraft(self, id: AircraftId) -> Bool { @aircraft.any(it => it.id == id) }
+
+// Everything is as it was, apart from the leg at this position.
+pub spec fn differs_only_at(tour: Tour, before: Tour, at: Size) -> Bool {
+  tour.title == before.title
+    and tour.club == before.club
+    and tour.legs.size == before.legs.size
+    and every other, leg in before.legs { other == at or tour.legs[other] == leg }
+}
+
+// That leg is as it was too, apart from its pins.
+pub spec fn differs_only_in_pins(tour: Tour, before: Tour, at: Size) -> Bool {
+  differs_only_at(tour, before, at)
+    and at < before.legs.size
+    and tour.legs[at] == (Leg { ..before.legs[at], pins: tour.legs[at].pins })
+}
