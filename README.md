@@ -270,7 +270,7 @@ taps need a real clock, so their tests are scripts, in test/.
 | packing, seating, sharing, planner | The search that fills the sheet |
 | obstacles, swaps, shares, edits, words | Reasons, swaps, totals, changes and their wording |
 | records | Marking, correcting and unmarking a flown leg |
-| pruning | What's left of the pins when someone goes |
+| ids, pruning, renaming | New ids, what's left of the pins when someone goes, and names in records |
 | state, trying, screens | What the page remembers |
 | changes | Each change that it can make, and its message |
 | app, views/ | What it draws |

@@ -5,6 +5,7 @@ import ./fixtures {
   bob, di, filled_sheet, half_flown_sheet, in_trainer, outward, usual_crews, weekend, weekend_sheet,
 }
 import ./edits
+import ./ids
 import ./model
 import ./planner
 import ./records
@@ -240,12 +241,12 @@ fn tour_of_strangers() -> Sheet {
     for aircraft in copy tour.club.aircraft { edits.remove_aircraft(edit tour, aircraft.id) }
     for pilot in copy tour.club.pilots { edits.remove_pilot(edit tour, pilot.id) }
     for _ in 0..max_pilots {
-      id = edits.new_pilot_id(tour)
+      id = ids.new_pilot_id(tour)
       edits.put_pilot(edit tour, Pilot { id, name: "Pilot {Int(id)}", weight: 60, permitted: [] })
     }
 
     for _ in 0..max_aircraft {
-      id = edits.new_aircraft_id(tour)
+      id = ids.new_aircraft_id(tour)
       flyers = tour.club.pilots.map(it => it.id)
       edits.put_aircraft(
         edit tour,

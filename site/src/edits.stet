@@ -1,7 +1,9 @@
 // Changes to a tour's figures. A pin is only touched if its leg, its aircraft or one of its people
 // is removed. A flown leg takes new names, and is otherwise left alone.
+import ./ids
 import ./pruning { lack_only }
-import ./tour { Aircraft, AircraftId, Club, Leg, LegId, Miles, Name, Pilot, PilotId, Record, Tour }
+import ./renaming { are_only_renamed }
+import ./tour { Aircraft, AircraftId, Club, Leg, LegId, Miles, Name, Pilot, PilotId, Tour }
 
 pub fn new_tour(title: Name, club: Club, keeps_club: Bool) -> Tour {
   // The reserve that she set carries over, even if nothing else does.
@@ -14,66 +16,6 @@ pub fn new_tour(title: Name, club: Club, keeps_club: Bool) -> Tour {
   }
 
   Tour { title, club: if keeps_club { club } else { Club { reserve: club.reserve } } }
-}
-
-// A file that was edited by hand may still mention someone who has gone.
-pub fn new_pilot_id(tour: Tour) -> PilotId {
-  // A new pilot replaces nobody, is in no pinned crew, and takes over nobody's flown legs.
-  claim every pilot in tour.club.pilots { pilot.id != result }
-  claim every leg in tour.legs {
-    every pin in leg.pins { not pin.has(result) }
-  }
-
-  claim every leg in tour.legs {
-    if leg.record is some(record) {
-      every pilot in record.club.pilots { pilot.id != result }
-    }
-  }
-
-  PilotId(unused(id => mentions_pilot(tour, PilotId(id))))
-}
-
-pub fn new_aircraft_id(tour: Tour) -> AircraftId {
-  // A new aircraft replaces no other, and comes with no permissions, pins or flown legs.
-  claim every aircraft in tour.club.aircraft { aircraft.id != result }
-  claim every pilot in tour.club.pilots { not pilot.permitted.has(result) }
-  claim every leg in tour.legs {
-    every pin in leg.pins { pin.aircraft != result }
-  }
-
-  claim every leg in tour.legs {
-    if leg.record is some(record) {
-      every aircraft in record.club.aircraft { aircraft.id != result }
-    }
-  }
-
-  AircraftId(unused(id => mentions_aircraft(tour, AircraftId(id))))
-}
-
-pub fn new_leg_id(tour: Tour) -> LegId {
-  claim every leg in tour.legs { leg.id != result }
-
-  LegId(unused(id => tour.legs.any(leg => leg.id == LegId(id))))
-}
-
-fn mentions_pilot(tour: Tour, id: PilotId) -> Bool {
-  tour.club.has_pilot(id)
-    or tour.legs.any(leg => leg.pins.any(pin => pin.has(id)))
-    or tour.legs.any(leg => leg.record is some(it) and it.club.has_pilot(id))
-}
-
-fn mentions_aircraft(tour: Tour, id: AircraftId) -> Bool {
-  tour.club.has_aircraft(id)
-    or tour.club.pilots.any(pilot => pilot.permitted.has(id))
-    or tour.legs.any(leg => leg.pins.any(pin => pin.aircraft == id))
-    or tour.legs.any(leg => leg.record is some(it) and it.club.has_aircraft(id))
-}
-
-fn unused(is_used: fn(Int) -> Bool) -> Int {
-  var id = 1
-  while is_used(id) { id += 1 }
-
-  id
 }
 
 // Each `put` replaces the item that has the same id, or else adds one.
@@ -93,55 +35,7 @@ pub fn put_pilot(edit tour: Tour, pilot: Pilot) {
     none => tour.club.pilots.push(pilot)
   }
 
-  tour.legs = with_names_from(tour.club, tour.legs)
-}
-
-// Records take each new name as it's given, so that they have the latest if its owner is removed.
-fn with_names_from(today: Club, legs: [Leg]) -> List<Leg> {
-  claim are_only_renamed(result, legs)
-
-  legs.map(leg => {
-    record = leg.record else return leg
-    Leg { ..leg, record: Record { ..record, club: renamed(record.club, today) } }
-  })
-}
-
-fn renamed(club: Club, today: Club) -> Club {
-  claim has_same_figures(result, club)
-
-  Club {
-    ..club,
-    aircraft: club.aircraft.map(it => Aircraft {
-      ..it,
-      name: today.aircraft.first_where(other => other.id == it.id)?.name else it.name,
-    }),
-    pilots: club.pilots.map(it => Pilot { ..it, name: today.pilot(it.id)?.name else it.name }),
-  }
-}
-
-// The legs are as they were, pins and all, apart from the names in their records.
-spec fn are_only_renamed(legs: [Leg], before: [Leg]) -> Bool {
-  legs.size == before.size and every at, leg in before {
-    legs[at] == (Leg { ..leg, record: legs[at].record }) and match (legs[at].record, leg.record) {
-      (none, none) => true
-      (some(now), some(was)) => now.crews == was.crews
-        and now.minutes == was.minutes
-        and has_same_figures(now.club, was.club)
-      else => false
-    }
-  }
-}
-
-spec fn has_same_figures(club: Club, before: Club) -> Bool {
-  club.reserve == before.reserve
-    and club.aircraft.size == before.aircraft.size
-    and club.pilots.size == before.pilots.size
-    and (every at, it in before.aircraft {
-      club.aircraft[at] == (Aircraft { ..it, name: club.aircraft[at].name })
-    })
-    and every at, it in before.pilots {
-      club.pilots[at] == (Pilot { ..it, name: club.pilots[at].name })
-    }
+  tour.legs = renaming.with_names_from(tour.club, tour.legs)
 }
 
 spec fn has_replaced<T: Equal>(items: [T], before: [T], place: Int, item: T) -> Bool {
@@ -166,7 +60,7 @@ pub fn put_aircraft(edit tour: Tour, aircraft: Aircraft, flyers: [PilotId]) {
   }
 
   permit_only(edit tour, aircraft.id, flyers)
-  tour.legs = with_names_from(tour.club, tour.legs)
+  tour.legs = renaming.with_names_from(tour.club, tour.legs)
 }
 
 // Just the flyers may fly this aircraft. Weights and all other permissions are as they were.
@@ -301,7 +195,7 @@ pub fn add_fuel_stop(edit tour: Tour, id: LegId, stop: Name, to_stop: Miles, onw
   at = tour.legs.find_where(leg => leg.id == id) else return
   if tour.legs[at].is_flown() or is_shortcut(tour.legs[at], to_stop, onward) { return }
 
-  second = Leg { ..tour.legs[at], id: new_leg_id(tour), from: stop, distance: onward }
+  second = Leg { ..tour.legs[at], id: ids.new_leg_id(tour), from: stop, distance: onward }
   tour.legs[at].to = stop
   tour.legs[at].distance = to_stop
   tour.legs.insert(at + 1, second)

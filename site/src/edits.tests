@@ -20,7 +20,7 @@ test "a pin outlasts its passenger, but not its pilot" {
 test "a removed aircraft leaves no pins or permissions for the next one with its id" {
   var tour = all_pinned()
   remove_aircraft(edit tour, tourer.id)
-  expect new_aircraft_id(tour) == tourer.id
+  expect ids.new_aircraft_id(tour) == tourer.id
   expect tour.legs[0].pins == [usual_crews[1]]
   expect not tour.club.pilots.any(pilot => pilot.permitted.has(tourer.id))
 }
@@ -46,14 +46,6 @@ test "a fuel stop may keep a leg's distance, but not shorten it" {
   expect tour == all_pinned()
   add_fuel_stop(edit tour, outward.id, "Halfway", 50, 70)
   expect tour.legs.map(words.day_and_distance) == ["Sat · 50 nm", "Sat · 70 nm"]
-}
-
-test "a newcomer doesn't inherit a permission or a pin that a file left behind" {
-  var tour = weekend
-  tour.club.pilots[3].permitted.push(AircraftId(3))
-  tour.legs[0].pins = [in_trainer(di, [PilotId(1)])]
-  expect new_aircraft_id(tour) != AircraftId(3)
-  expect new_pilot_id(tour) != PilotId(1)
 }
 
 fn half_flown() -> Tour {
@@ -95,16 +87,4 @@ test "a record takes new names but not new figures, and keeps them when their ow
   expected.club.pilots[3].name = "Diana"
   expected.club.aircraft[1].name = "Cub"
   expect tour.legs[0].record == expected
-}
-
-test "a newcomer doesn't get the id of someone who is only on a flown leg" {
-  var tour = copy half_flown_sheet().tour
-  remove_aircraft(edit tour, tourer.id)
-  expect new_aircraft_id(tour) == AircraftId(3)
-
-  var record = outward_record
-  record.club.pilots[0].id = PilotId(1)
-  record.crews[1].passengers = [PilotId(1)]
-  tour.legs[0].record = record
-  expect new_pilot_id(tour) == PilotId(2)
 }

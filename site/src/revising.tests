@@ -3,6 +3,7 @@ import json
 import random { Rng }
 import ./edits
 import ./fixtures { weekend }
+import ./ids
 import ./model
 import ./planner { deal, reshuffle, revise, revise_around }
 import ./records
@@ -35,18 +36,18 @@ fn make(change: Change, edit rng: Rng, edit tour: Tour) {
   match change {
     :add_pilot | :edit_pilot => {
       is_new = change == :add_pilot and tour.club.pilots.size < 5
-      id = if is_new { edits.new_pilot_id(tour) } else { pilot else return }
+      id = if is_new { ids.new_pilot_id(tour) } else { pilot else return }
       edits.put_pilot(edit tour, model.random_pilot(edit rng, id, tour.club.aircraft))
     }
     :add_aircraft | :edit_aircraft => {
       is_new = change == :add_aircraft and tour.club.aircraft.size < 3
-      id = if is_new { edits.new_aircraft_id(tour) } else { aircraft else return }
+      id = if is_new { ids.new_aircraft_id(tour) } else { aircraft else return }
       flyers = tour.club.pilots.map(it => it.id).filter(_ => rng.chance(0.7))
       edits.put_aircraft(edit tour, model.random_aircraft(edit rng, id), flyers)
     }
     :add_leg | :edit_leg => {
       is_new = change == :add_leg and tour.legs.size < 3
-      id = if is_new { edits.new_leg_id(tour) } else { leg else return }
+      id = if is_new { ids.new_leg_id(tour) } else { leg else return }
       edits.put_leg(edit tour, Leg { id, from: "A", to: "B", distance: rng.between(30, 300) })
     }
     :add_fuel_stop => if tour.legs.size < 3 {

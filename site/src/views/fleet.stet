@@ -3,6 +3,7 @@ import icons { Icon }
 import extra/data_table { actions_column, column }
 import ../changes
 import ../edits
+import ../ids
 import ../state
 import ../tour { Aircraft, AircraftId, Allowance, Knots, Liters, Name, Seats, max_aircraft }
 import ../words
@@ -37,7 +38,7 @@ pub view Fleet() {
       add_label="Add an aircraft"
       count={@rows.size}
       limit={max_aircraft}
-      on.add={@editing = edits.new_aircraft_id(state.tour)}
+      on.add={@editing = ids.new_aircraft_id(state.tour)}
     >
       "Every aircraft flies every leg. Its allowance has to cover people, bags and fuel."
     </ListHeader>

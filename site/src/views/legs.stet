@@ -1,6 +1,7 @@
 import extra/sortable { Sortable }
 import ../changes
 import ../edits
+import ../ids
 import ../state
 import ../tour { Leg, LegId, max_legs }
 import ../words
@@ -19,7 +20,7 @@ pub view Legs() {
       add_label="Add a leg"
       count={@legs.size}
       limit={max_legs}
-      on.add={@editing = edits.new_leg_id(state.tour)}
+      on.add={@editing = ids.new_leg_id(state.tour)}
     >
       if @legs.is_empty() {
         "There are no legs yet. Where does the tour go first?"

@@ -3,6 +3,7 @@ import fields
 import extra/data_table { actions_column, column }
 import ../changes
 import ../edits
+import ../ids
 import ../state
 import ../tour { Name, Pilot, PilotId, Weight, max_pilots }
 import ../words
@@ -36,7 +37,7 @@ pub view Pilots() {
       add_label="Add a pilot"
       count={@rows.size}
       limit={max_pilots}
-      on.add={@editing = edits.new_pilot_id(state.tour)}
+      on.add={@editing = ids.new_pilot_id(state.tour)}
     >
       "Anyone can ride in any aircraft. Tick the ones that each may fly."
     </ListHeader>
