@@ -2,7 +2,8 @@ import random
 import test_tabs { css, open_tab }
 import ./browsing { enter_minutes, open_weekend, open_with, perform, seated, totals }
 import ./fixtures {
-  bob, di, filled_sheet, half_flown_sheet, in_trainer, outward, usual_crews, weekend, weekend_sheet,
+  bob, di, standard_fill_sheet, half_flown_sheet, in_trainer, outward, usual_crews, weekend,
+  weekend_sheet,
 }
 import ./edits
 import ./ids
@@ -167,7 +168,7 @@ test "a printout has just the sheet or the card, whatever she was in the middle 
 
 test "whatever is printed has every warning that's at the foot of the page" {
   set_time_limit(120s)
-  tab = open_with(each(weekend_sheet(), filled_sheet(), half_flown_sheet()))
+  tab = open_with(each(weekend_sheet(), standard_fill_sheet(), half_flown_sheet()))
   if each(false, true) { perform(tab, "Pilots; Remove Ann; Crew sheet") }
 
   // Its last sentence is about the sample, and not about flying.

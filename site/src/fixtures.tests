@@ -66,7 +66,7 @@ pub fn weekend_sheet() -> Sheet {
 }
 
 // The Tourer takes off with 54 L, which is 39 kg, and leaves 71 kg to spare and then 1.
-pub fn filled_sheet() -> Sheet {
+pub fn standard_fill_sheet() -> Sheet {
   var tour = weekend
   tour.club.aircraft[0].standard_fill = 54
   Sheet(tour, weekend_sheet().seatings)

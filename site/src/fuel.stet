@@ -5,6 +5,12 @@ import ./tour { Aircraft, Miles, Reserve }
 // The weight of avgas.
 const grams_per_liter = 720
 
+// What keeps an aircraft from taking off with all the fuel that's needed.
+pub type Shortage = tanks(liters_short: Int) | standard_fill(liters_short: Int)
+
+// The kilograms of fuel aboard, by what they're for. Only a standard fill has any extra.
+pub data Weights { for_leg: Int, reserve: Int, extra: Int }
+
 // The time in still air, rounded up to a whole minute.
 pub fn minutes(aircraft: Aircraft, distance: Miles) -> Int {
   claim (result - 1) * aircraft.speed < distance * 60 <= result * aircraft.speed
@@ -22,7 +28,7 @@ pub fn needed(aircraft: Aircraft, distance: Miles, reserve: Reserve) -> Int {
 }
 
 // The fuel that's aboard at takeoff. A standard fill is never topped up, so it may not be enough.
-pub fn liters(aircraft: Aircraft, distance: Miles, reserve: Reserve) -> Int {
+pub fn aboard(aircraft: Aircraft, distance: Miles, reserve: Reserve) -> Int {
   claim if aircraft.standard_fill is some(fill) {
     result == fill
   } else {
@@ -32,12 +38,19 @@ pub fn liters(aircraft: Aircraft, distance: Miles, reserve: Reserve) -> Int {
   aircraft.standard_fill else needed(aircraft, distance, reserve)
 }
 
-// Whether it can take off with all the fuel that's needed.
+// The tanks are blamed whenever they're too small, since a larger fill wouldn't help then.
+pub fn shortage(aircraft: Aircraft, distance: Miles, reserve: Reserve) -> Shortage? {
+  need = needed(aircraft, distance, reserve)
+  if need > aircraft.tank { return :tanks(need - aircraft.tank) }
+  fill = try aircraft.standard_fill
+  if need > fill { :standard_fill(need - fill) } else { none }
+}
+
 pub fn has_range(aircraft: Aircraft, distance: Miles, reserve: Reserve) -> Bool {
   spec need = needed(aircraft, distance, reserve)
-  claim result == (need <= aircraft.tank and need <= liters(aircraft, distance, reserve))
+  claim result == (need <= aircraft.tank and need <= aboard(aircraft, distance, reserve))
 
-  needed(aircraft, distance, reserve) <= (aircraft.standard_fill else aircraft.tank)
+  shortage(aircraft, distance, reserve) is none
 }
 
 // What this many liters weigh, rounded up to a whole kilogram.
@@ -45,4 +58,16 @@ pub fn weight(volume: Int) -> Int {
   claim (result - 1) * 100 < volume * 72 <= result * 100
 
   (volume * grams_per_liter).ceil_div(1000)
+}
+
+// Each part is what it adds to the rounded weight of those before it, so that they add up.
+pub fn weights(aircraft: Aircraft, distance: Miles, reserve: Reserve) -> Weights {
+  claim result.for_leg + result.reserve + result.extra
+    == weight(aboard(aircraft, distance, reserve))
+
+  // The leg itself burns what it would need if there were no reserve.
+  for_leg = weight(needed(aircraft, distance, 0))
+  with_reserve = weight(needed(aircraft, distance, reserve))
+  in_all = weight(aboard(aircraft, distance, reserve))
+  Weights { for_leg, reserve: with_reserve - for_leg, extra: in_all - with_reserve }
 }

@@ -20,7 +20,7 @@ pub fn crew_weight(club: Club, crew: Crew) -> Int {
 
 // The kilograms that are left for people, once all the fuel that it takes off with is aboard.
 pub fn room_for_crew(club: Club, aircraft: Aircraft, distance: Miles) -> Int {
-  aircraft.allowance - fuel.weight(fuel.liters(aircraft, distance, club.reserve))
+  aircraft.allowance - fuel.weight(fuel.aboard(aircraft, distance, club.reserve))
 }
 
 // The kilograms that are left with the crew aboard too. It's negative if that's too heavy.
@@ -33,7 +33,7 @@ pub fn load_to_spare(club: Club, aircraft: Aircraft, distance: Miles, crew: Crew
 
 spec fn grams_to_spare(club: Club, aircraft: Aircraft, distance: Miles, crew: Crew) -> Int {
   (aircraft.allowance - kilograms_aboard(club, crew)) * 1000
-    - fuel.liters(aircraft, distance, club.reserve) * 720
+    - fuel.aboard(aircraft, distance, club.reserve) * 720
 }
 
 spec fn kilograms_aboard(club: Club, crew: Crew) -> Int {
@@ -69,11 +69,11 @@ pub fn fault(club: Club, aircraft: Aircraft, distance: Miles, crew: Crew) -> Fau
 
   if not may_fly(club, crew.pilot, aircraft.id) { return :not_permitted }
   if crew.passengers.size >= aircraft.seats { return :too_few_seats }
-
-  needed = fuel.needed(aircraft, distance, club.reserve)
-  if needed > aircraft.tank { return :tank_too_small(needed - aircraft.tank) }
-  if aircraft.standard_fill is some(fill) and needed > fill {
-    return :fill_too_small(needed - fill)
+  if fuel.shortage(aircraft, distance, club.reserve) is some(shortage) {
+    return match shortage {
+      :tanks(liters) => :tank_too_small(liters)
+      :standard_fill(liters) => :fill_too_small(liters)
+    }
   }
 
   spare = load_to_spare(club, aircraft, distance, crew)
@@ -122,7 +122,7 @@ fn can_all_go(club: Club, distance: Miles, crews: [Crew]) -> Bool {
 // The harm that must never happen is that an aircraft sets off too heavy, or lands with less than
 // the reserve. This says so of the liters on the sheet, in exact figures with no rounding.
 pub spec fn keeps_reserve(club: Club, aircraft: Aircraft, distance: Miles, crew: Crew) -> Bool {
-  liters = fuel.liters(aircraft, distance, club.reserve)
+  liters = fuel.aboard(aircraft, distance, club.reserve)
 
   // The hours in the tank, liters / burn, are at least distance / speed + reserve / 60.
   liters * aircraft.speed * 60

@@ -30,10 +30,10 @@ test "all of a standard fill is weighed, however short the leg" {
 }
 
 test "a standard fill has to last the leg and the whole reserve" {
-  filled = Aircraft { ..trainer, standard_fill: 40 }
-  expect fault(small_club, filled, 120, usual_crews[1]) is none
-  expect fault(small_club, filled, 121, usual_crews[1]) == :fill_too_small(1)
-  expect fault(Club { ..small_club, reserve: 41 }, filled, 120, usual_crews[1])
+  with_fill = Aircraft { ..trainer, standard_fill: 40 }
+  expect fault(small_club, with_fill, 120, usual_crews[1]) is none
+  expect fault(small_club, with_fill, 121, usual_crews[1]) == :fill_too_small(1)
+  expect fault(Club { ..small_club, reserve: 41 }, with_fill, 120, usual_crews[1])
     == :fill_too_small(1)
 }
 

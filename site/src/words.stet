@@ -59,7 +59,7 @@ pub fn obstacle(club: Club, leg: Leg, found: Obstacle) -> Text {
     :too_few_seats => "The tour has {pilots} and only {club.seats().with_noun("seat", "seats")}."
     :nobody_permitted(aircraft) => "Nobody is permitted to fly {aircraft.name}."
     :too_few_permitted => "There aren't enough permitted pilots to fly every aircraft at once."
-    :out_of_range(fleet) => fleet.map(aircraft => shortfall(club, leg, aircraft)).join(" ")
+    :out_of_range(fleet) => fleet.filter_map(aircraft => shortfall(club, leg, aircraft)).join(" ")
     :too_heavy(kilograms) => "With fuel and reserve aboard, even the best seating leaves an aircraft {kilograms} kg too heavy."
     :incoherent_pins =>
       "A pilot or an aircraft is pinned twice, or is pinned but isn't on the tour."
@@ -69,16 +69,17 @@ pub fn obstacle(club: Club, leg: Leg, found: Obstacle) -> Text {
   }
 }
 
-// The tanks are named whenever they're too small, since a larger fill wouldn't help then.
-fn shortfall(club: Club, leg: Leg, aircraft: Aircraft) -> Text {
-  liters = fuel.needed(aircraft, leg.distance, club.reserve)
-  needs = "{aircraft.name} needs {liters} L with the reserve"
-  tanks = "{needs}, and its tanks hold {aircraft.tank} L."
-  fill = aircraft.standard_fill else return tanks
-  if liters > aircraft.tank {
-    "{tanks} Its standard fill is {fill} L."
-  } else {
-    "{needs}, and its standard fill is {fill} L."
+// It's none if the aircraft has the range.
+fn shortfall(club: Club, leg: Leg, aircraft: Aircraft) -> Text? {
+  needed = fuel.needed(aircraft, leg.distance, club.reserve)
+  needs = "{aircraft.name} needs {needed} L with the reserve"
+  aboard = fuel.aboard(aircraft, leg.distance, club.reserve)
+  match try fuel.shortage(aircraft, leg.distance, club.reserve) {
+    :standard_fill(_) => "{needs}, and its standard fill is {aboard} L."
+    :tanks(_) => {
+      also = aircraft.standard_fill.map(fill => " Its standard fill is {fill} L.") else ""
+      "{needs}, and its tanks hold {aircraft.tank} L.{also}"
+    }
   }
 }
 

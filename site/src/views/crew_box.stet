@@ -50,10 +50,8 @@ pub view FlownBox(club: Club, leg: Leg, aircraft: Aircraft, crew: Crew, minutes:
 
 view Load(club: Club, leg: Leg, aircraft: Aircraft, crew: Crew) {
   people = rules.crew_weight(club, crew)
-  for_leg = fuel.weight(fuel.needed(aircraft, leg.distance, 0))
-  reserve = fuel.weight(fuel.needed(aircraft, leg.distance, club.reserve)) - for_leg
-  liters = fuel.liters(aircraft, leg.distance, club.reserve)
-  extra = fuel.weight(liters) - for_leg - reserve
+  fuel.Weights { for_leg, reserve, extra } = fuel.weights(aircraft, leg.distance, club.reserve)
+  liters = fuel.aboard(aircraft, leg.distance, club.reserve)
   spare = rules.load_to_spare(club, aircraft, leg.distance, crew)
   has_fill = aircraft.standard_fill is not none
   beyond = if has_fill { " + extra fuel {extra} kg" } else { "" }

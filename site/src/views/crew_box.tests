@@ -1,6 +1,6 @@
 import test_tabs { css, role, wait }
 import ../browsing { open_weekend, open_with }
-import ../fixtures { filled_sheet }
+import ../fixtures { standard_fill_sheet }
 
 with test_tabs
 
@@ -12,7 +12,7 @@ test "the keyboard can read how a load adds up" {
 }
 
 test "a box gives a standard fill, and its gauge counts what's beyond the reserve" {
-  tab = open_with(filled_sheet())
+  tab = open_with(standard_fill_sheet())
   expect tab.texts(css(".fuel"))
     == ["54 L standard fill", "40 L with reserve", "54 L standard fill", "27 L with reserve"]
   expect tab.texts(css(".livery-0 .spare")) == ["71 kg to spare", "1 kg to spare"]
@@ -27,6 +27,6 @@ test "a box gives a standard fill, and its gauge counts what's beyond the reserv
 
 test "the key has extra fuel only if there's a standard fill" {
   has_fill = each(false, true)
-  tab = if has_fill { open_with(filled_sheet()) } else { open_weekend() }
+  tab = if has_fill { open_with(standard_fill_sheet()) } else { open_weekend() }
   expect tab.is_visible("Extra fuel") == has_fill
 }

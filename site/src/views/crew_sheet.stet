@@ -27,10 +27,10 @@ pub view CrewSheet() {
   }
 
   // Flown legs still show after every pilot or aircraft has gone home.
-  if @missing.is_empty() or state.tour.has_begun() { <FilledSheet/> }
+  if @missing.is_empty() or state.tour.has_begun() { <SummaryAndLegs/> }
 }
 
-view FilledSheet() {
+view SummaryAndLegs() {
   <div class="sheet">
     <div class="summary"><Fairness/><ReserveField/></div>
     <div class="legs">

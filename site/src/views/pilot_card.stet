@@ -49,7 +49,7 @@ fn row_for(person: PilotId, stint: Stint) -> Row {
     seat: "{if is_flying { "Flying" } else { "Riding in" }} {aircraft.name}",
     company: words.company(club, crew, person),
     minutes: if is_flying { stint.minutes } else { none },
-    liters: fuel.liters(aircraft, leg.distance, club.reserve),
+    liters: fuel.aboard(aircraft, leg.distance, club.reserve),
     has_fill: aircraft.standard_fill is not none,
     spare: rules.load_to_spare(club, aircraft, leg.distance, crew),
     livery: state.livery(aircraft.id),

@@ -1,7 +1,7 @@
 import random
 import test_tabs { css, open_tab }
 import ../browsing { cells, enter_reserve, open_weekend, open_with }
-import ../fixtures { filled_sheet, half_flown_sheet, outward, weekend, weekend_sheet }
+import ../fixtures { standard_fill_sheet, half_flown_sheet, outward, weekend, weekend_sheet }
 import ../model
 import ../planner
 import ../sheet { Sheet }
@@ -22,7 +22,7 @@ test "a pilot's card has their seat and figures for each leg" {
 }
 
 test "a card says which fuel is a standard fill, on a phone, a tablet and paper" {
-  tab = open_with(filled_sheet())
+  tab = open_with(standard_fill_sheet())
   (width, is_printing) = each((320, false), (768, false), (690, true))
   tab.resize(width, 800)
   tab.click("Di's tour")
