@@ -62,8 +62,8 @@ pub fn weight(volume: Int) -> Int {
 
 // Each part is what it adds to the rounded weight of those before it, so that they add up.
 pub fn weights(aircraft: Aircraft, distance: Miles, reserve: Reserve) -> Weights {
-  claim result.for_leg + result.reserve + result.extra
-    == weight(aboard(aircraft, distance, reserve))
+  spec total = result.for_leg + result.reserve + result.extra
+  claim (total - 1) * 100 < aboard(aircraft, distance, reserve) * 72 <= total * 100
 
   // The leg itself burns what it would need if there were no reserve.
   for_leg = weight(needed(aircraft, distance, 0))
