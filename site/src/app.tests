@@ -273,9 +273,9 @@ test "those who have gone don't count toward the limits, and all fit on the page
   expect tab.count(css(".has-left")) == 29 * 12
   expect tab.texts(css("aside dd")) == ["25 min", "60 min apart"]
 
-  for label in ["Pilots", "Remove Pilot 360"] { tab.click(label) }
+  perform(tab, "Pilots; Remove Pilot 360")
   expect not tab.is_disabled("Add a pilot")
-  for label in ["Aircraft", "Remove Plane 150"] { tab.click(label) }
+  perform(tab, "Aircraft; Remove Plane 150")
   expect not tab.is_disabled("Add an aircraft")
 }
 

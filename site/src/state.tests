@@ -1,6 +1,6 @@
 import json
 import test_tabs { BrowserTab, css, open_blank_tab }
-import ./browsing { open_weekend, seated }
+import ./browsing { enter_reserve, open_weekend, perform, seated }
 import ./fixtures { usual_crews, weekend }
 import ./tour { Tour }
 
@@ -25,36 +25,26 @@ test "a pin in a tab that has slept doesn't erase what was saved meanwhile" {
 
 type Step = pin | unpin | reshuffle | undo | redo | reserve | remove | form | sample | mark
 
-fn perform(tab: BrowserTab, step: Step) {
+fn take_step(tab: BrowserTab, step: Step) {
   match step {
     :pin => tab.click("Pin the crew of Tourer on leg 2")
     :unpin => tab.click("Pin the crew of Tourer on leg 1")
     :reshuffle => tab.click("Reshuffle")
     :undo => tab.click("Undo")
     :redo => tab.click("Redo")
-    :reserve => {
-      tab.type("Fuel reserve on landing", "50")
-      tab.press("enter")
-    }
-    :remove => for label in ["Pilots", "Remove Cy"] { tab.click(label) }
-    :form => {
-      for label in ["Legs", "Edit Home to Away"] { tab.click(label) }
-      tab.type("Distance (nm)", "90")
-      tab.click("Save")
-    }
-    :mark => for label in ["Mark as flown, leg 1", "Save"] { tab.click(label) }
-    :sample => for label in ["Tour", "Load the sample…", "Load it"] { tab.click(label) }
+    :reserve => enter_reserve(tab, "50")
+    :remove => perform(tab, "Pilots; Remove Cy")
+    :form => perform(tab, "Legs; Edit Home to Away; Distance (nm)=90; Save")
+    :mark => perform(tab, "Mark as flown, leg 1; Save")
+    :sample => perform(tab, "Tour; Load the sample…; Load it")
   }
 }
 
 test "whatever is done in a tab that has slept, it saves nothing, catches up and says so" {
   tab = open_weekend()
-  for label in ["Pin the crew of Tourer on leg 1", "Pin the crew of Trainer on leg 1", "Undo"] {
-    tab.click(label)
-  }
-
+  perform(tab, "Pin the crew of Tourer on leg 1; Pin the crew of Trainer on leg 1; Undo")
   miss_a_save(tab)
-  perform(tab, Step.all[each(0..Step.all.size)])
+  take_step(tab, Step.all[each(0..Step.all.size)])
   expect tab.stored(:local, "crew-sheet") == json.encode(newer_sheet())
   expect tab.texts(css("h1")) == ["Newer"] and tab.is_disabled("Undo") and tab.is_disabled("Redo")
   expect tab.texts(css(".toast"))

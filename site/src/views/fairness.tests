@@ -1,5 +1,5 @@
 import test_tabs { css }
-import ../browsing { open_weekend, open_with, totals }
+import ../browsing { open_weekend, open_with, perform, totals }
 import ../fixtures { half_flown_sheet, usual_crews, weekend }
 import ../records
 import ../sheet { Sheet }
@@ -27,7 +27,7 @@ test "a bar has its flown blocks first, as wide as their real minutes" {
 
 test "someone who has left stays in the chart until no flown leg seats them" {
   tab = open_with(half_flown_sheet())
-  for label in ["Pilots", "Remove Ann", "Crew sheet"] { tab.click(label) }
+  perform(tab, "Pilots; Remove Ann; Crew sheet")
 
   // She only rode on the flown leg.
   expect tab.texts(css(".share .who")) == ["Bob", "Cy", "Di", "Ann"]
@@ -38,6 +38,6 @@ test "someone who has left stays in the chart until no flown leg seats them" {
 
 test "the longest bar fits even if it belongs to someone who has left" {
   tab = open_with(Sheet(records.corrected(half_flown_sheet().tour, 0, [65, 4000]), [none, none]))
-  for label in ["Pilots", "Remove Di", "Crew sheet"] { tab.click(label) }
+  perform(tab, "Pilots; Remove Di; Crew sheet")
   expect tab.attribute(css(".share:last-child .flight"), "style") == "width: 100%;"
 }

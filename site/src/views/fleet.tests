@@ -44,12 +44,10 @@ test "without the big aircraft, every leg is open for want of seats" {
 
 test "a standard fill starts blank, and is listed and kept until it's cleared" {
   tab = open_weekend()
-  for label in ["Aircraft", "Add an aircraft"] { tab.click(label) }
+  perform(tab, "Aircraft; Add an aircraft")
   expect tab.value("Standard fill (L)") == ""
 
-  for label in ["Cancel", "Edit Trainer"] { tab.click(label) }
-  tab.type("Standard fill (L)", " 60 ")
-  tab.click("Save")
+  perform(tab, "Cancel; Edit Trainer; Standard fill (L)= 60 ; Save")
   expect tab.texts(css("thead th"))[6] == "Standard fill (L)" and cells(tab, 7) == ", 60"
 
   tab.click("Edit Trainer")
@@ -65,15 +63,12 @@ test "a standard fill starts blank, and is listed and kept until it's cleared" {
 
 test "a standard fill isn't saved while the usable fuel is missing" {
   tab = open_weekend()
-  for label in ["Aircraft", "Edit Trainer"] { tab.click(label) }
-  tab.type("Usable fuel (L)", "")
-  tab.type("Standard fill (L)", "full")
+  perform(tab, "Aircraft; Edit Trainer; Usable fuel (L)=; Standard fill (L)=full")
   expect tab.is_visible(
     "The standard fill has to be blank, or a whole number from 1 to the usable fuel."
   )
 
-  tab.type("Standard fill (L)", "60")
-  for label in ["Save", "Cancel"] { tab.click(label) }
+  perform(tab, "Standard fill (L)=60; Save; Cancel")
   expect cells(tab, 7) == ", " and tab.is_disabled("Undo")
 }
 

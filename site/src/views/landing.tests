@@ -1,6 +1,8 @@
 import json
 import test_tabs { css, open_tab }
-import ../browsing { enter_minutes, enter_reserve, open_weekend, open_with, saved_sheet, seated }
+import ../browsing {
+  enter_minutes, enter_reserve, open_weekend, open_with, perform, saved_sheet, seated,
+}
 import ../fixtures { half_flown_sheet, tourer, usual_crews, weekend }
 import ../planner
 import ../sheet { Sheet }
@@ -63,9 +65,9 @@ test "a flown leg keeps its loads, and gives its reserve only while that isn't t
 
 test "a pin that involves someone who has gone is taken away when its leg is unmarked" {
   tab = open_weekend()
-  for crew in ["Tourer", "Trainer"] { tab.click("Pin the crew of {crew} on leg 1") }
+  perform(tab, "Pin the crew of Tourer on leg 1; Pin the crew of Trainer on leg 1")
   enter_minutes(tab, "Mark as flown, leg 1", [])
-  for label in ["Pilots", "Remove Di", "Crew sheet"] { tab.click(label) }
+  perform(tab, "Pilots; Remove Di; Crew sheet")
   expect not tab.has_text(css(".toasts"), "pinned")
 
   tab.click("Unmark, leg 1")
@@ -75,19 +77,15 @@ test "a pin that involves someone who has gone is taken away when its leg is unm
 
 test "an aircraft has one color on every leg, and one that has gone has no other's" {
   tab = open_with(half_flown_sheet())
-  for label in ["Aircraft", "Remove Tourer", "Crew sheet"] { tab.click(label) }
+  perform(tab, "Aircraft; Remove Tourer; Crew sheet")
   expect tab.texts(css("#leg-1 .livery-0 h3")) == ["Trainer"]
   expect tab.texts(css("#leg-1 .livery-5 h3")) == ["Tourer"]
 }
 
 test "a flown leg still shows, and can be corrected, when everyone and everything has gone" {
   tab = open_with(half_flown_sheet())
-  tab.click("Aircraft")
-  for name in ["Tourer", "Trainer"] { tab.click("Remove {name}") }
-  tab.click("Pilots")
-  if each(false, true) {
-    for name in ["Ann", "Bob", "Cy", "Di"] { tab.click("Remove {name}") }
-  }
+  perform(tab, "Aircraft; Remove Tourer; Remove Trainer; Pilots")
+  if each(false, true) { perform(tab, "Remove Ann; Remove Bob; Remove Cy; Remove Di") }
 
   tab.click("Crew sheet")
   expect seated(tab, 1) == ["Bob", "Cy", "Di", "Ann"] and tab.is_visible("Add aircraft")
@@ -120,7 +118,7 @@ test "the form closes if another tab changes the tour, so that it can't mark cre
       bigger.club.aircraft.push(Aircraft { ..tourer, id: AircraftId(3), name: "Third" })
       tab.store(:local, "crew-sheet", json.encode(planner.deal(bigger, 0)))
     }
-    else => for label in ["Aircraft", "Remove Trainer"] { other.click(label) }
+    else => perform(other, "Aircraft; Remove Trainer")
   }
 
   expect not tab.is_visible("Save")

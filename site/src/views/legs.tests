@@ -102,9 +102,7 @@ test "a flown leg is labeled in the list, where it can't be removed or given a n
 
   tab.click("Edit Home to Away")
   expect tab.is_disabled("Distance (nm)")
-  tab.type("From", "Base")
-  tab.type("Day (optional)", "Fri")
-  for label in ["Save", "Crew sheet"] { tab.click(label) }
+  perform(tab, "From=Base; Day (optional)=Fri; Save; Crew sheet")
   expect tab.texts(css("#leg-1 > header > *")) == ["1", "Base to Away", "Fri · 120 nm", "Flown"]
   expect saved_sheet(tab).tour.legs[0].record == outward_record and totals(tab) == "40 65 30 95"
 }

@@ -1,5 +1,5 @@
 import test_tabs { BoundingBox, BrowserTab, css, open_tab, wait }
-import ../browsing { enter_reserve, open_weekend }
+import ../browsing { enter_reserve, open_weekend, perform }
 
 with test_tabs
 
@@ -98,7 +98,7 @@ test "messages follow a swap to another leg and back from another screen, and dr
     expect clashes(tab, 390, 800).is_empty()
   }
 
-  for label in ["Legs", "Crew sheet"] { tab.click(label) }
+  perform(tab, "Legs; Crew sheet")
   expect clashes(tab, 390, 800).is_empty()
 
   tab.click("Cancel")

@@ -37,9 +37,7 @@ test "a leg that's too heavy offers a distance, and says that its pins weren't c
 test "a leg that's out of range names each aircraft whose tanks are too small, and no other" {
   set_time_limit(120s)
   tab = open_tab("/")
-  for label in ["Legs", "Edit Northwick to Abbey Sands"] { tab.click(label) }
-  tab.type("Distance (nm)", "480")
-  for label in ["Save", "Crew sheet"] { tab.click(label) }
+  perform(tab, "Legs; Edit Northwick to Abbey Sands; Distance (nm)=480; Save; Crew sheet")
   expect tab.texts(css("#leg-7 .why p")) == [
     "Kestrel needs 156 L with the reserve, and its tanks hold 150 L. "
       + "Pipit needs 126 L with the reserve, and its tanks hold 72 L.",

@@ -1,6 +1,6 @@
 import random
 import test_tabs { css, open_tab }
-import ../browsing { cells, enter_reserve, open_weekend, open_with }
+import ../browsing { cells, enter_reserve, open_weekend, open_with, perform }
 import ../fixtures { standard_fill_sheet, half_flown_sheet, outward, weekend, weekend_sheet }
 import ../model
 import ../planner
@@ -72,9 +72,8 @@ test "a card gives each leg's day, if it has one, its distance and who's at the 
     2. Saltmarsh to Crow's Fell Mon · 142 nm Flying Pipit Carys 93 49 28
     """
 
-  for label in ["Close", "Legs", "Edit Larkfield to Saltmarsh"] { tab.click(label) }
-  tab.type("Day (optional)", "")
-  for label in ["Save", "Crew sheet", "Amara's tour"] { tab.click(label) }
+  perform(tab, "Close; Legs; Edit Larkfield to Saltmarsh")
+  perform(tab, "Day (optional)=; Save; Crew sheet; Amara's tour")
   expect tab.texts(css("tbody small"))[..2].join(", ") == "96 nm, Mon · 142 nm"
 }
 
@@ -166,7 +165,7 @@ test "a card gives a flown leg's real minutes and own figures, and splits the to
 test "the card of someone who has left has just their flown legs, on a phone and on paper" {
   tab = open_with(half_flown_sheet())
   enter_reserve(tab, "240")
-  for label in ["Pilots", "Remove Di", "Remove Ann", "Crew sheet"] { tab.click(label) }
+  perform(tab, "Pilots; Remove Di; Remove Ann; Crew sheet")
   (width, is_printing) = each((320, false), (768, false), (690, true))
   tab.resize(width, 800)
   tab.press_in("Di's tour (has left)", "enter")

@@ -1,5 +1,5 @@
 import test_tabs { BrowserTab, css, open_tab, wait }
-import ../browsing { enter_reserve, open_weekend, open_with, saved_sheet }
+import ../browsing { enter_reserve, open_weekend, open_with, perform, saved_sheet }
 import ../fixtures { usual_crews, weekend }
 import ../sheet { Sheet }
 
@@ -95,7 +95,7 @@ test "a refusal leaves the field in sight, leads back to it, and isn't printed" 
   expect not tab.is_visible(refusal(45))
   tab.set_printing(false)
 
-  for label in ["Legs", "Try again"] { tab.click(label) }
+  perform(tab, "Legs; Try again")
   expect tab.is_focused("Fuel reserve on landing") and not tab.is_visible(refusal(45))
 
   enter_reserve(tab, "lots")
