@@ -12,6 +12,11 @@ pub fn random_club(edit rng: Rng, aircraft_count: Size, pilot_count: Size) -> Cl
   Club { aircraft, pilots, reserve: rng.between(30, 60) }
 }
 
+// It's small enough that every sheet for a few legs can be listed.
+pub fn random_small_club(edit rng: Rng) -> Club {
+  random_club(edit rng, rng.between(2, 3), rng.between(4, 5))
+}
+
 pub fn random_aircraft(edit rng: Rng, id: AircraftId) -> Aircraft {
   Aircraft {
     id,
@@ -52,6 +57,11 @@ pub fn random_leg(edit rng: Rng, club: Club, id: Int) -> Leg {
   for edit pin in pins { rng.shuffle(edit pin.passengers) }
 
   Leg { ..leg, pins }
+}
+
+pub fn random_tour(edit rng: Rng, club: Club, leg_count: Size) -> Tour {
+  legs = List.filled_by(leg_count, at => random_leg(edit rng, club, at))
+  Tour { title: "Random", club, legs }
 }
 
 pub fn minutes(aircraft: Aircraft, leg: Leg) -> Int {

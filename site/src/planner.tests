@@ -11,12 +11,11 @@ import ./tour { LegId, PilotId }
 test "a small tour gets the fairest sheet there is, and only impossible legs are open" {
   set_time_limit(120s)
   var rng = random.new(each(0..40))
-  club = model.random_club(edit rng, rng.between(2, 3), rng.between(4, 5))
-  legs = List.filled_by(3, at => model.random_leg(edit rng, club, at))
-  dealt = deal(Tour { title: "Random", club, legs }, 1)
+  club = model.random_small_club(edit rng)
+  dealt = deal(model.random_tour(edit rng, club, 3), 1)
 
   expect squares(dealt) == least_squares(dealt.tour)
-  for at, leg in legs {
+  for at, leg in dealt.tour.legs {
     expect (dealt.seatings[at] is none) == model.every_seating(club, leg).is_empty()
   }
 }
@@ -26,10 +25,9 @@ test "a deal's passengers couldn't sit anywhere that leaves the tightest aircraf
   var rng = random.new(each(0..40))
   var club = model.random_club(edit rng, 3, rng.between(5, 6))
   if each(false, true) { model.add_fills(edit rng, edit club) }
-  legs = List.filled_by(3, at => model.random_leg(edit rng, club, at))
-  dealt = deal(Tour { title: "Random", club, legs }, 1)
+  dealt = deal(model.random_tour(edit rng, club, 3), 1)
 
-  for at, leg in legs {
+  for at, leg in dealt.tour.legs {
     crews = dealt.seatings[at] else continue
     flyers = crews.map(crew => crew.pilot)
     rivals = model.every_seating(club, leg).filter(it => it.map(crew => crew.pilot) == flyers)

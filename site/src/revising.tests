@@ -101,9 +101,8 @@ fn nudge_aircraft(edit rng: Rng, edit club: Club) {
 }
 
 fn random_sheet(edit rng: Rng) -> Sheet {
-  club = model.random_club(edit rng, rng.between(2, 3), rng.between(4, 5))
-  legs = List.filled_by(rng.between(2, 3), at => model.random_leg(edit rng, club, at))
-  deal(Tour { title: "Random", club, legs }, 1)
+  club = model.random_small_club(edit rng)
+  deal(model.random_tour(edit rng, club, rng.between(2, 3)), 1)
 }
 
 // Swaps two people and perhaps pins a crew, so that a revision starts from a sheet made by hand.
@@ -227,17 +226,15 @@ test "marking, correcting and unmarking move nobody that day, and even out the o
     var before = revise(sheet, tour)
     tinker(edit rng, edit before)
     at = rng.below(tour.legs.size)
-    landed = land_on(at, edit rng, before, edit logbook)
-    sheet = revise_around(before, landed, at)
-    if landed == before.tour {
+    next = land_on(at, edit rng, before, edit logbook)
+    sheet = revise_around(before, next, at)
+    if next == before.tour {
       expect sheet == before
       continue
     }
 
     var held = model.rest_of_day(tour.legs, at)
-    if landed.legs[at].is_flown() or could_fly_again(landed, at, before.crews_at(at)) {
-      held.push(at)
-    }
+    if next.legs[at].is_flown() or could_fly_again(next, at, before.crews_at(at)) { held.push(at) }
 
     for other in held { expect sheet.crews_at(other) == before.crews_at(other) }
     expect_best(Sheet(model.holding(sheet, held), sheet.seatings))

@@ -147,12 +147,9 @@ fn expect_nearly_fairest(dealt: Sheet, least: Int) {
 
 test "starting from any sheet, the exact search agrees with listing them all" {
   var rng = random.new(each(0..60))
-  club = model.random_club(edit rng, rng.between(2, 3), rng.between(4, 5))
-  legs = List.filled_by(3, at => model.random_leg(edit rng, club, at))
-  start = Sheet(
-    Tour { title: "Random", club, legs },
-    legs.map(leg => model.every_seating(club, leg).first()),
-  )
+  club = model.random_small_club(edit rng)
+  tour = model.random_tour(edit rng, club, 3)
+  start = Sheet(copy tour, tour.legs.map(leg => model.every_seating(club, leg).first()))
   expect least_squares(start) == model.least_squares(start.tour)
 }
 

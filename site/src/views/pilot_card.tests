@@ -98,14 +98,13 @@ test "every figure on a card is true of a random sheet" {
   set_time_limit(120s)
   var rng = random.new(each(0..12))
   club = model.random_club(edit rng, 3, 5)
-  legs = List.filled_by(4, at => model.random_leg(edit rng, club, at))
-  dealt = planner.deal(Tour { title: "Random", club, legs }, 0)
+  dealt = planner.deal(model.random_tour(edit rng, club, 4), 0)
   person = club.pilots[rng.below(5)]
   tab = open_with(dealt)
   tab.click("{person.name}'s tour")
 
   var flown = 0
-  for at, leg in legs {
+  for at, leg in dealt.tour.legs {
     crews = dealt.seatings[at] else continue
     column = crews.find_where(it => it.has(person.id)) else panic("everyone has a seat")
     (aircraft, crew) = (club.aircraft[column], crews[column])
