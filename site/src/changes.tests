@@ -1,9 +1,48 @@
-import test_tabs { css }
-import ./browsing { crews, open_with, perform }
+import test_tabs { css, open_tab }
+import ./browsing { crews, open_weekend, open_with, perform, seated, totals }
 import ./fixtures { outward, usual_crews, weekend }
 import ./tour { Leg, LegId }
 
 with test_tabs
+
+test "a reshuffle can be undone and redone" {
+  tab = open_weekend()
+  expect tab.is_disabled("Undo")
+  tab.click("Reshuffle")
+  reshuffled = seated(tab, 1) + seated(tab, 2)
+  expect reshuffled != ["Bob", "Cy", "Di", "Ann", "Cy", "Bob", "Di", "Ann"]
+
+  tab.click("Undo")
+  expect seated(tab, 1) + seated(tab, 2) == ["Bob", "Cy", "Di", "Ann", "Cy", "Bob", "Di", "Ann"]
+  tab.press("control+shift+z")
+  expect seated(tab, 1) + seated(tab, 2) == reshuffled and tab.is_disabled("Redo")
+}
+
+test "a reshuffle evens out the minutes, and says by how much" {
+  tab = open_with(Sheet(weekend, [usual_crews, usual_crews]))
+  expect totals(tab) == "0 90 0 120"
+  tab.click("Reshuffle")
+
+  // The four flights of 30, 40, 60 and 80 minutes now go to four different pilots.
+  expect tab.is_visible("Reshuffled. The gap is 50 min, and was 120.")
+}
+
+test "a pinned crew survives reshuffles and a reload" {
+  set_time_limit(120s)
+  tab = open_tab("/")
+  crew = tab.texts(css("#leg-2 .livery-1 .name"))
+  everyone = tab.texts(css(".seat .name"))
+  tab.click("Pin the crew of Kestrel on leg 2")
+  for _ in 0..3 {
+    tab.click("Reshuffle")
+    tab.reload()
+    expect tab.texts(css("#leg-2 .livery-1.pinned .name")) == crew
+    expect tab.texts(css(".seat .name")) != everyone
+  }
+
+  tab.click("Pin the crew of Kestrel on leg 2")
+  expect tab.count(css(".pinned")) == 0
+}
 
 // Each way to change a figure or a pin, as the controls to click, with `field=text` for typing.
 const revisions: List<Text> = [

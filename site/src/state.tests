@@ -1,5 +1,5 @@
 import json
-import test_tabs { BrowserTab, css, open_blank_tab }
+import test_tabs { BrowserTab, css, open_blank_tab, open_tab }
 import ./browsing { enter_reserve, open_weekend, perform, seated }
 import ./fixtures { usual_crews, weekend }
 import ./tour { Tour }
@@ -49,6 +49,14 @@ test "whatever is done in a tab that has slept, it saves nothing, catches up and
   expect tab.texts(css("h1")) == ["Newer"] and tab.is_disabled("Undo") and tab.is_disabled("Redo")
   expect tab.texts(css(".toast"))
     == ["That wasn't done, since the tour had changed in another tab. This is the latest. ×"]
+}
+
+test "an undo can't erase what another tab has done" {
+  first = open_weekend()
+  second = open_tab("/")
+  first.click("Pin the crew of Tourer on leg 1")
+  second.click("Pin the crew of Trainer on leg 2")
+  expect first.count(css(".pinned")) == 2 and first.is_disabled("Undo")
 }
 
 test "while the browser can't save, changes still build on each other, and are saved later" {

@@ -1,10 +1,28 @@
-import test_tabs { css }
+import test_tabs { css, open_tab }
 import ../browsing { open_weekend, open_with, perform, totals }
 import ../fixtures { half_flown_sheet, usual_crews, weekend }
 import ../records
 import ../sheet { Sheet }
 
 with test_tabs
+
+test "the chart shows each pilot's flights, and how far apart they are" {
+  tab = open_weekend()
+  expect tab.texts(css(".share .who")) == ["Ann", "Bob", "Cy", "Di"]
+  expect totals(tab) == "40 60 30 80"
+  expect tab.texts(css("aside dd")) == ["53 min", "50 min apart"]
+  expect tab.texts(css(".flight")) == ["2", "1", "2", "1"]
+  expect tab.attribute(css(".share:nth-child(1) .livery-1"), "style") == "width: 50%;"
+  expect tab.attribute(css(".share:nth-child(2) .livery-0"), "style") == "width: 75%;"
+  expect tab.attribute(css(".share:nth-child(2) i"), "style") == "left: 66.25%;"
+  expect tab.attribute(css(".share:nth-child(3) .flight"), "data-tip")
+    == "Away to Home in Tourer, 30 min"
+  expect tab.count(css("aside .warning")) == 0
+}
+
+test "the chart says when it leaves out an open leg" {
+  expect open_tab("/").texts(css("aside .warning")) == ["This leaves out 1 open leg."]
+}
 
 test "once anything is flown, each total is split into flown and to come" {
   expect open_weekend().count(css(".split-total, .flight.flown")) == 0

@@ -2,13 +2,33 @@ import json
 import random
 import test_tabs { css, open_tab }
 import ../browsing { enter_reserve, open_file, open_with, perform, saved_sheet, seated, totals }
-import ../fixtures { ann, cy, di, in_trainer, outward, usual_crews, weekend, wren_club }
+import ../fixtures { ann, bob, cy, di, in_trainer, outward, usual_crews, weekend, wren_club }
 import ../planner
 import ../sample { island_week }
 import ../sheet { Sheet }
 import ../tour { AircraftId, Crew, Leg, LegId, PilotId, Tour }
 
 with test_tabs
+
+test "an impossible leg is left open, with the reason" {
+  tab = open_tab("/")
+  expect seated(tab, 7).is_empty()
+
+  // The Pipit takes 175 minutes at 21 L an hour. Its tanks last 205, or 160 before the reserve.
+  expect tab.texts(css("#leg-7 .why p")) == [
+    "Pipit needs 77 L with the reserve, and its tanks hold 72 L.",
+    "A leg of up to 245 nm would work.",
+  ]
+}
+
+test "a pin that keeps a leg open can be taken off there, which fills the leg" {
+  var tour = weekend
+  tour.legs[0].pins = [in_trainer(di, [bob])]
+  tab = open_with(planner.deal(tour, 0))
+  expect seated(tab, 1).is_empty()
+  tab.click("Unpin Di and Bob")
+  expect seated(tab, 1).size == 4
+}
 
 test "a saved pin that names a stranger gives a reason, and can be taken off" {
   var tour = weekend
