@@ -260,7 +260,7 @@ on figures, and that ids differ, are also checked at run time.
 ## The code
 
 It's all in site/src, with each file's tests beside it. The random runs of edits are in revising.tests,
-and the owner's cases are in touring.tests for flown legs, and filling.tests for standard fills. Double
+and the owner's cases are in flown_legs.tests for flown legs, and standard_fills.tests for standard fills. Double
 taps need a real clock, so their tests are scripts, in test/.
 
 | Files | What they do |

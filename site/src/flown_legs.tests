@@ -1,4 +1,4 @@
-// A tour that's under way, as the organizer sees it: the cases that she gave for flown legs.
+// Flown legs as the organizer sees them, over a tour that's under way.
 import test_tabs { BrowserTab, css, open_tab }
 import ./browsing {
   cells, crews, enter_minutes, enter_reserve, open_file, open_with, perform, pick, saved_sheet,

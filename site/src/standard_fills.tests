@@ -1,4 +1,4 @@
-// Standard fills as the organizer sees them: the cases that she gave, and a fill that's too little.
+// Standard fills as the organizer sees them, in the form, on the sheet and in files.
 import json
 import random
 import test_tabs { BrowserTab, css, open_blank_tab, open_tab }
