@@ -1,287 +1,274 @@
 # Club Tour Crew Sheet
 
-A page that shares the legs of a flying club's tour among its pilots. It evens out their minutes at
-the controls, and keeps every aircraft within its load and the fuel reserve. It has no server, and
-keeps the tour in the browser. It's written in Stet, whose pages are experimental.
+This page is for whoever organizes a flying club's tour. You enter the legs, the aircraft and the pilots,
+and it fills in the crews for every leg. It shares out the minutes at the controls as evenly as it can,
+while keeping each aircraft within its load and your fuel reserve. It has no server, and keeps the tour in
+your browser.
 
 **The sheet is a draft for each pilot's own checks.** The sample's aircraft and figures are invented.
 
-    stet run --watch    # serves it at http://127.0.0.1:8080
-    stet test           # needs Node 22.15 or later, and Chromium. Add --scripts to run test/ too
-    stet prove
-    stet release        # writes the site to site/dist
+The page is written in Stet, whose web pages are experimental. To start it, you need Stet and Node 22.15
+or later. Run this in the project's folder, and open http://127.0.0.1:8080.
 
-## Using it
+    stet run --watch
 
-- Enter the **legs**, **aircraft** and **pilots** on their tabs, and set the **fuel reserve** beside
-  the sheet. The sheet fills itself in, and each box shows its time, fuel and load to spare.
-- If the club always fills an aircraft to the same mark, give it a **standard fill** in its form.
-- **Try a swap** by choosing two seats on a leg, or by dragging someone. The page shows who gains
-  minutes and what each aircraft would have to spare, before anything changes.
-- **Pin** the crews to keep, and **Reshuffle** to deal the rest afresh. Every change can be undone,
-  until the page is reloaded or another tab changes the tour.
-- A leg that can't be flown is **left open** with the reason. The sample's Friday needs a fuel stop.
-- On landing, **mark the leg as flown** and give each aircraft's real minutes. The legs to come then
-  even things out, apart from that day's. A flown leg's minutes can be corrected, and it can be unmarked.
-- Print the sheet, or choose a name in the chart for that pilot's own card. The **Tour** menu starts
-  a new tour, and saves or opens a file.
-- **After an update, reload every open tab.** One that still runs the older page can save over what it
-  doesn't know about, such as a standard fill.
+## From an open leg to a printed card
 
-## Flown legs
+The page opens on a sample week, with eight pilots, three aircraft and nine legs. If you've changed it,
+choose **Tour**, **Load the sample…** and **Load it** first.
 
-These must always hold:
+1. **Find the open leg.** Leg 7, on Friday, has no crews. It says "Pipit needs 77 L with the reserve, and
+   its tanks hold 72 L.", and that a leg of up to 245 nm would work.
+2. **Give it a fuel stop.** Press **Add a fuel stop**, stop at Moor End, enter 134 nm from Northwick and
+   140 nm on to Abbey Sands, and press **Save**. All ten legs now have crews. The chart gives an even share
+   of 258 min, and the pilots are 3 min apart from most to least.
+3. **Try a swap.** On leg 1, choose Fergus, who is riding in Kestrel, and then Amara, who is flying Heron.
+   Before anything changes, the page says that Fergus gains 45 min and Amara loses 45 min. Heron would have
+   7 kg to spare, and Kestrel 102 kg.
+4. **Keep it.** Press **Swap and pin**. Both crews are pinned, so no reshuffle will move them. A swap
+   changes only its own leg, so the pilots are now 90 min apart.
+5. **Record the flight.** On leg 1, press **Mark as flown**, change Heron's minutes from 45 to 55, and press
+   **Save**. Eight of the legs to come get new crews to make up for it, and the pilots are 4 min apart.
+6. **Print a card.** Choose Fergus's name in the chart. His card gives him 258 min at the controls, with 55
+   flown and 203 to come. Its first row has him flying Heron, with 57 L of fuel and 7 kg to spare. Press
+   **Print this card**.
 
-- A flown leg's crews and figures change only when she corrects or unmarks it, undoes, redoes, or
-  replaces the whole tour.
-- A pilot's total is their real minutes on flown legs plus their planned minutes on the rest.
-- Legs to come keep every rule under today's figures, and each flown leg's plan keeps them under its
-  own, even from a file.
-- Marking, correcting or unmarking a leg moves nobody on that day's legs, itself included, unless its
-  recorded crews no longer keep the rules, and then only those change.
+For your own tour, choose **Tour** and **Start a new tour…**, and fill in the **Legs**, **Aircraft** and
+**Pilots** tabs. The fuel reserve is set beside the sheet. **Reshuffle** deals all the unpinned crews
+afresh, and the printer button prints the whole sheet.
 
-And this is how they work:
+## The rules that must always hold
+
+A leg is *to come* while it has crews that are yet to fly it, *flown* once you've marked it, and *open* if
+it has no crews. Rules 1 to 5 hold of every leg that isn't open, even in a file. A leg to come goes by
+today's club and figures, and a flown leg's plan by those that it was marked with.
+
+1. Everyone has exactly one seat, and everyone aboard is in the club.
+2. Each aircraft has one crew, no more people than seats, and a pilot who is permitted to fly it.
+3. Each aircraft takes off with enough fuel for the leg and the whole reserve, whatever its standard fill,
+   and that fuel fits in its tanks.
+4. Each aircraft's crew and all the fuel that it takes off with are within its allowance. Its load to
+   spare counts all of that fuel.
+5. Every pinned crew is there, just as it was pinned.
+6. A leg that can't keep those rules is left open, with the reason.
+7. A pilot's total is their real minutes on flown legs plus their planned minutes on the rest.
+8. A flown leg's crews and figures change only when you correct or unmark it, undo, redo, or replace the
+   whole tour.
+9. Marking, correcting or unmarking a leg moves nobody on that day's legs, itself included. The one
+   exception is an unmarked leg whose crews no longer keep the rules, and then only that leg changes.
+
+## The other rules
+
+### What you can enter
+
+- A tour has up to 12 pilots, 5 aircraft and 30 legs, which keeps the search quick.
+- Two pilots or two aircraft can't be given the same name, even in other capitals, and no name is blank.
+- Figures are whole numbers. An aircraft has 1 to 6 seats, a speed of 30 to 400 kt, a burn of up to 1,000 L an
+  hour, up to 1,000 L of usable fuel, and an allowance of up to 2,000 kg. A pilot weighs 20 to 300 kg with their
+  bag. A leg is up to 2,000 nm, and its real minutes are up to 4,000. The reserve is 0 to 240 min, and is the
+  only figure that may be 0.
+- An aircraft's *standard fill* is a mark that the club always fills it to. It's blank, as on a new aircraft
+  and in the sample, or else from 1 L to the usable fuel, which then can't be lowered below it.
+
+### Fuel and load
+
+- Times are for still air, and fuel is assumed at every landing. Each leg starts with just the fuel that's
+  shown, so a headwind, taxi and climb come out of the reserve. Those, balance and runways are left to the
+  pilots. Fuel is weighed as avgas, at 0.72 kg a liter.
+- A leg's time is rounded up to a whole minute. The fuel that's needed, for those minutes and the reserve,
+  is rounded up to a whole liter, and its weight to a whole kilogram.
+- An aircraft takes off with just its standard fill, or if it has none, just the fuel that's needed. Everything
+  goes by that fuel's weight, and the load to spare is rounded down. Boxes and cards say when it's a standard
+  fill, and the load bar shows what's beyond the leg and the reserve as extra fuel.
+- The reserve changes only when you set it, open a file, load the sample, or undo or redo one of those. A
+  refused entry gets a message with the reserve that's in force. That stays until you dismiss it, a reserve
+  is accepted, or the reserve changes in another way.
+
+### Open legs and fuel stops
+
+- Every aircraft flies every leg, so one that's short of range opens the leg. The reason names every
+  aircraft whose tanks or standard fill are too small, in the fleet's order. It gives the liters needed,
+  any fill, and the tanks if they're too small. The page never tops up a fill, but you can raise or clear it.
+- If range or weight is the reason and a shorter leg would work, the page gives the longest that would. It
+  then offers a fuel stop, unless the tour already has 30 legs.
+- You enter a stop's two distances. If they add up to less than the leg, the form stays open and gives both
+  figures. Both halves have the leg's day and pins, and can be edited like any other leg.
+
+### Sharing out the flying
+
+- One pilot is at an aircraft's controls for the whole leg, and only that pilot earns its minutes. Anyone
+  may ride in anything.
+- "Even" means the least sum of squared minutes, which is sought by simulated annealing. Ties go to the
+  sheet that was found first. Passengers sit where they leave the tightest aircraft the most to spare.
+- The *even share* is the mean of the totals, to the nearest minute, and the *gap* is the highest less the
+  lowest. Both count only those who are on the tour and may fly one of its aircraft. Anyone else keeps the
+  minutes that they've flown.
+- A reshuffle is a new deal, so it may be a little less even than the last. It says how it did.
+- Changing a figure, such as a weight or a standard fill, shares out the legs to come again, which may undo
+  a swap that isn't pinned. The page says how many legs have new crews. A leg whose pilots stay, and whose
+  crews still fit, keeps its passengers where they were. Changing a name or the legs' order moves nobody.
+
+### Swaps and pins
+
+- You try a swap by choosing two seats on a leg, or by dragging someone. The page shows who gains minutes
+  and what each aircraft would have to spare, and refuses a swap that would break a rule.
+- A pin holds one aircraft's whole crew on one leg, and nobody joins it. It never gives way, so if that crew
+  stops fitting, the leg is left open. Unpinning on an open leg shares the flying out again.
+- A pin goes when its leg, its aircraft or its pilot is removed, and the page says so. A passenger who's
+  removed just leaves it.
+- If a file's pins clash, or name a pilot or an aircraft that isn't on the tour, their leg stays open until
+  they're taken off. Removing someone else doesn't mend them.
+
+### Flown legs
 
 - Any leg that isn't open can be marked, in any order, with the crews that are on the sheet. Real minutes
-  are whole numbers from 1 to 4,000, and are never refused on account of fuel.
-- A flown leg keeps the weights, planned minutes, fuel, reserve and load to spare that it had when it was
-  marked. It has no swap, pinning or fuel stop, its distance can't be changed, and it can't be removed.
-  It can be moved, its day and airfields can be mended, and it shows a pilot's or an aircraft's new name.
-- Marking, correcting and unmarking each even out the other legs to come around that day's, say how
-  many have new crews, and are one step to undo. They pin nothing, so a reshuffle or a changed figure
-  still deals that day's legs.
+  are never refused on account of fuel, and can be corrected later.
+- A flown leg keeps the weights, planned minutes, fuel, reserve and load to spare that it was marked with.
+  It has no swap, pinning or fuel stop, its distance can't be changed, and it can't be removed. It can be
+  moved, its day and airfields can be mended, and it shows a pilot's or an aircraft's new name.
+- Marking, correcting and unmarking each even out the other days' legs to come, and say how many have new
+  crews. They pin nothing, so a reshuffle or a changed figure still deals that day's legs. If a file left
+  one of that day's legs open although it could be flown, they fill it, since that moves nobody.
 - A leg's day is the unbroken run of legs around it that have the same day, ignoring capitals. A leg with
   no day stands alone. The page can't know what's been flown, so **to enter several days at once, pin the
   other days' crews first.**
-- An unmarked leg is an ordinary one under today's figures, with whichever of its pins today's rules
-  would have kept. Everyone stays in their seat, even if there's a fairer way, as long as those crews keep
-  every rule under today's club and figures. Otherwise it's dealt as after a changed figure.
-- A pilot or an aircraft that's removed stays on its flown legs, and doesn't count toward the limits.
-  Such a pilot stays in the chart, with their card, for as long as a flown leg seats them, and doesn't
-  count toward the even share or the gap.
-- One that's added isn't on the legs already flown, and never inherits a record, even by having the same
-  name. So a pilot who's removed and added again starts from no minutes, as the owner wants. On a flown
-  leg, "everyone" means those who were on the tour when it was marked.
-- Flown legs stand out wherever they show, and not by color alone. Each gives its real and planned
-  minutes, and its own reserve if that isn't today's. Once anything is flown, the chart and the cards
-  split each total into flown and to come.
-- Records are saved in the browser and in files. An older save has nothing flown, and nor has a new tour.
+- An unmarked leg is an ordinary one under today's figures. Everyone stays in their seat, even if there's a
+  fairer way, as long as those crews keep every rule. Otherwise it's dealt as after a changed figure.
+- A flown leg's pins are out of sight, and stay as they were until it's unmarked. Then they lose every pilot,
+  aircraft and passenger that isn't on the tour, and the page says if a pin has gone.
+- A pilot or an aircraft that's removed stays on its flown legs, and doesn't count toward the limits. Such a
+  pilot stays in the chart for as long as a flown leg seats them, even if they only rode, and their card has
+  just those legs. Flown legs still show if every pilot or aircraft has been removed.
+- A pilot or an aircraft that's added isn't on the legs already flown, and never inherits one, even by
+  having the same name. So a pilot who's removed and added again starts from no minutes.
 
-## Standard fills
+### What the page shows
 
-These must always hold:
-
-- An aircraft's load to spare counts all the fuel that it takes off with.
-- No aircraft takes off with less than the leg and the whole reserve need, whatever its fill.
-- On a tour with no standard fill, every answer is as it was before there were any.
-
-And this is how they work:
-
-- An aircraft's standard fill may be blank, as it is on new aircraft, in the sample and in older saves.
-  Otherwise it's a whole number from 1 to its usable fuel. Anything else is refused, in the form or in
-  a file, and so is lowering the usable fuel below the fill.
-- An aircraft that has one takes off with just that many liters, and its boxes and the pilots' cards
-  say that they're the standard fill. The load to spare, the load bar, deals, swaps and the reasons
-  for open legs all go by its weight. Minutes don't change.
-- **A leg that needs more than the fill, with the reserve, is left open,** as the owner wants. The page
-  neither eats into the reserve nor adds fuel that the club wouldn't. The reason gives the liters needed
-  and the fill, and the tanks too if they're also too small. She can raise or clear the fill, or add a
-  fuel stop.
-- Setting, changing or clearing it shares out the legs to come as any changed figure does, and is one
-  step to undo. A flown leg keeps the fuel that it was marked with.
-- It's saved in the browser and in files, and goes with the aircraft into a new tour.
-
-## The rules
-
-The proofs take her figures as right, and assume still air, with no fuel for taxi or climb.
-
-**Proved,** of every leg that isn't open (`keeps_every_rule` in [sheet.stet](site/src/sheet.stet)). A leg
-to come goes by today's club and figures, and a flown leg's plan by those that it was marked with:
-
-- Everyone has exactly one seat, and everyone aboard is in the club.
-- Each aircraft has one crew, and no more people than seats.
-- Every aircraft is flown by a pilot who is permitted to fly it.
-- Each aircraft's fuel lasts the leg and the whole reserve, and fits in its tanks.
-- Each aircraft's crew and fuel together are within its allowance.
-- A standard fill is weighed in full, and is no less than the fuel that the page would have worked out.
-- Every pinned crew is there, just as it was pinned.
-
-These hold because crews are **checked at run time,** every time that they're written on the sheet or
-read from a file. The proofs show that the check passes just the crews that keep these rules, and that
-no code gets round it. The search that proposes the crews isn't proved, and a bad proposal would leave
-its leg open. Every flown leg is checked in the same way, and a file with a bad one is refused. The limits
-on figures, and that ids differ, are also checked at run time.
-
-**Also proved,** of each calculation or change that runs to its end:
-
-*Fuel and load*
-
-- A leg's time is rounded up to a whole minute. The fuel that's needed, for those minutes and the reserve,
-  is rounded up to a whole liter, and fuel's weight to a whole kilogram.
-- An aircraft takes off with its standard fill, or if it has none, with the fuel that's needed.
-- The load to spare is what all that fuel and the crew leave, rounded down.
-- Any fault that's found with a single crew is real, and its liters or kilograms are right.
-- If a leg's reason is range, it lists just the aircraft whose tanks or standard fills are too small, in
-  the fleet's order.
-
-*Minutes*
-
-- Whoever is at the controls earns that aircraft's minutes, which are the real ones on a flown leg and
-  the planned ones on the rest. Passengers and open legs earn none.
-- A pilot's total is the sum over the legs, and their flights in the chart add up to it.
-- The gap is the highest total less the lowest, and the even share is the mean, to the nearest minute.
-  Both count only those who are still on the tour and may fly one of its aircraft.
-- Those who are listed as having left are just those who are on a flown leg and no longer on the tour.
-- Each row of a pilot's card has the leg, aircraft and crew that the sheet gives them. That the card
-  leaves out no leg on which they ride is only tested.
-
-*Reshuffles, pins and swaps*
-
-- A reshuffle changes no pin, flown leg or figure, the reserve included, and never opens a filled leg.
-- Pinning adds just that pin, and unpinning removes just that pin. Neither changes a figure, a seat or a
-  flown leg's record. (After unpinning on an open leg, the page shares the flying out again.)
-- A swap that's allowed exchanges those two people's seats, or moves that one passenger, and moves
-  nobody else on any leg. The minutes and the loads to spare then change just as trying it said.
-- A swap that's refused changes nothing, and no swap changes a flown leg.
-
-*Edits*
-
-- Saving a pilot, an aircraft or a leg stores the figures that it's given, and keeps every pin and the
-  reserve. A new one inherits no pin, permission or flown leg, even from a file.
-- Removing one keeps the reserve and every pin that didn't involve it. A passenger who's removed just
-  leaves their pinned crews.
-- A fuel stop never makes the tour shorter. One that's no shorter than its leg is accepted, gives both
-  halves the leg's pins, and changes no other leg and not the reserve.
-- None of those edits removes or splits a flown leg, or changes anything on it but its day and its names.
-- Sharing the flying out again after an edit changes no pin, flown leg or figure.
-- A new tour has the reserve of the one before, no legs, and either all its aircraft and pilots or none.
-
-*Marking legs as flown*
-
-- Marking records the crews on the sheet, today's figures and the minutes that it's given. It leaves an
-  open leg alone.
-- A correction changes just the minutes.
-- Unmarking drops the record, and any pin whose pilot or aircraft has gone. A passenger who has gone just
-  leaves their pinned crew.
-- None of the three changes the club, or another leg's figures, pins or record.
-- Sharing out the legs to come afterward moves nobody on that day's other legs. Finding which legs those
-  are is only tested.
-- An unmarked leg keeps its recorded crews if they keep every rule today. (If a file's record has the
-  aircraft in another order, that's only tested.)
-
-**Only tested,** mostly against brute force that has its own arithmetic
-([model.tests](site/src/model.tests)):
-
-- A leg is left open only if it's impossible. That's tried on fresh deals, after reshuffles, and after
-  each step of 60 random runs of edits.
-- The reason for an open leg is true, with its kilograms, liters and longest distance, on 4,500 random
-  legs, a third of them in clubs that may have standard fills. So are the distances, minutes, fuel, loads
-  and people on a pilot's card, on 12 random tours.
-- The sharing is even. On the random tours of up to five pilots and three legs, dealt or edited, it's the
-  fairest possible. With eight pilots and three aircraft, a fairer sheet often exists. On the sample and
-  24 random weeks, the pilots' typical distance from an even share (the root mean square) is less than
-  2 minutes worse than on the fairest sheet. In 40 deals of the sample, the gap is at most 8 minutes.
-  On 100 heavily loaded weeks, deals come within 2 minutes of each other by the same measure, though a
-  rare one outside those is several minutes worse. On 8 tours of the largest size, the gap is at most
-  10 minutes.
-- The legs to come make up for those that were flown. In 60 more runs of edits on tours with flown legs,
-  each sheet is the fairest possible and each record stays as it was marked. In 60 runs of marking,
-  correcting and unmarking, each is the fairest that leaves that day's crews alone. As the sample is
-  flown in 8 random ways, each is within those 2 minutes of that.
-- In 30 runs that set, change and clear standard fills, only impossible legs are open, each sheet is the
-  fairest possible and each record stays as it was marked. Older saves open with no fills.
-- A new name reaches the records, and stays there after its owner has gone.
-- The search doesn't bog down on the largest tour when an aircraft or a pilot is hard to fit. By hand,
-  in Chromium, a deal takes about 0.4 s on the sample, and under a second on the largest tours tried.
-- A deal's passengers sit where they leave the most to spare.
-- A swap is refused only if it breaks a rule, and then says why, and still gives the loads.
-- New names, or a new order for the legs or the permissions, move nobody. Reordering the legs, setting
-  the reserve and reading the forms are done in the views, outside the proofs.
-- A double tap or click removes only the pilot, aircraft or leg that she chose, on a page that takes a
-  second to do it, and one on Save removes nobody. The touch screen is emulated.
-- That each control calls the right function, and all that the page draws, with its saving, undo, files
-  and printing. Names of ordinary length stay whole in their seats, at 14 widths from 320 to 1,920
-  pixels. Messages and a swap that's being tried stay clear of each other, at 10 sizes in that range.
-  Only Chromium is tried.
-
-## Decisions where the brief is silent
-
-- Every aircraft flies every leg, so one that's short of range opens the leg. The reason then names
-  every aircraft whose tanks or standard fill are too small, in the fleet's order, with the liters that it
-  needs and holds.
-- An aircraft has one pilot at the controls for the whole leg. Only that pilot earns the minutes, and
-  anyone may ride in anything.
-- Still air and fuel at every landing are assumed, and the page says so. Each leg starts with just the
-  fuel shown, so a headwind, taxi and climb come out of the reserve. Those and balance are left to the
-  pilots. Fuel is avgas at 0.72 kg a liter. Aircraft also have seats and a tank size.
-- The load bar shows what a standard fill has beyond the leg and the reserve as extra fuel.
-- The reserve changes only when she sets it, opens a file, loads the sample, or undoes or redoes one of
-  those. So a new tour keeps it, with or without the aircraft and pilots. An entry that's refused gets a
-  message with the reserve that's in force. That stays until she dismisses it, a reserve is accepted, or
-  the reserve changes in another way.
-- "Even" means the least sum of squared minutes, which is sought by simulated annealing. Ties go to
-  the sheet that was found first. Passengers sit where they leave the tightest aircraft the most to
-  spare. A reshuffle is a new deal, so it may be a little less even than the last. It says how it did,
-  and can be undone.
-- Changing a figure shares the flying out again, which may undo a swap that isn't pinned. The page says
-  how many legs have new crews. A leg whose pilots stay, and whose crews still fit, keeps its passengers
-  where they were. Changing a name or the order of the legs moves nobody.
-- A pin holds one aircraft's whole crew on one leg, and nobody joins it. It never gives way: if that crew
-  stops fitting, the leg is left open. A pin goes when its leg, aircraft or pilot is removed, and
-  the page says so. A passenger who's removed just leaves it. If a file's pins clash, or name a pilot
-  or aircraft that isn't on the tour, their leg stays open until they're taken off.
-- A flown leg's pins are out of sight, and stay as they were until it's unmarked. That's when any that
-  have lost their pilot or aircraft go, and the page says so.
-- If a file leaves a leg open that could be flown, marking another leg of that day fills it, since that
-  moves nobody.
-- Someone who loses every permission keeps the minutes that they've flown, but like anyone who may fly
-  nothing, doesn't count toward the even share or the gap. Someone who has left stays in the chart even if
-  they only rode, and their card has just their flown legs.
-- An aircraft has one color on every leg, and one that's been removed is gray. Flown legs still show if
-  every pilot or aircraft has been removed.
-- A pilot's card gives each leg's day, if it has one, and its distance. Where they ride, it says who is
-  at the controls. On screen and on paper, it has the same warnings as the foot of the page.
+- An aircraft has one color on every leg, and one that's been removed is gray.
+- Flown legs stand out wherever they show, and not by color alone. Each gives its real and planned minutes,
+  and its own reserve if that isn't today's. Once anything is flown, the chart and the cards split each
+  total into flown and to come.
+- A pilot's card gives each leg's day, if it has one, and its distance. Where they ride, it says who is at
+  the controls. On screen and on paper, it has the same warnings as the foot of the page.
+- Messages go above a swap that's being tried, or beside it in a wide window, and never over it. If the
+  window is too low for them all, they scroll.
 - If a tap or a click puts another control in its place, as removing a row or saving a form does, a second
   one in that spot is dropped until the page has shown the change, however long that takes. After a tap,
   it's dropped for half a second more. Quick presses elsewhere, or on a control that stays put, all count.
-- Messages go above a swap that's being tried, or beside it in a wide window, and never over it. If the
-  window is too low for them all, they scroll.
-- A fuel stop's two distances are hers to enter. If they add up to less than the leg, the form stays open
-  and gives both their sum and the leg's distance. Either half can be edited afterward, like any leg.
-- The tour is kept in the browser's storage, and a file is the backup. A browser that crashes can lose
-  the last minute's changes. A form that's half filled in is dropped if another tab changes the tour.
-- If the saved tour can't be read, the page shows the sample, with a warning until her first change. That
-  tour is set aside in the browser, and the page has no way to get it back. The owner has accepted this.
-- A tab that has missed another tab's change doesn't save over it. It shows the newer tour, and says
-  that her last step wasn't done.
-- A tour has up to 12 pilots, 5 aircraft and 30 legs, which keeps the search quick. Figures are whole
-  numbers.
 
-## The code
+### Saving and undoing
 
-It's all in site/src, with each file's tests beside it. The random runs of edits are in revising.tests,
-and the owner's cases are in flown_legs.tests for flown legs, and standard_fills.tests for standard fills. Double
-taps need a real clock, so their tests are scripts, in test/.
+- Each change is one step to undo, until the page is reloaded or another tab changes the tour. A step
+  that's undone can be redone until you make another change.
+- The whole tour, with its pins, flown legs and standard fills, is kept in the browser's storage. A browser
+  that crashes can lose the last minute's changes, so save a file from the **Tour** menu as a backup.
+- A file whose crews or figures break the rules is refused. Saves from before there were flown legs or
+  standard fills open without any.
+- If the saved tour can't be read, the page shows the sample, with a warning until your first change. That
+  tour is set aside in the browser, and the page has no way to get it back.
+- A new tour has no legs, and keeps the reserve. It has either all the aircraft and pilots, with their
+  standard fills, or none of them.
+- A tab that has missed another tab's change doesn't save over it. It shows the newer tour, and says that
+  your last step wasn't done. A form that's half filled in is dropped if another tab changes the tour.
+- **After an update, reload every open tab.** One that still runs the older page can save over what it
+  doesn't know about, such as a standard fill.
+
+## How far the rules are checked
+
+All of these checks take your figures as right, and assume still air with no fuel for taxi or climb.
+
+### Checked at run time
+
+Crews are checked against rules 1 to 5 every time that they're written on the sheet or read from a file,
+and so is every flown leg. The search that proposes the crews isn't proved, but a bad proposal would only
+leave its leg open. The limits on figures, and that ids differ, are also checked at run time.
+
+### Proved
+
+The check passes just the crews that keep rules 1 to 5, and no code gets round it (`keeps_every_rule` in
+[sheet.stet](site/src/sheet.stet)). These are proved too, of each calculation or change that runs to its end.
+
+- **Fuel and load.** The time, the fuel that's needed, the fuel aboard and the load to spare are as given
+  above. Any fault that's found with a single crew is real, with the right liters or kilograms. If a leg's
+  reason is range, it lists just the aircraft that are short of it, in the fleet's order.
+- **Minutes.** Only the pilot at the controls earns minutes. Totals keep rule 7, and the chart's flights add
+  up to them. The gap, the even share and the list of those who have left are right. Each row of a card has
+  the leg, aircraft and crew that the sheet gives that pilot.
+- **Sharing.** Reshuffling, or sharing out again, changes no pin, flown leg, figure or reserve. A reshuffle
+  never opens a leg that had crews.
+- **Pins.** Pinning adds just that pin, and unpinning removes just that pin. Neither changes anything else,
+  apart from the sharing out that follows on an open leg.
+- **Swaps.** One that's allowed moves just the people chosen, and changes the minutes and loads just as trying
+  it said. One that's refused changes nothing, and none changes a flown leg.
+- **Edits.** Saving a pilot, an aircraft or a leg stores the figures that it's given, and keeps every pin. A
+  new one inherits no pin, permission or flown leg, even from a file. Removing one keeps every pin that didn't
+  involve it, and a passenger just leaves theirs. A fuel stop never makes the tour shorter. One that's long
+  enough is accepted, gives both halves the leg's pins, and changes no other leg. None of these changes the
+  reserve, or anything about a flown leg but its day and its names. A new tour starts as given above.
+- **Flown legs.** Marking records the sheet's crews, today's figures and the minutes that it's given, and
+  leaves an open leg alone. A correction changes just the minutes. Unmarking drops the record, and takes
+  whoever has gone out of the pins. None of these changes the club, or another leg's figures, pins or record.
+  Rule 9 is proved of the legs that are found to be that day's, but finding them is only tested. So is
+  unmarking a leg from a file whose record has the aircraft in another order.
+
+### Only tested
+
+Most of these tests compare the page with brute force that has its own arithmetic
+([model.tests](site/src/model.tests)).
+
+- A leg is left open only if it's impossible, after deals, reshuffles and random runs of edits. The reason is
+  true, with its figures, on 4,500 random legs, with and without standard fills.
+- On random tours of up to five pilots and three legs, the sheet is the fairest that the rules allow. That's
+  tried after deals, edits, changed fills and marking, and each flown leg stays as it was marked.
+- With eight pilots and three aircraft, a fairer sheet often exists. The pilots' typical distance from an even
+  share (the root mean square) is within 2 minutes of the best, on 24 random weeks and on the sample, both
+  before and as it's flown. On 100 heavily loaded weeks, deals are that close to each other, though a rare one
+  outside those is several minutes worse. The gap is at most 8 minutes in 40 deals of the sample, and at most
+  10 on 8 tours of the largest size.
+- The search doesn't bog down when an aircraft or a pilot is hard to fit. Timed by hand, a deal takes about
+  0.4 s on the sample, and under a second on the largest tours tried.
+- Passengers sit where they leave the most to spare. A swap is refused only if it breaks a rule, and then it
+  says why, and still gives the loads.
+- New names or a new order move nobody, and a new name reaches the flown legs. Reordering the legs, setting
+  the reserve and reading the forms are all outside the proofs.
+- Each control calls the right function, and the page draws, saves, undoes and prints what it should. That
+  includes the walk through the sample, older saves, every row and figure of a card, and double taps on a slow
+  page. Ordinary names stay whole in their seats, and messages stay clear of a swap, at widths from 320 to
+  1,920 pixels. Only Chromium is tried, and its touch screen is emulated.
+
+## Working on the code
+
+    stet test           # needs Chromium. Add --scripts to run test/ too
+    stet prove
+    stet release        # writes the site to site/dist
+
+The code is in site/src. Its comments call the organizer "she", as [SPEC.md](SPEC.md) does.
 
 | Files | What they do |
 |-|-|
-| tour, fuel, rules, sheet | The figures, and the rules that crews keep |
-| counting | Lemmas for the proofs about seats and minutes |
-| packing, seating, sharing, planner | The search that fills the sheet |
-| obstacles, swaps, shares, edits, words | Reasons, swaps, totals, changes and their wording |
-| records | Marking, correcting and unmarking a flown leg |
-| ids, pruning, renaming | New ids, what's left of the pins when someone goes, and names in records |
-| state, trying, screens | What the page remembers |
-| changes | Each change that it can make, and its message |
-| app, views/ | What it draws |
+| tour, fuel, rules, sheet | They define the figures, the rules that crews keep, and each leg's status. |
+| counting | It has the lemmas for the proofs about seats and minutes. |
+| packing, seating, sharing, planner | They search for the crews. |
+| edits, records | They edit a tour, and mark, correct and unmark its legs. |
+| ids, pruning, renaming | They choose new ids, take those who have gone out of pins, and rename people in records. |
+| obstacles, swaps, shares, words | They work out the reasons, swaps and totals, and word them. |
+| changes | It makes each change that a view asks for, and shows its message. |
+| state, trying, screens | They remember the sheet and its history, the swap that's being tried, and the screen. |
+| sample | It's the tour that the page opens with. |
+| app, views/ | They draw the page. |
 
-It uses Stet's look, data_table, sortable, undo, uploads, avatar, icons, dialog, toasts, tabs, menus,
+Each file's tests are beside it. Those that span several files are in flown_legs, standard_fills, printing,
+limits, walkthrough and revising, which has the random runs of edits. They share the clubs in fixtures, the
+steps in browsing and the brute force in model. Double taps need a real clock, so their tests are scripts,
+in test/. Keep the spec functions, model.tests and the exact search in sharing.tests apart from the code
+that they check, even where they look like copies of it.
+
+The page uses Stet's look, data_table, sortable, undo, uploads, avatar, icons, dialog, toasts, tabs, menus,
 tooltips and shortcuts. These parts might have fitted, and were left:
 
-- **data_table for the sheet itself,** which is a row of cabins for each leg. It has nothing to sort,
-  and an open leg spans every aircraft.
-- **sortable's board for the seats,** since it inserts a row where a swap exchanges two. The seats use
+- The sheet itself isn't a **data_table,** since it has nothing to sort, and an open leg spans every aircraft.
+- The seats don't use **sortable's board,** since that inserts a row where a swap exchanges two. They do use
   its `dragging` helper.
-- **gestures' Taps for double taps,** since it's for the taps on one picture, and doesn't go by when the
-  page was redrawn.
-- **MultiSelect for permissions,** since checkboxes show so few choices at a glance.
+- Double taps don't use **gestures' Taps,** since that's for the taps on one picture, and doesn't go by when
+  the page was redrawn.
+- Permissions don't use **MultiSelect,** since checkboxes show so few choices at a glance.
